@@ -1,0 +1,16 @@
+# Notes
+
+## Open questions about the spec
+- **Does being named bring back someone who left a thread, or reach them just once?** The spec says that they stay out "until" they're named, so it brings them back, and they get the later replies quietly. It's the only automatic thing that ends a choice to leave.
+- **Is a follower highlighted for a reply?** No. Only a mention interrupts, and following delivers quietly.
+- **Does a mention reach someone who hasn't joined a public room?** Yes, in person or through a team, since they may read it anyway.
+- **Who are the members, and who is in charge?** The spec doesn't say. The operator lists the members and their tokens. There are no administrators: the people in a room or a team manage it.
+
+## What must always hold
+1. Nobody outside a private room gets its words, whoever mentions them.
+2. I'm never highlighted twice for one message, even through overlapping teams or edits.
+3. Once I leave a thread, I hear nothing from it until I follow it again or am named personally. My own reply doesn't undo that, and nor does a mention of my team.
+4. A mention reaches me if I may read it and rule 3 allows it, even through nested teams, and even if an edit added it.
+5. Only a mention of me or of one of my teams interrupts me.
+6. Replying to a thread follows it, unless I've chosen otherwise, and I get the replies in the threads that I follow.
+7. Whatever the server has confirmed survives a crash.
