@@ -1,0 +1,61 @@
+// TOKENS=name:token,… chat --listen HOST:PORT [--data DIR]
+//
+// A chat server that interrupts only the people concerned. README.md describes its protocol.
+import cli
+import net
+import system
+import tasks
+import server/config
+import server/listener
+import server/rules
+import server/saved_state
+import ./members { max_members }
+import ./names { Name }
+import ./state { database }
+import ./talk
+
+data Options is cli.Cli {
+  listen: net.Address,  // where members connect
+  data: cli.File?,      // the folder that holds the chat (data by default)
+}
+
+fn member_names(tokens: config.Tokens) -> List<Name> {
+  names = Set.of(tokens.names())
+  if names.size > max_members {
+    fail config.exit_error(2, "TOKENS has more than {max_members} members")
+  }
+
+  names.map(name => Name.of(name) else fail config.exit_error(2, "TOKENS has a bad name: {name}"))
+}
+
+fn run_listener(address: net.Address, tokens: config.Tokens) {
+  has_listened = listener.serve(
+    address.host,
+    address.port,
+    talk.options,
+    port => Console.line("listening on {address.line_with_port(port)}"),
+    connection => talk.handle_connection(edit connection, tokens),
+    talk.send_goodbye,
+  )
+  if not has_listened { tasks.quit(1) }
+}
+
+// The exit code is 2 for a bad setting, 3 if the data is in use, 4 if it's damaged, and 1 for any
+// other failure.
+fn main() {
+  system.private_file_modes()  // so that this machine's other users can't read the chat
+  options = cli.read<Options>("chat")
+  tokens = config.tokens_from_env("TOKENS")
+  names = member_names(tokens)
+  data: Path = options.data?.path() else "data"
+  with saved_state.Store = database.open_in(data) {
+    database.upkeep().run(() => {
+      database.change(rules.no_caller(), (state, tx) => {
+        tx.allow_when_full()
+        state.members.set_current(names)
+      })
+
+      run_listener(options.listen, tokens)
+    })
+  }
+}

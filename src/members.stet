@@ -1,0 +1,30 @@
+// The office's members. The operator lists them, so they only change when the server starts.
+import server/store
+import ./names { Name }
+
+pub const max_members = 1_000
+
+// A former member keeps their row, so that their name goes on meaning them.
+data Member { is_current: Bool }
+
+pub type Members { rows: store.Table<Name, Member> = store.Table() }
+pub Members is store.Tables
+
+pub fn Members.new() -> Members { Members {} }
+
+pub fn Members.set_current(edit self, names: [Name]) {
+  for name in @current() {
+    _ = @rows.update(name, member => { member.is_current = false })
+  }
+
+  for name in names {
+    if not @rows.update(name, member => { member.is_current = true }) {
+      @rows.insert(name, Member { is_current: true })
+    }
+  }
+}
+
+pub fn Members.is_current(self, name: Name) -> Bool { @rows.get(name)?.is_current == true }
+
+// Returns the names in alphabetical order.
+pub fn Members.current(self) -> List<Name> { @rows.all().keys().filter(name => @is_current(name)) }

@@ -1,0 +1,65 @@
+// Handles one connection. A write gets its reply only once it's on disk, and a read sees only
+// what's on disk.
+import error
+import net
+import server/auth_throttle
+import server/config
+import server/listener
+import server/store
+import ./names { Name }
+import ./protocol
+import ./queries
+import ./refusal { Refusal }
+import ./state { database }
+
+const max_line_size = 4_096
+
+pub const options: listener.Options = listener.Options {
+  idle_timeout: 30s,
+  read_timeout: 30s,
+  shutdown_timeout: 4s,
+  files_per_connection: 0,
+}
+
+pub fn handle_connection(edit connection: listener.Connection, tokens: config.Tokens) {
+  connection.mark_idle()
+  token_line = connection.read_line(max_line_size)
+  token = protocol.parse_login(token_line) else return connection.send("bye login_first\n")
+  member = match auth_throttle.verify_token_text(connection.socket, token, tokens) {
+    :valid(name) => Name.of(name) else panic("main has checked the members' names")
+    :invalid => return connection.send("bye bad_token\n")
+    :try_later => return connection.send("bye try_later\n")
+  }
+
+  serve_member(edit connection, member) catch error.Error(failure) {
+    Log.line("the store failed: {failure}")
+    connection.send("bye down\n")
+  }
+}
+
+fn serve_member(edit connection: listener.Connection, member: Name) {
+  connection.send("ok {member}\n")
+  connection.idle_timeout = forever  // A member may only listen. TCP keepalive drops a dead one.
+  loop {
+    connection.mark_idle()  // A shutdown doesn't wait for a connection that is between requests.
+    line = connection.read_line(max_line_size)
+    reply = respond(member, line) catch Refusal(reason) { "error {reason.name}" }
+    connection.send("{reply}\n")
+  }
+}
+
+fn respond(member: Name, line: [u8]) -> Text {
+  match protocol.parse(line) {
+    :query(query) => store.read_state(database.state(), state => queries.run(state, member, query))
+  }
+}
+
+pub fn send_goodbye(socket: net.Conn, reason: listener.EndReason) {
+  match reason {
+    :full => _ = Net.write(socket, "bye full\n")
+    :idle => _ = Net.write(socket, "bye idle\n")
+    :too_long => _ = Net.write(socket, "bye too_long\n")
+    :draining => _ = Net.write(socket, "bye shutdown\n")
+    :stopped(_) | :closed | :aborted => {}
+  }
+}
