@@ -14,3 +14,8 @@
 5. Only a mention of me or of one of my teams interrupts me.
 6. Replying to a thread follows it, unless I've chosen otherwise, and I get the replies in the threads that I follow.
 7. Whatever the server has confirmed survives a crash.
+
+## Other rules
+- `join` and `invite` succeed, and change nothing, for someone who is already in the room.
+- A room is never deleted, and never changes between public and private. Once everyone has left a private room, nobody can read it again.
+- A private room's name isn't secret: `create` says that it's taken.

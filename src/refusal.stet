@@ -1,3 +1,9 @@
 // Why a request was refused. The client gets "error" and the case's name, and nothing has changed.
 pub type Refusal =
-  | bad_request  // There's no such command, or it has the wrong arguments.
+  | bad_request     // There's no such command, or it has the wrong arguments.
+  | bad_name        // A name isn't spelled as names are.
+  | no_such_person  // No current member has that name.
+  | no_such_room    // There's no such room, or it's private and the sender isn't in it.
+  | not_in_room     // The sender, or the person to remove, isn't in the room.
+  | name_taken      // Something else already has that name.
+  | too_many        // It would go over a quota.

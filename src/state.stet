@@ -2,8 +2,9 @@
 import server/saved_state
 import server/store
 import ./members { Members }
+import ./rooms { Rooms }
 
-pub type State { pub members: Members = Members() }
+pub type State { pub members: Members = Members(), pub rooms: Rooms = Rooms() }
 
 pub State is store.Tables
 

@@ -5,7 +5,9 @@ import net
 import server/auth_throttle
 import server/config
 import server/listener
+import server/rules
 import server/store
+import ./commands
 import ./names { Name }
 import ./protocol
 import ./queries
@@ -51,6 +53,8 @@ fn serve_member(edit connection: listener.Connection, member: Name) {
 fn respond(member: Name, line: [u8]) -> Text {
   match protocol.parse(line) {
     :query(query) => store.read_state(database.state(), state => queries.run(state, member, query))
+    :command(command) =>
+      database.change(rules.no_caller(), (state, _) => commands.run(edit state, member, command))
   }
 }
 

@@ -1,0 +1,108 @@
+// The rooms, and who may read each one. Other modules can only change them through these methods.
+import server/store
+import ./names { Name }
+import ./refusal { Refusal }
+
+const max_rooms = 10_000
+const max_rooms_per_creator = 500
+
+pub type Visibility = public | private
+pub data Room { visibility: Visibility, creator: Name, members: Set<Name> }
+
+data RoomIndexes { creator: store.Index<Name> }
+
+RoomIndexes is store.Indexes<Name, Room> {
+  fn add_keys(edit self, _name: Name, room: Room) { @creator.add(room.creator) }
+}
+
+pub type Rooms { pub readonly rows: store.Table<Name, Room, store.InMemory, RoomIndexes> }
+pub Rooms is store.Tables
+
+pub fn Rooms.new() -> Rooms { Rooms { rows: store.Table() } }
+
+// ## Reading
+
+pub fn Room.may_read(self, person: Name) -> Bool {
+  claim result == not (@visibility is :private and not @members.has(person))
+
+  @visibility is :public or @members.has(person)
+}
+
+// Whether the room exists, and is either public or has this person in it.
+pub spec fn Rooms.is_open_to(self, person: Name, name: Name) -> Bool {
+  @rows.row(name) is some(room) and (room.visibility is :public or room.members.has(person))
+}
+
+// To an outsider, a private room looks like one that doesn't exist.
+pub fn Rooms.get_for(self, reader: Name, name: Name) -> Room? {
+  claim (result is not none) == @is_open_to(reader, name)
+  claim if result is some(room) { @rows.row(name) is some(row) and identical(room, row) }
+
+  room = try @rows.get(name)
+  if room.may_read(reader) { room } else { none }
+}
+
+pub data Summary { name: Name, visibility: Visibility, has_joined: Bool }
+
+pub fn Rooms.all_for(self, reader: Name) -> List<Summary> {
+  var found = List<Summary>()
+  for row in @rows.all() {
+    room = row.value()
+    if not room.may_read(reader) { continue }
+    has_joined = room.members.has(reader)
+    found.push(Summary { name: row.key(), visibility: room.visibility, has_joined })
+  }
+
+  found
+}
+
+// Fails unless the person is in the room.
+pub fn Rooms.get_for_member(self, person: Name, name: Name) -> Room fails Refusal {
+  room = @get_for(person, name) else fail Refusal.no_such_room
+  if not room.members.has(person) { fail Refusal.not_in_room }
+  room
+}
+
+// ## Changing
+
+pub fn Rooms.create(edit self, creator: Name, name: Name, visibility: Visibility) {
+  // Nobody gets into a room by creating it again.
+  claim if (old @rows).row(name) is not none { fails }
+
+  if @rows.has(name) { fail Refusal.name_taken }
+  if @rows.size() >= max_rooms
+      or @rows.count_by(it => it.creator, creator) >= max_rooms_per_creator {
+    fail Refusal.too_many
+  }
+
+  @rows.insert(name, Room { visibility, creator, members: Set.of([creator]) })
+}
+
+pub fn Rooms.join(edit self, person: Name, name: Name) {
+  // Nobody lets themselves into a private room.
+  claim succeeds == (old self).is_open_to(person, name)
+
+  var room = @get_for(person, name) else fail Refusal.no_such_room
+  room.members.add(person)
+  @rows.put(name, room)
+}
+
+pub fn Rooms.invite(edit self, host: Name, name: Name, guest: Name) {
+  claim succeeds == ((old @rows).row(name) is some(room) and room.members.has(host))
+  claim if succeeds { @is_open_to(guest, name) }
+
+  var room = @get_for_member(host, name)
+  room.members.add(guest)
+  @rows.put(name, room)
+}
+
+// To leave a room, a member removes themselves.
+pub fn Rooms.remove(edit self, remover: Name, name: Name, person: Name) {
+  claim if succeeds {
+    @rows.row(name) is some(room) and not room.members.has(person)
+  }
+
+  var room = @get_for_member(remover, name)
+  if not room.members.swap_remove(person) { fail Refusal.not_in_room }
+  @rows.put(name, room)
+}
