@@ -6,7 +6,7 @@ import ./refusal { Refusal }
 import ./state { State }
 
 // Returns the reply.
-pub fn run(edit state: State, sender: Name, command: Command) -> Text {
+pub fn run(edit state: State, sender: Name, command: Command, now: Moment) -> Text {
   match command {
     :create_room(room, visibility) => state.rooms.create(sender, room, visibility)
     :join_room(room) => state.rooms.join(sender, room)
@@ -16,6 +16,14 @@ pub fn run(edit state: State, sender: Name, command: Command) -> Text {
       if not state.members.is_current(guest) { fail Refusal.no_such_person }
     }
     :remove_from_room(room, person) => state.rooms.remove(sender, room, person)
+    :post(room, words) => {
+      id = state.messages.post(state.rooms, sender, room, words, now)
+      return "ok {Int(id)}"
+    }
+    :reply(to, words) => {
+      id = state.messages.reply(state.rooms, sender, to, words, now)
+      return "ok {Int(id)}"
+    }
   }
 
   "ok"

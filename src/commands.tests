@@ -1,4 +1,5 @@
 // These tests send lines to a State, with no network and no disk.
+import ./helpers { without_times }
 import ./queries
 
 type Office { state: State }
@@ -16,13 +17,13 @@ fn Office.send(edit self, sender: Name, line: Str) -> Text {
   var draft = copy @state
   reply = respond(edit draft, sender, line) catch reason { return "error {reason.name}" }
   @state = draft
-  reply
+  without_times(reply)
 }
 
 fn respond(edit state: State, sender: Name, line: Str) -> Text {
   match protocol.parse(line) {
     :query(query) => queries.run(state, sender, query)
-    :command(command) => run(edit state, sender, command)
+    :command(command) => run(edit state, sender, command, Moment.epoch())
   }
 }
 
@@ -68,4 +69,66 @@ test "a malformed request is told why" {
   }
 
   expect office.send("ann", "create Lobby public") == "error bad_name"
+}
+
+// ## Threads
+
+test "a reply to any message goes at the end of its thread" {
+  var office = Office([("ann", "create lobby public")])
+  expect office.send("bob", "post lobby hi") == "error not_in_room"
+  expect office.send("ann", "post  lobby  tea  or café? ") == "ok 1"
+  expect office.send("ann", "post lobby lunch?") == "ok 2"
+  expect office.send("bob", "reply 1 tea") == "ok 3"
+  expect office.send("cy", "reply 3 same") == "ok 4"
+  expect office.send("cy", "reply 5 what") == "error no_such_message"
+  expect office.send("dee", "read 3").lines() == [
+    "ok 3",
+    "message lobby 1 1 ann tea  or café?",
+    "message lobby 1 3 bob tea",
+    "message lobby 1 4 cy same",
+  ]
+  expect office.send("dee", "threads lobby").lines()
+    == ["ok 2", "message lobby 2 2 ann lunch?", "message lobby 1 1 ann tea  or café?"]
+}
+
+test "long listings come in pages" {
+  var office = Office([("ann", "create lobby public")])
+  for _ in 0..51 { _ = office.send("ann", "post lobby hi") }
+  for _ in 0..50 { _ = office.send("ann", "reply 1 ho") }
+
+  expect office.send("ann", "threads lobby").starts_with("ok 50\nmessage lobby 51 51 ")
+  expect office.send("ann", "threads lobby 2") == "ok 1\nmessage lobby 1 1 ann hi"
+  expect office.send("ann", "read 1").ends_with("\nmessage lobby 1 100 ann ho")
+  expect office.send("ann", "read 1 100") == "ok 1\nmessage lobby 1 101 ann ho"
+}
+
+test "someone who was removed from a private room can't read even their own message" {
+  var office = Office([
+    ("ann", "create hr private"),
+    ("ann", "post hr secret"),
+    ("ann", "invite hr bob"),
+    ("bob", "remove hr ann"),
+  ])
+  expect office.send("bob", "read 1") == "ok 1\nmessage hr 1 1 ann secret"
+  expect office.send("ann", "read 1") == "error no_such_message"
+  expect office.send("ann", "reply 1 hello") == "error no_such_message"
+  expect office.send("ann", "threads hr") == "error no_such_room"
+  expect office.send("ann", "post hr hello") == "error no_such_room"
+}
+
+test "a message has to be one printable line" {
+  var office = Office([("ann", "create lobby public")])
+  for words in ["", "\u{3000}", "a\rb", "\u{1b}[2J", "a\u{2028}b", "x".repeat(4_001)] {
+    expect office.send("ann", "post lobby {words}") == "error bad_text"
+  }
+
+  expect office.send("ann", "post lobby {"x".repeat(4_000)}") == "ok 1"
+  for id in ["x", "-1", "9".repeat(30)] {
+    expect office.send("ann", "read {id}") == "error bad_number"
+  }
+}
+
+test "any line is either parsed or refused" (line: List<u8>, command: Text) {
+  _ = protocol.parse(line) catch _ {}
+  _ = protocol.parse("post\tlobby {command}") catch _ {}
 }

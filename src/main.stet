@@ -9,6 +9,7 @@ import server/config
 import server/listener
 import server/rules
 import server/saved_state
+import server/saved_state_disk
 import ./members { max_members }
 import ./names { Name }
 import ./state { database }
@@ -48,7 +49,7 @@ fn main() {
   tokens = config.tokens_from_env("TOKENS")
   names = member_names(tokens)
   data: Path = options.data?.path() else "data"
-  with saved_state.Store = database.open_in(data) {
+  with saved_state.Store = saved_state_disk.open_in(database, data) {
     database.upkeep().run(() => {
       database.change(rules.no_caller(), (state, tx) => {
         tx.allow_when_full()

@@ -1,5 +1,6 @@
 // These tests run the real main on a simulated network, disk and clock.
 import server/scenarios { checkpoint, send_sigterm, start, wait, write_bytes }
+import ./helpers { without_times }
 
 with scenarios
 
@@ -21,11 +22,11 @@ fn restart_with(members: [Str]) {
 
 // Sends a line on the named connection, which stays open, and returns what arrives.
 fn send(connection: Str, line: Str) -> Text {
-  write_bytes(connection, "{line}\n", 10s).bytes().utf8_lossy().trim_end()
+  without_times(write_bytes(connection, "{line}\n", 10s).bytes().utf8_lossy())
 }
 
 fn receive(connection: Str) -> Text {
-  write_bytes(connection, "", 1s).bytes().utf8_lossy().trim_end()
+  without_times(write_bytes(connection, "", 1s).bytes().utf8_lossy())
 }
 
 // Each connection is named after its member.
@@ -84,5 +85,20 @@ test "a shutdown doesn't wait for an idle member" {
     expect since.exit_codes() == [0]
     expect checkpoint().at - since.at < 1000
     expect receive("ann") == "bye shutdown"
+  })
+}
+
+// ## Failures
+
+test "whatever fails, a confirmed message is kept" {
+  with_server(() => {
+    log_in(["ann"])
+    expect send("ann", "create lobby public") == "ok"
+    reply = simulate(() => send("ann", "post lobby hello"))
+
+    log_in(["bob"])
+    listing = send("bob", "threads lobby")
+    was_saved = listing == "ok 1\nmessage lobby 1 1 ann hello"
+    expect was_saved or (listing == "ok 0" and reply != "ok 1")
   })
 }

@@ -1,11 +1,17 @@
 // Parses a line into a request. README.md lists the commands.
+import ./messages { MessageId, Words }
 import ./names { Name }
 import ./refusal { Refusal }
 import ./rooms { Visibility }
 
 pub type Request = query(Query) | command(Command)
 
-pub type Query = people | rooms | who(room: Name)
+pub type Query =
+  | people
+  | rooms
+  | who(room: Name)
+  | threads(room: Name, before: MessageId?)
+  | read_thread(id: MessageId, after: MessageId?)
 
 pub type Command =
   | create_room(room: Name, visibility: Visibility)
@@ -13,6 +19,8 @@ pub type Command =
   | leave_room(room: Name)
   | invite(room: Name, guest: Name)
   | remove_from_room(room: Name, person: Name)
+  | post(room: Name, words: Words)
+  | reply(to: MessageId, words: Words)
 
 // Returns the token in a connection's first line.
 pub fn parse_login(line: [u8]) -> Str? { (try line.utf8()).strip_prefix("login ") }
@@ -29,8 +37,26 @@ pub fn parse(line: [u8]) -> Request {
     ["leave", room] => :command(:leave_room(parse_name(room)))
     ["invite", room, guest] => :command(:invite(parse_name(room), parse_name(guest)))
     ["remove", room, person] => :command(:remove_from_room(parse_name(room), parse_name(person)))
+    ["threads", room] => :query(:threads(parse_name(room), none))
+    ["threads", room, before] => :query(:threads(parse_name(room), parse_id(before)))
+    ["read", id] => :query(:read_thread(parse_id(id), none))
+    ["read", id, after] => :query(:read_thread(parse_id(id), parse_id(after)))
+    ["post", room, ..] => :command(:post(parse_name(room), parse_words(text)))
+    ["reply", id, ..] => :command(:reply(parse_id(id), parse_words(text)))
     else => fail Refusal.bad_request
   }
 }
 
 fn parse_name(word: Str) -> Name { Name.of(word) else fail Refusal.bad_name }
+
+fn parse_number(word: Str) -> Int { word.parse_digits(10) else fail Refusal.bad_number }
+
+fn parse_id(word: Str) -> MessageId { MessageId(parse_number(word)) }
+
+// Returns what follows the command and its first argument.
+fn parse_words(line: Str) -> Words {
+  var rest = line.trim()
+  for word in line.words().list().first_items(2) { rest = rest[word.size..].trim_start() }
+
+  Words.of(rest) else fail Refusal.bad_text
+}

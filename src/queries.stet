@@ -1,8 +1,12 @@
 // The requests that only read.
+import ./lines { describe }
+import ./messages { MessageId }
 import ./names { Name }
 import ./protocol { Query }
 import ./refusal { Refusal }
 import ./state { State }
+
+const page_size = 50
 
 // Returns the reply, which is `ok N` and then N lines.
 pub fn run(state: State, reader: Name, query: Query) -> Text {
@@ -15,7 +19,22 @@ pub fn run(state: State, reader: Name, query: Query) -> Text {
       room = state.rooms.get_for(reader, name) else fail Refusal.no_such_room
       room.members.keys().sorted().map(member => "person {member}")
     }
+    :threads(room, before) => {
+      if state.rooms.get_for(reader, room) is none { fail Refusal.no_such_room }
+      message_lines(state, reader, state.messages.threads_in(room, before, page_size))
+    }
+    :read_thread(id, after) => {
+      thread = state.messages.thread_of(state.rooms, reader, id)
+      message_lines(state, reader, state.messages.ids_in(thread, after, page_size))
+    }
   }
 
   "ok {lines.size}" + lines.map(line => "\n{line}").join("")
+}
+
+fn message_lines(state: State, reader: Name, ids: [MessageId]) -> List<Text> {
+  ids.map(id => {
+    message = state.messages.get_for(state.rooms, reader, id) else panic("its room was checked")
+    "message {describe(id, message)}"
+  })
 }

@@ -2,9 +2,14 @@
 import server/saved_state
 import server/store
 import ./members { Members }
+import ./messages { Messages }
 import ./rooms { Rooms }
 
-pub type State { pub members: Members = Members(), pub rooms: Rooms = Rooms() }
+pub type State {
+  pub members: Members = Members(),
+  pub rooms: Rooms = Rooms(),
+  pub messages: Messages = Messages(),
+}
 
 pub State is store.Tables
 

@@ -53,8 +53,10 @@ fn serve_member(edit connection: listener.Connection, member: Name) {
 fn respond(member: Name, line: [u8]) -> Text {
   match protocol.parse(line) {
     :query(query) => store.read_state(database.state(), state => queries.run(state, member, query))
-    :command(command) =>
-      database.change(rules.no_caller(), (state, _) => commands.run(edit state, member, command))
+    :command(command) => database.change(
+      rules.no_caller(),
+      (state, tx) => commands.run(edit state, member, command, tx.now),
+    )
   }
 }
 

@@ -1,0 +1,109 @@
+// The messages. Other modules can only read one through `get_for`, which asks who it's for.
+import unicode
+import server/store
+import ./names { Name }
+import ./refusal { Refusal }
+import ./rooms { Rooms }
+
+pub const max_words_size = 4_000
+
+// Messages are numbered from 1, and a thread has the id of its first message.
+pub type MessageId = distinct Int
+
+pub type Words = Text where is_words(it)
+
+// With a control character, such as CR, a message could pass for someone else's.
+fn is_words(text: Str) -> Bool {
+  text.size <= max_words_size
+    and not unicode.trim(text).is_empty()
+    and not text.chars.any(c => c.is_unsafe_to_print())
+}
+
+pub data Message { room: Name, thread: MessageId, author: Name, sent_at: Moment, words: Words }
+
+data MessageIndexes { thread: store.Index<MessageId>, starts_thread_in: store.Index<Name> }
+
+MessageIndexes is store.Indexes<MessageId, Message> {
+  fn add_keys(edit self, id: MessageId, message: Message) {
+    @thread.add(message.thread)
+    if id == message.thread { @starts_thread_in.add(message.room) }
+  }
+}
+
+pub type Messages { rows: store.Table<MessageId, Message, store.OnDisk, MessageIndexes> }
+pub Messages is store.Tables
+
+pub fn Messages.new() -> Messages { Messages { rows: store.Table() } }
+
+// ## Reading
+
+// To an outsider, a private room's message looks like one that doesn't exist.
+pub fn Messages.get_for(self, rooms: Rooms, reader: Name, id: MessageId) -> Message? {
+  // **Privacy.** A message is given to exactly those who may read its room now.
+  claim (result is not none) == (@rows.row(id) is some(row) and rooms.is_open_to(reader, row.room))
+  claim if result is some(message) { @rows.row(id) == some(message) }
+
+  message = try @rows.get(id)
+  _ = try rooms.get_for(reader, message.room)
+  message
+}
+
+// Returns the thread that any of its messages is in.
+pub fn Messages.thread_of(self, rooms: Rooms, reader: Name, id: MessageId) -> MessageId {
+  (@get_for(rooms, reader, id) else fail Refusal.no_such_message).thread
+}
+
+// Oldest first.
+pub fn Messages.ids_in(self, thread: MessageId, after: MessageId?, limit: Int) -> List<MessageId> {
+  @rows.all_with_key(it => it.thread, thread).after(after).limit(limit).keys()
+}
+
+// Newest first.
+pub fn Messages.threads_in(self, room: Name, before: MessageId?, limit: Int) -> List<MessageId> {
+  @rows.all_with_key(it => it.starts_thread_in, room).before(before).reversed().limit(limit).keys()
+}
+
+// ## Writing
+
+pub fn Messages.post(
+  edit self,
+  rooms: Rooms,
+  author: Name,
+  room: Name,
+  words: Words,
+  now: Moment,
+) -> MessageId {
+  claim if succeeds { @rows.row(result)?.room == some(room) }
+
+  _ = rooms.get_for_member(author, room)
+  id = @next_id()
+  @rows.insert(id, Message { room, thread: id, author, sent_at: now, words })
+  id
+}
+
+// Anyone who may read a thread may reply, so that someone who is mentioned needn't join the room.
+pub fn Messages.reply(
+  edit self,
+  rooms: Rooms,
+  author: Name,
+  to: MessageId,
+  words: Words,
+  now: Moment,
+) -> MessageId {
+  // A reply is as private as what it answers.
+  claim if succeeds { @rows.row(result)?.room == (old @rows).row(to)?.room }
+
+  parent = @get_for(rooms, author, to) else fail Refusal.no_such_message
+  id = @next_id()
+  @rows.insert(id, Message {
+    room: parent.room,
+    thread: parent.thread,
+    author,
+    sent_at: now,
+    words,
+  })
+
+  id
+}
+
+fn Messages.next_id(self) -> MessageId { MessageId(@rows.size() + 1) }
