@@ -19,3 +19,6 @@
 - `join` and `invite` succeed, and change nothing, for someone who is already in the room.
 - A room is never deleted, and never changes between public and private. Once everyone has left a private room, nobody can read it again.
 - A private room's name isn't secret: `create` says that it's taken.
+- Leaving a room doesn't change which of its threads you follow. A private room's threads are silent while you're out of it.
+- A member is never sent their own message.
+- Anything that was due before a request took effect is sent before its reply.

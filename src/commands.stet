@@ -1,5 +1,8 @@
 // The requests that write. Each one edits a draft of the State, which is discarded if the request
 // is refused, so a command doesn't have to undo its earlier edits.
+import ./delivery
+import ./follows { Event }
+import ./messages { MessageId }
 import ./names { Name }
 import ./protocol { Command }
 import ./refusal { Refusal }
@@ -18,13 +21,25 @@ pub fn run(edit state: State, sender: Name, command: Command, now: Moment) -> Te
     :remove_from_room(room, person) => state.rooms.remove(sender, room, person)
     :post(room, words) => {
       id = state.messages.post(state.rooms, sender, room, words, now)
-      return "ok {Int(id)}"
+      return publish(edit state, sender, id)
     }
     :reply(to, words) => {
       id = state.messages.reply(state.rooms, sender, to, words, now)
-      return "ok {Int(id)}"
+      return publish(edit state, sender, id)
     }
+    :follow(id) => record_event(edit state, sender, id, :chose_to_follow)
+    :unfollow(id) => record_event(edit state, sender, id, :chose_to_leave)
   }
 
   "ok"
+}
+
+fn publish(edit state: State, author: Name, id: MessageId) -> Text {
+  record_event(edit state, author, id, :wrote)
+  delivery.announce(edit state, author, id)
+  "ok {Int(id)}"
+}
+
+fn record_event(edit state: State, person: Name, id: MessageId, event: Event) {
+  state.follows.record(state.messages.thread_of(state.rooms, person, id), person, event)
 }

@@ -1,15 +1,39 @@
 // These tests send lines to a State, with no network and no disk.
 import ./helpers { without_times }
+import ./inboxes
 import ./queries
 
-type Office { state: State }
+type Office { state: State, cursors: Map<Name, inboxes.Cursor> = Map() }
 
+// Everyone signs in once the script has run.
 fn Office.new(script: [(Name, Str)]) -> Office {
   var office = Office { state: State {} }
   office.state.members.set_current(["ann", "bob", "cy", "dee"])
   for (sender, line) in script { expect office.send(sender, line).starts_with("ok") }
 
+  for member in office.state.members.current() {
+    office.cursors[member] = office.state.inboxes.open(member)
+  }
+
   office
+}
+
+// Returns what everyone has been sent since the last call, with their name before each line.
+fn Office.deliveries(edit self) -> List<Text> {
+  var lines = List<Text>()
+  for member in @cursors.keys() {
+    output = delivery.output_at(@state, @cursors[member], 100) else panic("nobody signs in again")
+    @cursors[member] = output.next
+    for line in without_times(output.text).lines() { lines.push("{member}: {line}") }
+  }
+
+  lines
+}
+
+// Sends a request that has to succeed, and returns what it causes to be delivered.
+fn Office.after(edit self, sender: Name, line: Str) -> List<Text> {
+  expect @send(sender, line).starts_with("ok")
+  @deliveries()
 }
 
 // Handles a request as talk.stet does. A refused request's draft is discarded.
@@ -131,4 +155,46 @@ test "a message has to be one printable line" {
 test "any line is either parsed or refused" (line: List<u8>, command: Text) {
   _ = protocol.parse(line) catch _ {}
   _ = protocol.parse("post\tlobby {command}") catch _ {}
+}
+
+// ## Following
+
+// Ann, Bob and Cy are in a public room, where Ann has started thread 1.
+fn office_with_thread() -> Office {
+  Office([
+    ("ann", "create lobby public"),
+    ("bob", "join lobby"),
+    ("cy", "join lobby"),
+    ("ann", "post lobby lunch?"),
+  ])
+}
+
+test "a new thread goes to the room, and a reply to the thread's followers" {
+  var office = office_with_thread()
+  expect office.after("bob", "post lobby tea?")
+    == ["ann: quiet room new lobby 2 2 bob tea?", "cy: quiet room new lobby 2 2 bob tea?"]
+  expect office.after("bob", "reply 1 yes") == ["ann: quiet participant new lobby 1 3 bob yes"]
+  expect office.after("dee", "follow 3").is_empty()
+  expect office.after("ann", "reply 1 noon") == [
+    "bob: quiet participant new lobby 1 4 ann noon",
+    "dee: quiet following new lobby 1 4 ann noon",
+  ]
+}
+
+test "replying doesn't undo a choice to leave, but following does" {
+  var office = office_with_thread()
+  _ = office.after("ann", "unfollow 1")
+  _ = office.after("ann", "reply 1 one last thing")
+  expect office.after("bob", "reply 1 yes").is_empty()
+  _ = office.after("ann", "follow 1")
+  expect office.after("bob", "reply 1 now") == ["ann: quiet following new lobby 1 4 bob now"]
+}
+
+test "someone who is removed from a private room doesn't get what was waiting for them" {
+  var office = Office([("ann", "create hr private"), ("ann", "invite hr bob")])
+  expect office.send("ann", "post hr secret") == "ok 1"
+  expect office.send("bob", "follow 1") == "ok"
+  expect office.after("ann", "remove hr bob").is_empty()
+  expect office.after("ann", "reply 1 more").is_empty()
+  expect office.send("bob", "follow 1") == "error no_such_message"
 }

@@ -1,5 +1,6 @@
 // These tests run the real main on a simulated network, disk and clock.
-import server/scenarios { checkpoint, send_sigterm, start, wait, write_bytes }
+import tasks
+import server/scenarios { checkpoint, send_sigterm, set_disk_fault, start, wait, write_bytes }
 import ./helpers { without_times }
 
 with scenarios
@@ -88,7 +89,80 @@ test "a shutdown doesn't wait for an idle member" {
   })
 }
 
+// ## Live messages
+
+fn meet_in_lobby(members: [Str]) {
+  log_in(members)
+  expect send(members[0], "create lobby public") == "ok"
+  for member in members { expect send(member, "join lobby") == "ok" }
+}
+
+test "a member's new connection takes over from their old one" {
+  with_server(() => {
+    meet_in_lobby(["ann", "bob"])
+    expect send("ann", "post lobby one") == "ok 1"
+    expect receive("bob") == "quiet room new lobby 1 1 ann one"
+    expect send("laptop", "login {token_of("bob")}") == "ok bob"
+    expect send("ann", "post lobby two") == "ok 2"
+    expect receive("bob") == "bye replaced"
+    expect receive("laptop") == "quiet room new lobby 2 2 ann two"
+  })
+}
+
+test "members who post at once get each other's messages once, and in order" {
+  with_server(() => {
+    members: List<Str> = ["ann", "bob", "cy"]
+    meet_in_lobby(members)
+    heard = simulate(only: [], () => tasks.map(members, member => {
+      "{send(member, "post lobby hi")}\n{receive(member)}"
+    }))
+
+    for text in heard {
+      own = numbers_after("ok ", text)
+      expect own.size == 1
+      expect numbers_after("quiet room new lobby ", text) == [1, 2, 3].filter(id => id != own[0])
+    }
+  })
+}
+
+// Returns the number that follows `prefix`, in each line that starts with it.
+fn numbers_after(prefix: Str, text: Str) -> List<Int> {
+  text.lines().filter_map(line => (try line.strip_prefix(prefix)).cut(' ').0.to_int())
+}
+
+test "nothing from a thread arrives after the reply to leaving it" {
+  with_server(() => {
+    meet_in_lobby(["ann", "bob"])
+    expect send("bob", "post lobby hi") == "ok 1"
+    (_, heard) = simulate(
+      only: [],
+      () => tasks.all(
+        () => send("ann", "reply 1 one\nreply 1 two"),
+        () => send("bob", "unfollow 1"),
+      ),
+    )
+    expect heard.lines().last() == "ok"
+    expect receive("bob") == ""
+  })
+}
+
 // ## Failures
+
+test "a message that can't be saved isn't delivered, and members can still sign in and read" {
+  with_server(() => {
+    meet_in_lobby(["ann", "bob"])
+    set_disk_fault(:full)
+    expect send("ann", "post lobby lost") == "error try_later"
+    expect receive("bob") == ""
+    log_in(["cy"])
+    expect send("cy", "threads lobby") == "ok 0"
+
+    set_disk_fault(:ok)
+    wait(1m)  // The store sets its reserve of disk space aside again before it accepts writes.
+    expect send("ann", "post lobby kept") == "ok 1"
+    expect receive("bob") == "quiet room new lobby 1 1 ann kept"
+  })
+}
 
 test "whatever fails, a confirmed message is kept" {
   with_server(() => {

@@ -21,6 +21,8 @@ pub type Command =
   | remove_from_room(room: Name, person: Name)
   | post(room: Name, words: Words)
   | reply(to: MessageId, words: Words)
+  | follow(id: MessageId)
+  | unfollow(id: MessageId)
 
 // Returns the token in a connection's first line.
 pub fn parse_login(line: [u8]) -> Str? { (try line.utf8()).strip_prefix("login ") }
@@ -43,6 +45,8 @@ pub fn parse(line: [u8]) -> Request {
     ["read", id, after] => :query(:read_thread(parse_id(id), parse_id(after)))
     ["post", room, ..] => :command(:post(parse_name(room), parse_words(text)))
     ["reply", id, ..] => :command(:reply(parse_id(id), parse_words(text)))
+    ["follow", id] => :command(:follow(parse_id(id)))
+    ["unfollow", id] => :command(:unfollow(parse_id(id)))
     else => fail Refusal.bad_request
   }
 }

@@ -10,3 +10,4 @@ pub type Refusal =
   | bad_number       // An id isn't a number.
   | bad_text         // A message is blank, is too long or has a control character.
   | no_such_message  // There's no such message, or the sender may not read it.
+  | try_later        // The server can't save or read now, as when its disk is full.

@@ -1,6 +1,8 @@
 // The stored data, and the rules that every change to it has to follow.
 import server/saved_state
 import server/store
+import ./follows { Follows }
+import ./inboxes { Inboxes }
 import ./members { Members }
 import ./messages { Messages }
 import ./rooms { Rooms }
@@ -9,6 +11,8 @@ pub type State {
   pub members: Members = Members(),
   pub rooms: Rooms = Rooms(),
   pub messages: Messages = Messages(),
+  pub follows: Follows = Follows(),
+  pub inboxes: Inboxes = Inboxes(),
 }
 
 pub State is store.Tables

@@ -8,6 +8,8 @@ import server/listener
 import server/rules
 import server/store
 import ./commands
+import ./delivery
+import ./inboxes { Cursor }
 import ./names { Name }
 import ./protocol
 import ./queries
@@ -15,6 +17,7 @@ import ./refusal { Refusal }
 import ./state { database }
 
 const max_line_size = 4_096
+const batch_size = 16  // How many notices a connection holds in memory at once.
 
 pub const options: listener.Options = listener.Options {
   idle_timeout: 30s,
@@ -40,17 +43,61 @@ pub fn handle_connection(edit connection: listener.Connection, tokens: config.To
 }
 
 fn serve_member(edit connection: listener.Connection, member: Name) {
+  var cursor = database.change(rules.no_caller(), (state, tx) => {
+    tx.allow_when_full()
+    state.inboxes.open(member)
+  })
+
   connection.send("ok {member}\n")
   connection.idle_timeout = forever  // A member may only listen. TCP keepalive drops a dead one.
   loop {
     connection.mark_idle()  // A shutdown doesn't wait for a connection that is between requests.
-    line = connection.read_line(max_line_size)
-    reply = respond(member, line) catch Refusal(reason) { "error {reason.name}" }
-    connection.send("{reply}\n")
+    news = database.watch(state => state.inboxes.has_news(cursor))
+    line = connection.read_line_or(max_line_size, news.key, () => news.is_due())
+    reply = match line {
+      some(request) => "{respond(member, request)}\n"
+      none => ""
+    }
+
+    // The reply comes after the notices, so that none from a thread follows the "ok" for leaving
+    // it.
+    is_current = send_notices(edit connection, edit cursor)
+    connection.send(reply)
+    if not is_current { return connection.send("bye replaced\n") }
   }
 }
 
+// Sends all of the notices that are waiting now. Returns false if another connection has taken
+// over.
+fn send_notices(edit connection: listener.Connection, edit cursor: Cursor) -> Bool {
+  for _ in 0..database.state().inboxes.backlog(cursor).ceil_div(batch_size) {
+    output = store.read_state(
+      database.state(),
+      state => delivery.output_at(state, cursor, batch_size),
+    ) else return false
+
+    cursor = output.next
+    connection.send(output.text)
+  }
+
+  not database.state().inboxes.is_replaced(cursor)
+}
+
+// Fails only if a write may or may not have been saved.
 fn respond(member: Name, line: [u8]) -> Text {
+  run_request(member, line) catch e {
+    match e {
+      Refusal(reason) => "error {reason.name}"
+      error.Error(failure) => {
+        if not failure.had_no_effect() { fail failure }
+        Log.line("the store refused a request: {failure}")
+        "error {Refusal.try_later.name}"
+      }
+    }
+  }
+}
+
+fn run_request(member: Name, line: [u8]) -> Text {
   match protocol.parse(line) {
     :query(query) => store.read_state(database.state(), state => queries.run(state, member, query))
     :command(command) => database.change(

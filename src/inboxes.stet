@@ -1,0 +1,73 @@
+// What each signed-in member has yet to be sent. A notice is added in the same change as its
+// message, so it goes out in order, and only once the message is on disk. Notices aren't saved.
+import server/store
+import ./attention { Attention }
+import ./messages { MessageId }
+import ./names { Name }
+
+// An inbox keeps this many notices, which is enough for every member to write at once.
+pub const max_backlog = 1_000
+
+// A notice has no words. Those are fetched as it's sent, if the member may still read them.
+pub data Notice { message: MessageId, attention: Attention }
+
+data Inbox { logins: Int = 0, notice_count: Int = 0 }
+
+pub type Inboxes {
+  inboxes: store.Table<Name, Inbox, store.Unsaved> = store.Table(),
+  notices: store.Table<(Name, Int), Notice, store.Unsaved> = store.Table(),
+}
+
+pub Inboxes is store.Tables
+
+pub fn Inboxes.new() -> Inboxes { Inboxes {} }
+
+// One connection's place in its member's inbox.
+pub type Cursor { pub readonly member: Name, login: Int, position: Int }
+
+// Starts at the end of the inbox and ends any earlier cursor, so that no notice is sent twice.
+pub fn Inboxes.open(edit self, member: Name) -> Cursor {
+  var inbox = @inboxes.get(member) else Inbox {}
+  inbox.logins += 1
+  @inboxes.put(member, inbox)
+  Cursor { member, login: inbox.logins, position: inbox.notice_count }
+}
+
+pub fn Inboxes.push(edit self, member: Name, notice: Notice) {
+  var inbox = @inboxes.get(member) else return  // They haven't signed in since the server started.
+  @notices.insert((member, inbox.notice_count), notice)
+  @notices.remove((member, inbox.notice_count - max_backlog))
+  inbox.notice_count += 1
+  @inboxes.put(member, inbox)
+}
+
+fn Inboxes.at(self, cursor: Cursor) -> Inbox {
+  @inboxes.get(cursor.member) else panic("opening a cursor made its inbox")
+}
+
+pub fn Inboxes.is_replaced(self, cursor: Cursor) -> Bool { @at(cursor).logins != cursor.login }
+
+// How many of the notices that are kept the cursor has yet to read.
+pub fn Inboxes.backlog(self, cursor: Cursor) -> Int {
+  min(@at(cursor).notice_count - cursor.position, max_backlog)
+}
+
+pub fn Inboxes.has_news(self, cursor: Cursor) -> Bool {
+  @is_replaced(cursor) or @backlog(cursor) > 0
+}
+
+// `missed` counts the notices before these that were dropped because the reader fell behind.
+pub data Batch { missed: Int, notices: List<Notice>, next: Cursor }
+
+// Returns none if the member has signed in again since the cursor was opened.
+pub fn Inboxes.read(self, cursor: Cursor, limit: Int) -> Batch? {
+  if @is_replaced(cursor) { return none }
+  count = @at(cursor).notice_count
+  first = max(cursor.position, count - max_backlog)
+  end = min(first + limit, count)
+  Batch {
+    missed: first - cursor.position,
+    notices: @notices.all().from((cursor.member, first)).before((cursor.member, end)).values(),
+    next: Cursor { ..cursor, position: end },
+  }
+}
