@@ -22,3 +22,5 @@
 - Leaving a room doesn't change which of its threads you follow. A private room's threads are silent while you're out of it.
 - A member is never sent their own message.
 - Anything that was due before a request took effect is sent before its reply.
+- Mentioning yourself does nothing. A name that's nobody's is just text.
+- A mention that couldn't reach someone, because they weren't in the private room, doesn't reach them when they're invited later.

@@ -198,3 +198,53 @@ test "someone who is removed from a private room doesn't get what was waiting fo
   expect office.after("ann", "reply 1 more").is_empty()
   expect office.send("bob", "follow 1") == "error no_such_message"
 }
+
+// ## Mentions
+
+test "a mention highlights once, reaches past a public room, and follows the thread" {
+  var office = office_with_thread()
+  expect office.after("ann", "post lobby @bob @dee @BOB @ann @nobody") == [
+    "bob: highlight mention new lobby 2 2 ann @bob @dee @BOB @ann @nobody",
+    "cy: quiet room new lobby 2 2 ann @bob @dee @BOB @ann @nobody",
+    "dee: highlight mention new lobby 2 2 ann @bob @dee @BOB @ann @nobody",
+  ]
+  expect office.after("ann", "reply 2 well?") == [
+    "bob: quiet participant new lobby 2 3 ann well?",
+    "dee: quiet participant new lobby 2 3 ann well?",
+  ]
+}
+
+test "being named personally brings back someone who left, unless they name themselves" {
+  var office = office_with_thread()
+  _ = office.after("ann", "unfollow 1")
+  _ = office.after("ann", "reply 1 @ann")
+  expect office.after("bob", "reply 1 hello").is_empty()
+  expect office.after("bob", "reply 1 @ann") == ["ann: highlight mention new lobby 1 4 bob @ann"]
+  expect office.after("bob", "reply 1 hello") == ["ann: quiet participant new lobby 1 5 bob hello"]
+}
+
+test "a mention in a private room leaves no trace for an outsider, even once they're invited" {
+  var office = Office([("ann", "create hr private")])
+  expect office.after("ann", "post hr a raise for @bob").is_empty()
+  expect office.send("bob", "mentions") == "ok 0"
+  _ = office.after("ann", "invite hr bob")
+  expect office.after("ann", "reply 1 agreed").is_empty()
+  expect office.send("bob", "mentions") == "ok 0"
+}
+
+test "past highlights are listed newest first, without those that can no longer be read" {
+  var office = Office([
+    ("ann", "create lobby public"),
+    ("ann", "create hr private"),
+    ("ann", "invite hr bob"),
+    ("ann", "post lobby @bob hello"),
+  ])
+  for _ in 0..51 { _ = office.send("ann", "post hr @bob secret") }
+
+  expect office.send("bob", "mentions")
+    .starts_with("ok 50\npast 52 mention hr 52 52 ann @bob secret\n")
+  expect office.send("bob", "mentions 3").lines()
+    == ["ok 2", "past 2 mention hr 2 2 ann @bob secret", "past 1 mention lobby 1 1 ann @bob hello"]
+  _ = office.after("ann", "remove hr bob")
+  expect office.send("bob", "mentions") == "ok 1\npast 1 mention lobby 1 1 ann @bob hello"
+}

@@ -2,6 +2,7 @@
 import ./attention { Occasion }
 import ./inboxes { Cursor, Notice }
 import ./lines
+import ./mentions
 import ./messages { MessageId }
 import ./names { Name }
 import ./state { State }
@@ -14,12 +15,17 @@ pub fn announce(edit state: State, author: Name, id: MessageId) {
     author,
     room,
     starts_thread: id == message.thread,
-    mentions: Map(),
+    mentions: mentions.resolve(mentions.names_in(message.words), state.members),
     follows: state.follows.of_thread(message.thread),
   }
 
   for person in state.members.current() {
     attention = occasion.attention_for(person) else continue
+    if attention is :highlight(mention) { state.highlights.add(id, person, mention) }
+    if occasion.mentions.get(person) is some(:personal) {
+      state.follows.record(message.thread, person, :was_named_personally)
+    }
+
     state.inboxes.push(person, Notice { message: id, attention })
   }
 }

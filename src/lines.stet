@@ -21,7 +21,7 @@ fn describe_attention(attention: Attention) -> Text {
   }
 }
 
-fn describe_mention(mention: Mention) -> Text {
+pub fn describe_mention(mention: Mention) -> Text {
   match mention {
     :personal => "mention"
     :team(team) => "team:{team}"

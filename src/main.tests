@@ -164,15 +164,17 @@ test "a message that can't be saved isn't delivered, and members can still sign 
   })
 }
 
-test "whatever fails, a confirmed message is kept" {
+test "whatever fails, a confirmed message is kept, and so is its mention" {
   with_server(() => {
     log_in(["ann"])
     expect send("ann", "create lobby public") == "ok"
-    reply = simulate(() => send("ann", "post lobby hello"))
+    reply = simulate(() => send("ann", "post lobby @bob"))
 
     log_in(["bob"])
     listing = send("bob", "threads lobby")
-    was_saved = listing == "ok 1\nmessage lobby 1 1 ann hello"
+    was_saved = listing == "ok 1\nmessage lobby 1 1 ann @bob"
     expect was_saved or (listing == "ok 0" and reply != "ok 1")
+    expect send("bob", "mentions")
+      == if was_saved { "ok 1\npast 1 mention lobby 1 1 ann @bob" } else { "ok 0" }
   })
 }

@@ -12,6 +12,7 @@ pub type Query =
   | who(room: Name)
   | threads(room: Name, before: MessageId?)
   | read_thread(id: MessageId, after: MessageId?)
+  | mentions(before: Int)
 
 pub type Command =
   | create_room(room: Name, visibility: Visibility)
@@ -43,6 +44,8 @@ pub fn parse(line: [u8]) -> Request {
     ["threads", room, before] => :query(:threads(parse_name(room), parse_id(before)))
     ["read", id] => :query(:read_thread(parse_id(id), none))
     ["read", id, after] => :query(:read_thread(parse_id(id), parse_id(after)))
+    ["mentions"] => :query(:mentions(Int.max_value()))
+    ["mentions", before] => :query(:mentions(parse_number(before)))
     ["post", room, ..] => :command(:post(parse_name(room), parse_words(text)))
     ["reply", id, ..] => :command(:reply(parse_id(id), parse_words(text)))
     ["follow", id] => :command(:follow(parse_id(id)))

@@ -1,5 +1,5 @@
 // The requests that only read.
-import ./lines { describe }
+import ./lines { describe, describe_mention }
 import ./messages { MessageId }
 import ./names { Name }
 import ./protocol { Query }
@@ -27,6 +27,10 @@ pub fn run(state: State, reader: Name, query: Query) -> Text {
       thread = state.messages.thread_of(state.rooms, reader, id)
       message_lines(state, reader, state.messages.ids_in(thread, after, page_size))
     }
+    :mentions(before) => state.highlights.page(reader, before, page_size, (id, highlight) => {
+      message = try state.messages.get_for(state.rooms, reader, id)
+      "past {highlight.number} {describe_mention(highlight.mention)} {describe(id, message)}"
+    })
   }
 
   "ok {lines.size}" + lines.map(line => "\n{line}").join("")

@@ -2,6 +2,7 @@
 import server/saved_state
 import server/store
 import ./follows { Follows }
+import ./highlights { Highlights }
 import ./inboxes { Inboxes }
 import ./members { Members }
 import ./messages { Messages }
@@ -12,6 +13,7 @@ pub type State {
   pub rooms: Rooms = Rooms(),
   pub messages: Messages = Messages(),
   pub follows: Follows = Follows(),
+  pub highlights: Highlights = Highlights(),
   pub inboxes: Inboxes = Inboxes(),
 }
 

@@ -1,0 +1,40 @@
+// Finds whom a message mentions.
+import unicode
+import ./attention { Mention }
+import ./members { Members }
+import ./names { Name }
+
+// Returns each name that follows an `@`, once, in the order that they first appear.
+pub fn names_in(text: Str) -> List<Name> {
+  var found = Set<Name>(), is_inside_word = false
+  for (at, c) in unicode.char_indices(text) {
+    // An `@` inside a word is part of an address, such as help@ops.example.
+    if c == '@' and not is_inside_word {
+      (word, _) = unicode.split_prefix_where(text[at + 1..], next => continues_name(next))
+      if Name.of(trim_punctuation(word).lower_ascii()) is some(name) { found.add(name) }
+    }
+
+    is_inside_word = is_alphanumeric(c)
+  }
+
+  found.into_list()
+}
+
+// This takes in any script's letters and accents, so that @josé isn't a mention of jos.
+fn is_alphanumeric(c: Char) -> Bool {
+  unicode.is_letter(c) or unicode.is_digit(c) or unicode.category(c).label.starts_with("M")
+}
+
+fn continues_name(c: Char) -> Bool { is_alphanumeric(c) or c is '-' | '_' }
+
+fn trim_punctuation(word: Str) -> Str { unicode.split_suffix_where(word, c => c is '-' | '_').0 }
+
+// Returns the people whom these names reach, and how.
+pub fn resolve(names: [Name], members: Members) -> Map<Name, Mention> {
+  var reached = Map<Name, Mention>()
+  for name in names {
+    if members.is_current(name) { reached[name] = :personal }
+  }
+
+  reached
+}
