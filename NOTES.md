@@ -24,3 +24,6 @@
 - Anything that was due before a request took effect is sent before its reply.
 - Mentioning yourself does nothing. A name that's nobody's is just text.
 - A mention that couldn't reach someone, because they weren't in the private room, doesn't reach them when they're invited later.
+- When several mentions reach one person, the reason is their own name if it's there, and otherwise the first team in the message that has them.
+- Deleting a team takes it out of the teams that it was in.
+- A name is an identity. A former member stays in their rooms and teams, and a team can't take their name. Whoever is given that name in TOKENS gets those rooms.

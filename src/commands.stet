@@ -11,6 +11,10 @@ import ./state { State }
 // Returns the reply.
 pub fn run(edit state: State, sender: Name, command: Command, now: Moment) -> Text {
   match command {
+    :create_team(team) => state.teams.create(state.members, sender, team)
+    :delete_team(team) => state.teams.delete(sender, team)
+    :add_to_team(team, entry) => state.teams.add(state.members, sender, team, entry)
+    :remove_from_team(team, entry) => state.teams.remove(sender, team, entry)
     :create_room(room, visibility) => state.rooms.create(sender, room, visibility)
     :join_room(room) => state.rooms.join(sender, room)
     :leave_room(room) => state.rooms.remove(sender, room, sender)

@@ -248,3 +248,78 @@ test "past highlights are listed newest first, without those that can no longer 
   _ = office.after("ann", "remove hr bob")
   expect office.send("bob", "mentions") == "ok 1\npast 1 mention lobby 1 1 ann @bob hello"
 }
+
+// ## Teams
+
+// As `office_with_thread`, where eng has web and ops, which both have Bob, and ops has Cy too.
+fn office_with_teams() -> Office {
+  var office = office_with_thread()
+  for team in ["eng", "web", "ops"] { _ = office.after("ann", "team create {team}") }
+  for pair in ["eng web", "eng ops", "web bob", "ops bob", "ops cy"] {
+    _ = office.after("ann", "team add {pair}")
+  }
+
+  office
+}
+
+test "overlapping teams highlight each person once, for the first team that has them" {
+  var office = office_with_teams()
+  expect office.after("ann", "reply 1 @web @eng @ops") == [
+    "bob: highlight team:web new lobby 1 2 ann @web @eng @ops",
+    "cy: highlight team:eng new lobby 1 2 ann @web @eng @ops",
+  ]
+  expect office.after("ann", "reply 1 @ops @cy") == [
+    "bob: highlight team:ops new lobby 1 3 ann @ops @cy",
+    "cy: highlight mention new lobby 1 3 ann @ops @cy",
+  ]
+  expect office.after("ann", "reply 1 so") == ["cy: quiet participant new lobby 1 4 ann so"]
+}
+
+test "a team's mention reaches neither someone who left nor someone outside a private room" {
+  var office = office_with_teams()
+  _ = office.after("bob", "unfollow 1")
+  expect office.after("ann", "reply 1 @eng") == ["cy: highlight team:eng new lobby 1 2 ann @eng"]
+
+  _ = office.after("ann", "create hr private")
+  _ = office.after("ann", "invite hr bob")
+  expect office.after("ann", "post hr @eng") == ["bob: highlight team:eng new hr 3 3 ann @eng"]
+}
+
+test "a team is changed by its creator or its people, and can't contain itself" {
+  var office = office_with_teams()
+  for line in ["team add eng dee", "team remove eng web", "team delete eng"] {
+    expect office.send("dee", line) == "error not_yours"
+  }
+
+  for (line, reason) in [
+    ("team add ops eng", "cycle"),
+    ("team add ops ops", "cycle"),
+    ("team add ops nobody", "no_such_person"),
+    ("team add bob cy", "no_such_team"),
+    ("team remove eng bob", "not_in_team"),
+    ("team create ops", "name_taken"),
+    ("team create dee", "name_taken"),
+  ] {
+    expect office.send("cy", line) == "error {reason}"
+  }
+
+  for line in ["team add eng dee", "team delete web", "team create web", "team remove ops bob"] {
+    expect office.send("bob", line) == "ok"
+  }
+
+  expect office.send("ann", "team show eng") == "ok 2\nperson dee\nteam ops"
+  expect office.send("ann", "team show ops") == "ok 1\nperson cy"
+  expect office.send("ann", "teams") == "ok 3\nteam eng\nteam ops\nteam web"
+}
+
+test "a mention reaches the bottom of as many nested teams as one member may create" {
+  var office = office_with_thread()
+  for i in 0..200 {
+    _ = office.after("ann", "team create t{i}")
+    _ = office.after("ann", if i == 0 { "team add t0 dee" } else { "team add t{i} t{i - 1}" })
+  }
+
+  expect office.send("ann", "team create more") == "error too_many"
+  expect office.after("ann", "reply 1 @t199")
+    == ["dee: highlight team:t199 new lobby 1 2 ann @t199"]
+}

@@ -15,7 +15,7 @@ pub fn announce(edit state: State, author: Name, id: MessageId) {
     author,
     room,
     starts_thread: id == message.thread,
-    mentions: mentions.resolve(mentions.names_in(message.words), state.members),
+    mentions: mentions.resolve(mentions.names_in(message.words), state.members, state.teams),
     follows: state.follows.of_thread(message.thread),
   }
 

@@ -29,6 +29,18 @@ fn member_names(tokens: config.Tokens) -> List<Name> {
   names.map(name => Name.of(name) else fail config.exit_error(2, "TOKENS has a bad name: {name}"))
 }
 
+fn admit_members(names: [Name]) {
+  // People and teams are mentioned in the same way, so they can't share a name.
+  if names.first_where(name => database.state().teams.rows.has(name)) is some(name) {
+    fail config.exit_error(2, "TOKENS has a member with a team's name: {name}")
+  }
+
+  database.change(rules.no_caller(), (state, tx) => {
+    tx.allow_when_full()
+    state.members.set_current(names)
+  })
+}
+
 fn run_listener(address: net.Address, tokens: config.Tokens) {
   has_listened = listener.serve(
     address.host,
@@ -51,11 +63,7 @@ fn main() {
   data: Path = options.data?.path() else "data"
   with saved_state.Store = saved_state_disk.open_in(database, data) {
     database.upkeep().run(() => {
-      database.change(rules.no_caller(), (state, tx) => {
-        tx.allow_when_full()
-        state.members.set_current(names)
-      })
-
+      admit_members(names)
       run_listener(options.listen, tokens)
     })
   }

@@ -72,8 +72,10 @@ test "the members are those that the operator listed at the latest start" {
 
 test "the server doesn't start with a member who couldn't be mentioned" {
   with_server(() => {
+    log_in(["ann"])
+    expect send("ann", "team create ops") == "ok"
     since = checkpoint()
-    restart_with(["ann.lee"])
+    restart_with([each("ann.lee", "ops")])
     expect since.exit_codes() == [0, 2]
   })
 }

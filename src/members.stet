@@ -26,5 +26,7 @@ pub fn Members.set_current(edit self, names: [Name]) {
 
 pub fn Members.is_current(self, name: Name) -> Bool { @rows.get(name)?.is_current == true }
 
+pub fn Members.was_ever(self, name: Name) -> Bool { @rows.has(name) }
+
 // Returns the names in alphabetical order.
 pub fn Members.current(self) -> List<Name> { @rows.all().keys().filter(name => @is_current(name)) }

@@ -3,6 +3,7 @@ import unicode
 import ./attention { Mention }
 import ./members { Members }
 import ./names { Name }
+import ./teams { Teams }
 
 // Returns each name that follows an `@`, once, in the order that they first appear.
 pub fn names_in(text: Str) -> List<Name> {
@@ -30,8 +31,10 @@ fn continues_name(c: Char) -> Bool { is_alphanumeric(c) or c is '-' | '_' }
 fn trim_punctuation(word: Str) -> Str { unicode.split_suffix_where(word, c => c is '-' | '_').0 }
 
 // Returns the people whom these names reach, and how.
-pub fn resolve(names: [Name], members: Members) -> Map<Name, Mention> {
+pub fn resolve(names: [Name], members: Members, teams: Teams) -> Map<Name, Mention> {
   var reached = Map<Name, Mention>()
+  for person, team in teams.people_in(names) { reached[person] = :team(team) }
+
   for name in names {
     if members.is_current(name) { reached[name] = :personal }
   }

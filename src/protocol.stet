@@ -8,6 +8,8 @@ pub type Request = query(Query) | command(Command)
 
 pub type Query =
   | people
+  | teams
+  | show_team(team: Name)
   | rooms
   | who(room: Name)
   | threads(room: Name, before: MessageId?)
@@ -15,6 +17,10 @@ pub type Query =
   | mentions(before: Int)
 
 pub type Command =
+  | create_team(team: Name)
+  | delete_team(team: Name)
+  | add_to_team(team: Name, entry: Name)
+  | remove_from_team(team: Name, entry: Name)
   | create_room(room: Name, visibility: Visibility)
   | join_room(room: Name)
   | leave_room(room: Name)
@@ -32,6 +38,13 @@ pub fn parse(line: [u8]) -> Request {
   text = line.utf8() else fail Refusal.bad_request
   match text.words().list()[..] {
     ["people"] => :query(:people)
+    ["teams"] => :query(:teams)
+    ["team", "show", team] => :query(:show_team(parse_name(team)))
+    ["team", "create", team] => :command(:create_team(parse_name(team)))
+    ["team", "delete", team] => :command(:delete_team(parse_name(team)))
+    ["team", "add", team, entry] => :command(:add_to_team(parse_name(team), parse_name(entry)))
+    ["team", "remove", team, entry] =>
+      :command(:remove_from_team(parse_name(team), parse_name(entry)))
     ["rooms"] => :query(:rooms)
     ["who", room] => :query(:who(parse_name(room)))
     ["create", room, "public"] => :command(:create_room(parse_name(room), :public))

@@ -11,13 +11,18 @@ const page_size = 50
 // Returns the reply, which is `ok N` and then N lines.
 pub fn run(state: State, reader: Name, query: Query) -> Text {
   lines = match query {
-    :people => state.members.current().map(name => "person {name}")
+    :people => name_lines("person", state.members.current())
+    :teams => name_lines("team", state.teams.rows.all().keys())
+    :show_team(name) => {
+      team = state.teams.get(name)
+      name_lines("person", team.people.keys()) + name_lines("team", team.teams.keys())
+    }
     :rooms => state.rooms.all_for(reader).map(
       room => "room {room.name} {room.visibility.name} {if room.has_joined { "in" } else { "out" }}"
     )
     :who(name) => {
       room = state.rooms.get_for(reader, name) else fail Refusal.no_such_room
-      room.members.keys().sorted().map(member => "person {member}")
+      name_lines("person", room.members.keys())
     }
     :threads(room, before) => {
       if state.rooms.get_for(reader, room) is none { fail Refusal.no_such_room }
@@ -34,6 +39,10 @@ pub fn run(state: State, reader: Name, query: Query) -> Text {
   }
 
   "ok {lines.size}" + lines.map(line => "\n{line}").join("")
+}
+
+fn name_lines(kind: Str, names: [Name]) -> List<Text> {
+  names.sorted().map(name => "{kind} {name}")
 }
 
 fn message_lines(state: State, reader: Name, ids: [MessageId]) -> List<Text> {

@@ -11,3 +11,7 @@ pub type Refusal =
   | bad_text         // A message is blank, is too long or has a control character.
   | no_such_message  // There's no such message, or the sender may not read it.
   | try_later        // The server can't save or read now, as when its disk is full.
+  | no_such_team     // No team has that name.
+  | not_in_team      // The person or team to remove isn't directly in the team.
+  | cycle            // A team would contain itself.
+  | not_yours        // The sender may not change it.

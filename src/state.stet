@@ -7,9 +7,11 @@ import ./inboxes { Inboxes }
 import ./members { Members }
 import ./messages { Messages }
 import ./rooms { Rooms }
+import ./teams { Teams }
 
 pub type State {
   pub members: Members = Members(),
+  pub teams: Teams = Teams(),
   pub rooms: Rooms = Rooms(),
   pub messages: Messages = Messages(),
   pub follows: Follows = Follows(),

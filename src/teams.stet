@@ -1,0 +1,112 @@
+// Teams of people and of other teams. A team only decides whom a mention reaches, and never gives
+// access to a room.
+import server/store
+import ./members { Members }
+import ./names { Name }
+import ./refusal { Refusal }
+
+const max_teams = 1_000
+const max_teams_per_creator = 200
+
+// `people` and `teams` are the ones that are directly in it.
+pub data Team { creator: Name, people: Set<Name> = Set(), teams: Set<Name> = Set() }
+
+data TeamIndexes { creator: store.Index<Name> }
+
+TeamIndexes is store.Indexes<Name, Team> {
+  fn add_keys(edit self, _name: Name, team: Team) { @creator.add(team.creator) }
+}
+
+pub type Teams { pub readonly rows: store.Table<Name, Team, store.InMemory, TeamIndexes> }
+pub Teams is store.Tables
+
+pub fn Teams.new() -> Teams { Teams { rows: store.Table() } }
+
+// ## Reading
+
+pub fn Teams.get(self, name: Name) -> Team { @rows.get(name) else fail Refusal.no_such_team }
+
+// Returns these teams and all that are nested in them, each with the first of `names` that has it.
+// Each team is visited once, however many ways lead to it.
+fn Teams.with_nested(self, names: [Name]) -> Map<Name, Name> {
+  var found = Map<Name, Name>()
+  for outermost in names {
+    var pending: List<Name> = [outermost]
+    while pending.pop() is some(name) {
+      if found.has(name) { continue }
+      team = @rows.get(name) else continue
+      found[name] = outermost
+      pending.append(team.teams.keys())
+    }
+  }
+
+  found
+}
+
+// Returns everyone in these teams at any depth, each with the first of `names` that has them.
+// A name that isn't a team's has nobody in it.
+pub fn Teams.people_in(self, names: [Name]) -> Map<Name, Name> {
+  var people = Map<Name, Name>()
+  for name, outermost in @with_nested(names) {
+    team = @rows.get(name) else panic("with_nested only returns teams")
+    for person in team.people {
+      if not people.has(person) { people[person] = outermost }
+    }
+  }
+
+  people
+}
+
+// ## Changing
+
+pub fn Teams.create(edit self, members: Members, creator: Name, name: Name) {
+  if @rows.has(name) or members.was_ever(name) { fail Refusal.name_taken }
+  if @rows.size() >= max_teams
+      or @rows.count_by(it => it.creator, creator) >= max_teams_per_creator {
+    fail Refusal.too_many
+  }
+
+  @rows.insert(name, Team { creator })
+}
+
+// Fails unless `editor` created the team, or is in it at any depth.
+fn Teams.get_for_editor(self, editor: Name, name: Name) -> Team {
+  team = @get(name)
+  if team.creator != editor and not @people_in([name]).has(editor) { fail Refusal.not_yours }
+  team
+}
+
+// `entry` is a person or another team.
+pub fn Teams.add(edit self, members: Members, editor: Name, name: Name, entry: Name) {
+  var team = @get_for_editor(editor, name)
+  if @rows.has(entry) {
+    if @with_nested([entry]).has(name) { fail Refusal.cycle }
+    team.teams.add(entry)
+  } else {
+    if not members.is_current(entry) { fail Refusal.no_such_person }
+    team.people.add(entry)
+  }
+
+  @rows.put(name, team)
+}
+
+pub fn Teams.remove(edit self, editor: Name, name: Name, entry: Name) {
+  var team = @get_for_editor(editor, name)
+  if not team.people.swap_remove(entry) and not team.teams.swap_remove(entry) {
+    fail Refusal.not_in_team
+  }
+
+  @rows.put(name, team)
+}
+
+pub fn Teams.delete(edit self, editor: Name, name: Name) {
+  _ = @get_for_editor(editor, name)
+  @rows.remove(name)
+
+  // Otherwise a new team with the same name would be nested where this one was.
+  for outer in @rows.all().keys() {
+    if @get(outer).teams.has(name) {
+      _ = @rows.update(outer, team => { team.teams.swap_remove(name) })
+    }
+  }
+}
