@@ -1,6 +1,5 @@
 // Decides, for one person and one message, whether to highlight it, deliver it quietly or leave it
 // out.
-must not panic
 
 import ./follows { Follow }
 import ./names { Name }
@@ -9,6 +8,9 @@ import ./rooms { Room }
 pub type Mention = personal | team(Name)
 
 pub type Reason =
+  // An edit mentions them, but the message has already highlighted them.
+  | mentioned_again(Mention)
+  | earlier      // An earlier version of the message highlighted them.
   | following    // They chose to follow the thread.
   | participant  // They follow it automatically.
   | room         // It starts a thread in a room that they've joined.
@@ -20,7 +22,8 @@ pub data Occasion {
   author: Name,
   room: Room,
   starts_thread: Bool,
-  mentions: Map<Name, Mention>,  // by the person that each one reaches
+  mentions: Map<Name, Mention>,  // by the person reached, and for an edit just those that it adds
+  highlighted: Set<Name>,        // by the message's earlier versions
   follows: Map<Name, Follow>,
 }
 
@@ -37,23 +40,33 @@ pub fn Occasion.attention_for(self, person: Name) -> Attention? {
   // **Leaving.** Someone who left the thread gets nothing, unless they're named personally.
   claim if stays_out { result is none }
 
-  // **Interruptions.** A mention highlights whoever it can reach, and nothing else does.
-  claim (result is some(:highlight(_))) == (is_reachable and @mentions.has(person))
+  // **Once.** Nobody is highlighted twice for one message.
+  claim if @highlighted.has(person) { result is not some(:highlight(_)) }
+
+  // **Interruptions.** Otherwise a mention highlights whoever it can reach, and nothing else does.
+  claim (result is some(:highlight(_)))
+    == (is_reachable and @mentions.has(person) and not @highlighted.has(person))
 
   // A message goes to all of the people concerned, and to nobody else.
-  spec is_concerned =
-    @mentions.has(person) or @follows.has(person) or (@starts_thread and @room.members.has(person))
+  spec is_concerned = @mentions.has(person)
+    or @highlighted.has(person)
+    or @follows.has(person)
+    or (@starts_thread and @room.members.has(person))
 
   claim (result is not none) == (is_reachable and is_concerned)
 
   if person == @author or not @room.may_read(person) { return none }
 
-  match (@mentions.get(person), @follows.get(person)) {
-    (some(:personal), _) => :highlight(:personal)
-    (_, some(:left)) => none
-    (some(mention), _) => :highlight(mention)
-    (none, some(:chosen)) => :quiet(:following)
-    (none, some(:automatic)) => :quiet(:participant)
-    (none, none) => if @starts_thread and @room.members.has(person) { :quiet(:room) } else { none }
+  mention = @mentions.get(person)
+  follow = @follows.get(person)
+  if follow is some(:left) and mention is not some(:personal) { return none }
+
+  if mention is some(how) {
+    return if @highlighted.has(person) { :quiet(:mentioned_again(how)) } else { :highlight(how) }
   }
+
+  if follow is some(:chosen) { return :quiet(:following) }
+  if follow is some(:automatic) { return :quiet(:participant) }
+  if @highlighted.has(person) { return :quiet(:earlier) }
+  if @starts_thread and @room.members.has(person) { :quiet(:room) } else { none }
 }

@@ -1,7 +1,15 @@
 // Returns what Bob gets when Ann writes in a public room that he has joined.
 fn for_bob(mention: Mention?, follow: Follow?, starts_thread: Bool = false) -> Attention? {
   room = Room { visibility: :public, creator: "ann", members: Set.of(["ann", "bob"]) }
-  var occasion = Occasion { author: "ann", room, starts_thread, mentions: Map(), follows: Map() }
+  var occasion = Occasion {
+    author: "ann",
+    room,
+    starts_thread,
+    mentions: Map(),
+    highlighted: Set(),
+    follows: Map(),
+  }
+
   if mention is some(how) { occasion.mentions["bob"] = how }
   if follow is some(how) { occasion.follows["bob"] = how }
   occasion.attention_for("bob")

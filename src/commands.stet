@@ -31,6 +31,10 @@ pub fn run(edit state: State, sender: Name, command: Command, now: Moment) -> Te
       id = state.messages.reply(state.rooms, sender, to, words, now)
       return publish(edit state, sender, id)
     }
+    :edit_message(id, words) => {
+      replaced = state.messages.rewrite(state.rooms, sender, id, words)
+      delivery.announce(edit state, sender, id, replaced)
+    }
     :follow(id) => record_event(edit state, sender, id, :chose_to_follow)
     :unfollow(id) => record_event(edit state, sender, id, :chose_to_leave)
   }

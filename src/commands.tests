@@ -323,3 +323,47 @@ test "a mention reaches the bottom of as many nested teams as one member may cre
   expect office.after("ann", "reply 1 @t199")
     == ["dee: highlight team:t199 new lobby 1 2 ann @t199"]
 }
+
+// ## Edits
+
+test "an edit highlights only those whom the message hasn't highlighted yet" {
+  var office = office_with_teams()
+  _ = office.after("ann", "reply 1 @web")
+  expect office.after("ann", "edit 2 @web @dee") == [
+    "bob: quiet earlier edit lobby 1 2 ann @web @dee",
+    "dee: highlight mention edit lobby 1 2 ann @web @dee",
+  ]
+  _ = office.after("ann", "edit 2 never mind")
+  expect office.after("ann", "edit 2 @ops @dee") == [
+    "bob: quiet team:ops edit lobby 1 2 ann @ops @dee",
+    "cy: highlight team:ops edit lobby 1 2 ann @ops @dee",
+    "dee: quiet mention edit lobby 1 2 ann @ops @dee",
+  ]
+  expect office.send("dee", "mentions") == "ok 1\npast 1 mention lobby 1 2 ann @ops @dee"
+  expect office.send("dee", "read 1 1") == "ok 1\nedited lobby 1 2 ann @ops @dee"
+}
+
+test "mending a typo doesn't bring back someone who left, or interrupt a team's newcomer" {
+  var office = office_with_teams()
+  _ = office.after("ann", "reply 1 @bob @web teh plan")
+  _ = office.after("bob", "unfollow 1")
+  _ = office.after("ann", "team add web dee")
+  expect office.after("ann", "edit 2 @bob @web the plan").is_empty()
+}
+
+test "an edit that names someone who left brings them back, quietly if it has highlighted them" {
+  var office = office_with_teams()
+  _ = office.after("ann", "reply 1 @web")
+  _ = office.after("bob", "unfollow 1")
+  expect office.after("ann", "edit 2 @bob") == ["bob: quiet mention edit lobby 1 2 ann @bob"]
+  expect office.after("ann", "reply 1 so") == ["bob: quiet participant new lobby 1 3 ann so"]
+}
+
+test "only its author edits a message, and the edit stays inside a private room" {
+  var office =
+    Office([("ann", "create hr private"), ("ann", "invite hr bob"), ("ann", "post hr @bob hello")])
+  expect office.send("bob", "edit 1 mine") == "error not_yours"
+  expect office.send("cy", "edit 1 mine") == "error no_such_message"
+  _ = office.after("bob", "leave hr")
+  expect office.after("ann", "edit 1 @bob @cy secret").is_empty()
+}

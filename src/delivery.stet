@@ -3,19 +3,21 @@ import ./attention { Occasion }
 import ./inboxes { Cursor, Notice }
 import ./lines
 import ./mentions
-import ./messages { MessageId }
+import ./messages { MessageId, Words }
 import ./names { Name }
 import ./state { State }
 
-// Announces a message that has just been written.
-pub fn announce(edit state: State, author: Name, id: MessageId) {
+// Announces a message that has just been written, or edited if it has `replaced` words.
+pub fn announce(edit state: State, author: Name, id: MessageId, replaced: Words? = none) {
   message = state.messages.get_for(state.rooms, author, id) else panic("the author just wrote it")
   room = state.rooms.get_for(author, message.room) else panic("the author just wrote in it")
+  names = mentions.names_added(replaced, message.words)
   occasion = Occasion {
     author,
     room,
     starts_thread: id == message.thread,
-    mentions: mentions.resolve(mentions.names_in(message.words), state.members, state.teams),
+    mentions: mentions.resolve(names, state.members, state.teams),
+    highlighted: state.highlights.people_for(id),
     follows: state.follows.of_thread(message.thread),
   }
 
@@ -26,7 +28,7 @@ pub fn announce(edit state: State, author: Name, id: MessageId) {
       state.follows.record(message.thread, person, :was_named_personally)
     }
 
-    state.inboxes.push(person, Notice { message: id, attention })
+    state.inboxes.push(person, Notice { message: id, attention, is_edit: replaced is not none })
   }
 }
 

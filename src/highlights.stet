@@ -31,6 +31,10 @@ pub fn Highlights.add(edit self, message: MessageId, person: Name, mention: Ment
   @rows.insert((message, person), Highlight { number, mention })
 }
 
+pub fn Highlights.people_for(self, message: MessageId) -> Set<Name> {
+  Set.of(@rows.all().under(message).keys().map(((_, person)) => person))
+}
+
 // Returns a person's highlights, newest first, leaving out those that `show` returns none for.
 pub fn Highlights.page<T: Owned>(
   self,

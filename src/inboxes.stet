@@ -9,7 +9,7 @@ import ./names { Name }
 pub const max_backlog = 1_000
 
 // A notice has no words. Those are fetched as it's sent, if the member may still read them.
-pub data Notice { message: MessageId, attention: Attention }
+pub data Notice { message: MessageId, attention: Attention, is_edit: Bool }
 
 data Inbox { logins: Int = 0, notice_count: Int = 0 }
 

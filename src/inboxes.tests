@@ -1,6 +1,6 @@
 fn push_notices(edit inboxes: Inboxes, first: Int, last: Int) {
   for id in first..=last {
-    inboxes.push("ann", Notice { message: MessageId(id), attention: :quiet(:room) })
+    inboxes.push("ann", Notice { message: MessageId(id), attention: :quiet(:room), is_edit: false })
   }
 }
 

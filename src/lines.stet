@@ -11,13 +11,18 @@ pub fn describe(id: MessageId, message: Message) -> Text {
 }
 
 pub fn describe_notice(notice: Notice, message: Message) -> Text {
-  "{describe_attention(notice.attention)} new {describe(notice.message, message)}"
+  kind = if notice.is_edit { "edit" } else { "new" }
+  "{describe_attention(notice.attention)} {kind} {describe(notice.message, message)}"
 }
 
 fn describe_attention(attention: Attention) -> Text {
   match attention {
     :highlight(mention) => "highlight {describe_mention(mention)}"
-    :quiet(reason) => "quiet {reason.name}"
+    :quiet(:mentioned_again(mention)) => "quiet {describe_mention(mention)}"
+    :quiet(:earlier) => "quiet earlier"
+    :quiet(:following) => "quiet following"
+    :quiet(:participant) => "quiet participant"
+    :quiet(:room) => "quiet room"
   }
 }
 

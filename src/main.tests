@@ -1,6 +1,8 @@
 // These tests run the real main on a simulated network, disk and clock.
 import tasks
-import server/scenarios { checkpoint, send_sigterm, set_disk_fault, start, wait, write_bytes }
+import server/scenarios {
+  checkpoint, power_loss, send_sigterm, set_disk_fault, start, wait, write_bytes,
+}
 import ./helpers { without_times }
 
 with scenarios
@@ -127,6 +129,23 @@ test "members who post at once get each other's messages once, and in order" {
   })
 }
 
+test "edits that race with a second sign-in don't highlight a member twice" {
+  with_server(() => {
+    meet_in_lobby(["ann", "bob"])
+    expect send("ann", "post lobby hi") == "ok 1"
+    (_, on_laptop) = simulate(
+      only: [],
+      () => tasks.all(
+        () => send("ann", "edit 1 @bob\nedit 1 hi\nedit 1 @bob"),
+        () => send("laptop", "login {token_of("bob")}"),
+      ),
+    )
+    heard = [receive("bob"), on_laptop, receive("laptop")].join("\n")
+    expect heard.lines().count(line => line.starts_with("highlight")) <= 1
+    expect send("laptop", "mentions") == "ok 1\npast 1 mention lobby 1 1 ann @bob"
+  })
+}
+
 // Returns the number that follows `prefix`, in each line that starts with it.
 fn numbers_after(prefix: Str, text: Str) -> List<Int> {
   text.lines().filter_map(line => (try line.strip_prefix(prefix)).cut(' ').0.to_int())
@@ -178,5 +197,29 @@ test "whatever fails, a confirmed message is kept, and so is its mention" {
     expect was_saved or (listing == "ok 0" and reply != "ok 1")
     expect send("bob", "mentions")
       == if was_saved { "ok 1\npast 1 mention lobby 1 1 ann @bob" } else { "ok 0" }
+  })
+}
+
+test "a power failure forgets no highlight, no choice to leave and nobody's removal" {
+  with_server(() => {
+    log_in(["ann"])
+    for line in ["create hr private", "invite hr bob", "invite hr cy", "post hr @bob @cy"] {
+      expect send("ann", line).starts_with("ok")
+    }
+
+    log_in(["bob", "cy"])
+    expect send("bob", "unfollow 1") == "ok"
+    expect send("ann", "remove hr cy") == "ok"
+
+    power_loss()
+    start([])
+    for member in ["ann", "bob", "cy"] { scenarios.close(member) }
+
+    log_in(["ann", "bob", "cy"])
+    expect send("ann", "edit 1 hello") == "ok"
+    expect receive("bob") == ""
+    expect send("ann", "edit 1 @bob @cy") == "ok"
+    expect receive("bob") == "quiet mention edit hr 1 1 ann @bob @cy"
+    expect receive("cy") == ""
   })
 }

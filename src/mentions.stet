@@ -2,11 +2,19 @@
 import unicode
 import ./attention { Mention }
 import ./members { Members }
+import ./messages { Words }
 import ./names { Name }
 import ./teams { Teams }
 
+// An edit only mentions the names that it adds. Otherwise mending a typo would bring back someone
+// who had left the thread, and interrupt those who have joined a team since.
+pub fn names_added(replaced: Words?, words: Words) -> List<Name> {
+  earlier = Set.of(names_in(replaced else return names_in(words)))
+  names_in(words).filter(name => not earlier.has(name))
+}
+
 // Returns each name that follows an `@`, once, in the order that they first appear.
-pub fn names_in(text: Str) -> List<Name> {
+fn names_in(text: Str) -> List<Name> {
   var found = Set<Name>(), is_inside_word = false
   for (at, c) in unicode.char_indices(text) {
     // An `@` inside a word is part of an address, such as help@ops.example.

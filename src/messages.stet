@@ -19,7 +19,14 @@ fn is_words(text: Str) -> Bool {
     and not text.chars.any(c => c.is_unsafe_to_print())
 }
 
-pub data Message { room: Name, thread: MessageId, author: Name, sent_at: Moment, words: Words }
+pub data Message {
+  room: Name,
+  thread: MessageId,
+  author: Name,
+  sent_at: Moment,
+  words: Words,
+  is_edited: Bool = false,
+}
 
 data MessageIndexes { thread: store.Index<MessageId>, starts_thread_in: store.Index<Name> }
 
@@ -104,6 +111,29 @@ pub fn Messages.reply(
   })
 
   id
+}
+
+// Returns the words that were replaced.
+pub fn Messages.rewrite(
+  edit self,
+  rooms: Rooms,
+  editor: Name,
+  id: MessageId,
+  words: Words,
+) -> Words {
+  // Only its author edits a message, and only while they may read it.
+  claim succeeds
+    == ((old @rows).row(id) is some(row)
+      and row.author == editor
+      and rooms.is_open_to(editor, row.room))
+
+  // An edit can't move a message to another room.
+  claim if succeeds { @rows.row(id)?.room == (old @rows).row(id)?.room }
+
+  message = @get_for(rooms, editor, id) else fail Refusal.no_such_message
+  if message.author != editor { fail Refusal.not_yours }
+  @rows.put(id, Message { ..message, words, is_edited: true })
+  message.words
 }
 
 fn Messages.next_id(self) -> MessageId { MessageId(@rows.size() + 1) }

@@ -28,6 +28,7 @@ pub type Command =
   | remove_from_room(room: Name, person: Name)
   | post(room: Name, words: Words)
   | reply(to: MessageId, words: Words)
+  | edit_message(id: MessageId, words: Words)
   | follow(id: MessageId)
   | unfollow(id: MessageId)
 
@@ -61,6 +62,7 @@ pub fn parse(line: [u8]) -> Request {
     ["mentions", before] => :query(:mentions(parse_number(before)))
     ["post", room, ..] => :command(:post(parse_name(room), parse_words(text)))
     ["reply", id, ..] => :command(:reply(parse_id(id), parse_words(text)))
+    ["edit", id, ..] => :command(:edit_message(parse_id(id), parse_words(text)))
     ["follow", id] => :command(:follow(parse_id(id)))
     ["unfollow", id] => :command(:unfollow(parse_id(id)))
     else => fail Refusal.bad_request

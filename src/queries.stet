@@ -48,6 +48,6 @@ fn name_lines(kind: Str, names: [Name]) -> List<Text> {
 fn message_lines(state: State, reader: Name, ids: [MessageId]) -> List<Text> {
   ids.map(id => {
     message = state.messages.get_for(state.rooms, reader, id) else panic("its room was checked")
-    "message {describe(id, message)}"
+    "{if message.is_edited { "edited" } else { "message" }} {describe(id, message)}"
   })
 }
