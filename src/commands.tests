@@ -1,55 +1,4 @@
-// These tests send lines to a State, with no network and no disk.
-import ./helpers { without_times }
-import ./inboxes
-import ./queries
-
-type Office { state: State, cursors: Map<Name, inboxes.Cursor> = Map() }
-
-// Everyone signs in once the script has run.
-fn Office.new(script: [(Name, Str)]) -> Office {
-  var office = Office { state: State {} }
-  office.state.members.set_current(["ann", "bob", "cy", "dee"])
-  for (sender, line) in script { expect office.send(sender, line).starts_with("ok") }
-
-  for member in office.state.members.current() {
-    office.cursors[member] = office.state.inboxes.open(member)
-  }
-
-  office
-}
-
-// Returns what everyone has been sent since the last call, with their name before each line.
-fn Office.deliveries(edit self) -> List<Text> {
-  var lines = List<Text>()
-  for member in @cursors.keys() {
-    output = delivery.output_at(@state, @cursors[member], 100) else panic("nobody signs in again")
-    @cursors[member] = output.next
-    for line in without_times(output.text).lines() { lines.push("{member}: {line}") }
-  }
-
-  lines
-}
-
-// Sends a request that has to succeed, and returns what it causes to be delivered.
-fn Office.after(edit self, sender: Name, line: Str) -> List<Text> {
-  expect @send(sender, line).starts_with("ok")
-  @deliveries()
-}
-
-// Handles a request as talk.stet does. A refused request's draft is discarded.
-fn Office.send(edit self, sender: Name, line: Str) -> Text {
-  var draft = copy @state
-  reply = respond(edit draft, sender, line) catch reason { return "error {reason.name}" }
-  @state = draft
-  without_times(reply)
-}
-
-fn respond(edit state: State, sender: Name, line: Str) -> Text {
-  match protocol.parse(line) {
-    :query(query) => queries.run(state, sender, query)
-    :command(command) => run(edit state, sender, command, Moment.epoch())
-  }
-}
+import ./helpers { Office }
 
 // ## Rooms
 

@@ -1,0 +1,207 @@
+// Runs random requests through the real commands and through a plain model of the rules in NOTES.md
+// and README.md. They have to accept the same requests and send everyone the same lines.
+import random { Rng }
+import ./helpers { Office }
+import ./names { Name }
+
+const people: List<Text> = ["ann", "bob", "cy", "dee"]
+const team_names: List<Text> = ["eng", "web", "ops"]
+const room_names: List<Text> = ["lobby", "hr"]  // Only hr is private.
+
+data Post { room: Text, thread: Int, author: Text, names: List<Text> }
+
+// The model works out who follows a thread from all that has happened in it.
+type Happening = wrote | named | followed | unfollowed
+
+type Model {
+  seats: Set<(Text, Text)> = Set.of([("lobby", "ann"), ("hr", "ann")]),
+  entries: Set<(Text, Text)> = Set(),  // a team, and a person or team that's directly in it
+  posts: List<Post> = [],
+  history: List<(Int, Text, Happening)> = [],
+  highlights: List<(Int, Text)> = [],
+}
+
+fn Model.may_read(self, person: Text, room: Text) -> Bool {
+  room == "lobby" or @seats.has((room, person))
+}
+
+fn Model.contains(self, team: Text, entry: Text) -> Bool {
+  @entries.any(((outer, inner)) => outer == team and (inner == entry or @contains(inner, entry)))
+}
+
+// Returns "left", "following", "participant" or "".
+fn Model.standing(self, thread: Int, person: Text) -> Text {
+  events = @history.filter(event => event.0 == thread and event.1 == person).map(event => event.2)
+  choice = events.find_last_where(event => event is :followed | :unfollowed)
+    else return if events.is_empty() { "" } else { "participant" }
+  if events[choice] is :followed { return "following" }
+  if events[choice..].has(:named) { "participant" } else { "left" }
+}
+
+// Returns the level and the reason, or none to leave the person out.
+fn Model.attention(self, id: Int, added: [Text], person: Text) -> Text? {
+  post = @posts[id - 1]
+  if person == post.author or not @may_read(person, post.room) { return none }
+
+  was_highlighted = @highlights.has((id, person))
+  level = if was_highlighted { "quiet" } else { "highlight" }
+  if added.has(person) { return "{level} mention" }
+
+  standing = @standing(post.thread, person)
+  if standing == "left" { return none }
+  if added.first_where(name => @contains(name, person)) is some(team) {
+    return "{level} team:{team}"
+  }
+
+  if standing != "" { return "quiet {standing}" }
+  if was_highlighted { return "quiet earlier" }
+  if id == post.thread and @seats.has((post.room, person)) { "quiet room" } else { none }
+}
+
+fn words_with(names: [Text]) -> Text { "hi" + names.map(name => " @{name}").join("") }
+
+fn Model.send_out(edit self, id: Int, kind: Str, added: [Text]) -> List<Text> {
+  post = @posts[id - 1]
+  var lines = List<Text>()
+  for person in people {
+    attention = @attention(id, added, person) else continue
+    if attention.starts_with("highlight") { @highlights.push((id, person)) }
+    if added.has(person) { @history.push((post.thread, person, :named)) }
+    place = "{post.room} {post.thread} {id}"
+    lines.push("{person}: {attention} {kind} {place} {post.author} {words_with(post.names)}")
+  }
+
+  lines
+}
+
+type Step =
+  | post(room: Text, names: List<Text>)
+  | reply(id: Int, names: List<Text>)
+  | rewrite(id: Int, names: List<Text>)
+  | follow(id: Int)
+  | unfollow(id: Int)
+  | join(room: Text)
+  | invite(room: Text, person: Text)
+  | remove(room: Text, person: Text)
+  | team_add(team: Text, entry: Text)
+  | team_remove(team: Text, entry: Text)
+
+fn Step.line(self) -> Text {
+  match self {
+    :post(room, names) => "post {room} {words_with(names)}"
+    :reply(id, names) => "reply {id} {words_with(names)}"
+    :rewrite(id, names) => "edit {id} {words_with(names)}"
+    :follow(id) => "follow {id}"
+    :unfollow(id) => "unfollow {id}"
+    :join(room) => "join {room}"
+    :invite(room, person) => "invite {room} {person}"
+    :remove(room, person) => "remove {room} {person}"
+    :team_add(team, entry) => "team add {team} {entry}"
+    :team_remove(team, entry) => "team remove {team} {entry}"
+  }
+}
+
+fn Model.post_for(self, reader: Text, id: Int) -> Post? {
+  post = try @posts.get(id - 1)
+  if @may_read(reader, post.room) { post } else { none }
+}
+
+fn Model.write(edit self, post: Post) -> List<Text> {
+  @posts.push(post)
+  @history.push((post.thread, post.author, :wrote))
+  @send_out(@posts.size, "new", post.names)
+}
+
+// Returns what's delivered, or none if the step is refused. Ann created all of the teams.
+fn Model.run(edit self, sender: Text, step: Step) -> List<Text>? {
+  match step {
+    :post(room, names) => {
+      if not @seats.has((room, sender)) { return none }
+      return @write(Post { room, thread: @posts.size + 1, author: sender, names })
+    }
+    :reply(id, names) =>
+      return @write(Post { ..(try @post_for(sender, id)), author: sender, names })
+    :rewrite(id, names) => {
+      before = try @post_for(sender, id)
+      if before.author != sender { return none }
+      @posts[id - 1].names = names
+      return @send_out(id, "edit", names.filter(name => not before.names.has(name)))
+    }
+    :follow(id) => @history.push(((try @post_for(sender, id)).thread, sender, :followed))
+    :unfollow(id) => @history.push(((try @post_for(sender, id)).thread, sender, :unfollowed))
+    :join(room) => {
+      if not @may_read(sender, room) { return none }
+      @seats.add((room, sender))
+    }
+    :invite(room, person) => {
+      if not @seats.has((room, sender)) { return none }
+      @seats.add((room, person))
+    }
+    :remove(room, person) => {
+      if not @seats.has((room, sender)) or not @seats.swap_remove((room, person)) { return none }
+    }
+    :team_add(team, entry) => {
+      if sender != "ann" and not @contains(team, sender) { return none }
+      if entry == team or @contains(entry, team) { return none }
+      @entries.add((team, entry))
+    }
+    :team_remove(team, entry) => {
+      if sender != "ann" and not @contains(team, sender) { return none }
+      if not @entries.swap_remove((team, entry)) { return none }
+    }
+  }
+
+  some([])
+}
+
+fn pick(edit rng: Rng, choices: [Text]) -> Text { choices[rng.below(choices.size)] }
+
+// Steps mostly name the latest few messages, so that they build on each other.
+fn random_step(edit rng: Rng, message_count: Int) -> Step {
+  room = pick(edit rng, room_names)
+  id = max(message_count - rng.below(3), 1)
+  names = List.filled_by(rng.below(4), _ => pick(edit rng, people + team_names))
+  match rng.below(16) {
+    0 => :post(room, names)
+    1 | 2 => :reply(id, names)
+    3..=6 => :rewrite(id, names)
+    7 => :follow(id)
+    8 | 9 => :unfollow(id)
+    10 => :join(room)
+    11 => :invite(room, pick(edit rng, people))
+    12 => :remove(room, pick(edit rng, people))
+    13 | 14 => :team_add(pick(edit rng, team_names), pick(edit rng, people + team_names))
+    else => :team_remove(pick(edit rng, team_names), pick(edit rng, people + team_names))
+  }
+}
+
+test "the server agrees with a plain model" (seed: u64) {
+  var office = Office([
+    ("ann", "create lobby public"),
+    ("ann", "create hr private"),
+    ("ann", "team create eng"),
+    ("ann", "team create web"),
+    ("ann", "team create ops"),
+  ])
+  var model = Model {}, rng = random.new(seed)
+  for _ in 0..150 {
+    sender = pick(edit rng, people)
+    step = random_step(edit rng, model.posts.size)
+    expected = model.run(sender, step)
+    expect office.send(Name(sender), step.line()).starts_with("ok") == (expected is not none)
+    expect office.deliveries() == (expected else [])
+  }
+
+  for person in people {
+    readable = model.highlights.filter(
+      ((id, who)) => who == person and model.post_for(person, id) is not none
+    )
+    listing = office.send(Name(person), "mentions").lines()
+    expect listing[1..].map(line => line.split(' ').get(5)?.to_int())
+      == readable.reversed().first_items(50).map(((id, _)) => some(id))
+    for id in 1..=model.posts.size {
+      expect office.send(Name(person), "read {id}").starts_with("ok")
+        == (model.post_for(person, id) is not none)
+    }
+  }
+}
