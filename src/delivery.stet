@@ -1,14 +1,27 @@
 // Takes a message to the people concerned: first to their inboxes, and from there to their lines.
 import ./attention { Occasion }
-import ./inboxes { Cursor, Notice }
+import ./inboxes { Cursor, Inboxes, Notice }
 import ./lines
 import ./mentions
 import ./messages { MessageId, Words }
 import ./names { Name }
 import ./state { State }
 
+spec fn does_no_harm(state: State, person: Name, notice: Notice) -> Bool {
+  message = state.messages.row(notice.message) else return false
+  is_named = notice.attention is :highlight(:personal) | :quiet(:mentioned_again(:personal))
+  state.rooms.is_open_to(person, message.room)
+    and (is_named or state.follows.state_of(message.thread, person) is not some(:left))
+    and not (notice.attention is :highlight(_) and state.highlights.has(notice.message, person))
+}
+
 // Announces a message that has just been written, or edited if it has `replaced` words.
 pub fn announce(edit state: State, author: Name, id: MessageId, replaced: Words? = none) {
+  // The rules hold of the stored rooms, follows and highlights, and not just of the Occasion.
+  claim before Inboxes.push(_, person, notice) {
+    notice.message == id and does_no_harm(old state, person, notice)
+  }
+
   message = state.messages.get_for(state.rooms, author, id) else panic("the author just wrote it")
   room = state.rooms.get_for(author, message.room) else panic("the author just wrote in it")
   names = mentions.names_added(replaced, message.words)

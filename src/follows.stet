@@ -22,7 +22,7 @@ pub Follows is store.Tables
 
 pub fn Follows.new() -> Follows { Follows { rows: store.Table() } }
 
-spec fn Follows.state_of(self, thread: MessageId, person: Name) -> Follow? {
+pub spec fn Follows.state_of(self, thread: MessageId, person: Name) -> Follow? {
   @rows.row((thread, person))
 }
 
@@ -49,5 +49,7 @@ pub fn Follows.record(edit self, thread: MessageId, person: Name, event: Event) 
 }
 
 pub fn Follows.of_thread(self, thread: MessageId) -> Map<Name, Follow> {
+  claim every person: Name { result.get(person) == @state_of(thread, person) }
+
   Map.of(@rows.all().under(thread).to_list(), (((_, person), follow)) => (person, follow))
 }

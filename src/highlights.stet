@@ -24,6 +24,10 @@ pub Highlights is store.Tables
 
 pub fn Highlights.new() -> Highlights { Highlights { rows: store.Table(), counts: store.Table() } }
 
+pub spec fn Highlights.has(self, message: MessageId, person: Name) -> Bool {
+  @rows.row((message, person)) is not none
+}
+
 // Panics if the person has already been highlighted for this message.
 pub fn Highlights.add(edit self, message: MessageId, person: Name, mention: Mention) {
   number = (@counts.get(person) else 0) + 1
@@ -32,6 +36,8 @@ pub fn Highlights.add(edit self, message: MessageId, person: Name, mention: Ment
 }
 
 pub fn Highlights.people_for(self, message: MessageId) -> Set<Name> {
+  claim every person: Name { result.has(person) == @has(message, person) }
+
   Set.of(@rows.all().under(message).keys().map(((_, person)) => person))
 }
 

@@ -44,6 +44,8 @@ pub fn Messages.new() -> Messages { Messages { rows: store.Table() } }
 
 // ## Reading
 
+pub spec fn Messages.row(self, id: MessageId) -> Message? { @rows.row(id) }
+
 // To an outsider, a private room's message looks like one that doesn't exist.
 pub fn Messages.get_for(self, rooms: Rooms, reader: Name, id: MessageId) -> Message? {
   // **Privacy.** A message is given to exactly those who may read its room now.

@@ -24,5 +24,15 @@ pub State is store.Tables
 pub const database = saved_state.Database<State>.new()
 
 pub State is saved_state.Stored {
-  fn rules(_before: State, _after: State, edit _tx: saved_state.Tx) {}
+  // This runs after every change, and nothing is saved if a rule is broken.
+  fn rules(before: State, after: State, edit tx: saved_state.Tx) {
+    highlights_stay = after.highlights.rows.all_old_rows(before.highlights.rows, _ => false)
+    tx.guard_rule("a highlight is never forgotten", highlights_stay)
+
+    rooms_stay = after.rooms.rows.all_changes(
+      before.rooms.rows,
+      (_, was, now) => was is none or was?.visibility == now?.visibility,
+    )
+    tx.guard_rule("a room is never removed, made public or made private", rooms_stay)
+  }
 }

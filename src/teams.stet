@@ -26,13 +26,40 @@ pub fn Teams.new() -> Teams { Teams { rows: store.Table() } }
 
 pub fn Teams.get(self, name: Name) -> Team { @rows.get(name) else fail Refusal.no_such_team }
 
+spec fn Teams.nests(self, outer: Name, inner: Name) -> Bool {
+  @rows.row(outer) is some(team) and team.teams.has(inner)
+}
+
+spec fn Teams.is_covered(self, found: Map<Name, Name>, name: Name) -> Bool {
+  found.has(name) or @rows.row(name) is none
+}
+
 // Returns these teams and all that are nested in them, each with the first of `names` that has it.
 // Each team is visited once, however many ways lead to it.
 fn Teams.with_nested(self, names: [Name]) -> Map<Name, Name> {
+  // No nested team is missed, however deep it is.
+  claim every name in names { @is_covered(result, name) }
+  claim every outer: Name, inner: Name {
+    if result.has(outer) and @nests(outer, inner) { @is_covered(result, inner) }
+  }
+
   var found = Map<Name, Name>()
-  for outermost in names {
+  for done, outermost in names {
+    invariant every name in names[..done] { @is_covered(found, name) }
+    invariant every outer: Name, inner: Name {
+      if found.has(outer) and @nests(outer, inner) { @is_covered(found, inner) }
+    }
+
     var pending: List<Name> = [outermost]
     while pending.pop() is some(name) {
+      invariant every earlier in names[..done] { @is_covered(found, earlier) }
+      invariant @is_covered(found, outermost) or pending.has(outermost)
+      invariant every outer: Name, inner: Name {
+        if found.has(outer) and @nests(outer, inner) {
+          @is_covered(found, inner) or pending.has(inner)
+        }
+      }
+
       if found.has(name) { continue }
       team = @rows.get(name) else continue
       found[name] = outermost
