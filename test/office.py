@@ -1,0 +1,126 @@
+#!/usr/bin/env python3
+"""Runs the built server with the most members, the deepest teams and the longest messages."""
+import os
+import resource
+import socket
+import subprocess
+import time
+
+MEMBERS = [f"m{i}" for i in range(1000)]
+PORT = int(os.environ["PORT"])
+
+
+def token(member):
+    return f"the-secret-token-of-{member}"
+
+
+def start_server():
+    tokens = ",".join(f"{member}:{token(member)}" for member in MEMBERS)
+    server = subprocess.Popen(
+        [os.environ["PROGRAM"], "--listen", f"127.0.0.1:{PORT}"],
+        env={**os.environ, "TOKENS": tokens},
+        stdout=subprocess.PIPE,
+    )
+    assert server.stdout.readline().startswith(b"listening on")
+    return server
+
+
+class Client:
+    def __init__(self, member):
+        self.socket = socket.create_connection(("127.0.0.1", PORT), timeout=60)
+        self.lines = self.socket.makefile(encoding="utf-8")
+        self.expect(f"login {token(member)}", f"ok {member}")
+
+    def send(self, line):
+        self.socket.sendall(f"{line}\n".encode())
+
+    def receive(self):
+        return self.lines.readline().rstrip("\n")
+
+    def expect(self, line, reply):
+        self.send(line)
+        received = self.receive()
+        assert received == reply, (line[:80], received[:80])
+
+    def expect_notice(self, start, words):
+        received = self.receive()
+        assert received.startswith(start) and received.endswith(words), received[:80]
+
+
+def nest_teams(clients):
+    """Makes a chain of 1,000 teams, in which t0 has every other, and each has one member."""
+    for i in range(1000):
+        clients[i].expect(f"team create t{i}", "ok")
+        clients[i].expect(f"team add t{i} m{i}", "ok")
+    for i in range(999):
+        clients[i].expect(f"team add t{i} t{i + 1}", "ok")
+    clients[0].expect("team create more", "error too_many")
+    clients[999].expect("team add t999 t0", "error cycle")
+
+
+def mention_everyone(clients):
+    """Half of the office is in a private room, whose message mentions 680 overlapping teams."""
+    author, insiders, outsiders = clients[0], clients[1:500], clients[500:]
+    author.expect("create board private", "ok")
+    for member in MEMBERS[1:500]:
+        author.expect(f"invite board {member}", "ok")
+
+    words = " ".join(f"@t{i}" for i in range(680)).ljust(4000, "!")
+    author.expect(f"post board {words}", "ok 1")
+    author.expect("edit 1 nobody", "ok")
+    author.expect(f"edit 1 {words}", "ok")
+    for client in insiders:
+        client.expect_notice("highlight team:t0 new board 1 1 ", "")
+        client.expect_notice("quiet earlier edit board 1 1 ", "")
+        client.expect_notice("quiet team:t0 edit board 1 1 ", words)
+    for client in outsiders:
+        client.expect("read 1", "error no_such_message")
+
+
+def post_at_once(clients, writer_count):
+    """Everyone is in one room, and gets each of the others' messages once and in order."""
+    clients[0].expect("create lobby public", "ok")
+    for client in clients:
+        client.expect("join lobby", "ok")
+    for client in clients[:writer_count]:
+        client.send("post lobby hello")
+
+    all_ids = list(range(2, 2 + writer_count))
+    for client in clients:
+        lines = [client.receive().split() for _ in all_ids]
+        own = [int(line[1]) for line in lines if line[0] == "ok"]
+        heard = [int(line[5]) for line in lines if line[:2] == ["quiet", "room"]]
+        assert heard == [id for id in all_ids if id not in own]
+
+
+def timed(step, *arguments):
+    began = time.monotonic()
+    step(*arguments)
+    print(f"{step.__name__}: {time.monotonic() - began:.1f} s", flush=True)
+
+
+def main():
+    _, most_files = resource.getrlimit(resource.RLIMIT_NOFILE)
+    resource.setrlimit(resource.RLIMIT_NOFILE, (min(most_files, 8192), most_files))
+    server = start_server()
+    try:
+        clients = [Client(member) for member in MEMBERS]
+        timed(nest_teams, clients)
+        timed(mention_everyone, clients)
+        timed(post_at_once, clients, 100)
+
+        server.kill()
+        server.wait()
+        server = start_server()
+        reader = Client("m499")
+        reader.expect("mentions", "ok 1")
+        reader.expect_notice("past 1 team:t0 board 1 1 ", "!")
+
+        server.terminate()
+        assert reader.receive() == "bye shutdown"
+        assert server.wait(timeout=20) == 0
+    finally:
+        server.kill()
+
+
+main()
