@@ -45,11 +45,6 @@ fn Teams.with_nested(self, names: [Name]) -> Map<Name, Name> {
 
   var found = Map<Name, Name>()
   for done, outermost in names {
-    invariant every name in names[..done] { @is_covered(found, name) }
-    invariant every outer: Name, inner: Name {
-      if found.has(outer) and @nests(outer, inner) { @is_covered(found, inner) }
-    }
-
     var pending: List<Name> = [outermost]
     while pending.pop() is some(name) {
       invariant every earlier in names[..done] { @is_covered(found, earlier) }
