@@ -20,7 +20,7 @@ Connect with any line-based client, such as `nc 127.0.0.1 9000`. Here Bob has si
 
 Bob isn't in the room, so he gets nothing until the edit names him:
 
-    highlight mention edit lobby 1 1 2027-01-06T09:30:00Z ann Can you review this, @bob?
+    highlight mention edit lobby 1 1 2027-01-06T09:30:00.250Z ann Can you review this, @bob?
 
 There's no encryption, so beyond one machine, run it over a VPN or a TLS tunnel. Members are trusted not to flood it: nothing limits their pace, and messages are kept forever.
 

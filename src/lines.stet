@@ -6,7 +6,7 @@ import ./messages { Message, MessageId }
 
 // The words come last, since they may have spaces.
 pub fn describe(id: MessageId, message: Message) -> Text {
-  sent_at = time.format(Moment.from_seconds(message.sent_at.seconds()))
+  sent_at = time.format(message.sent_at)
   "{message.room} {Int(message.thread)} {Int(id)} {sent_at} {message.author} {message.words}"
 }
 
