@@ -4,12 +4,22 @@ import ./delivery
 import ./follows { Event }
 import ./messages { MessageId }
 import ./names { Name }
+import ./promises { outsiders_move_nobody, places_follow_requests }
 import ./protocol { Command }
 import ./refusal { Refusal }
 import ./state { State }
 
 // Returns the reply.
 pub fn run(edit state: State, sender: Name, command: Command, now: Moment) -> Text {
+  spec before = old state
+
+  claim if succeeds {
+    every person: Name, room: Name {
+      places_follow_requests(before, state, sender, command, person, room)
+        and outsiders_move_nobody(before, state, sender, person, room)
+    }
+  }
+
   match command {
     :create_team(team) => state.teams.create(state.members, sender, team)
     :delete_team(team) => state.teams.delete(sender, team)

@@ -33,6 +33,10 @@ pub spec fn Rooms.is_open_to(self, person: Name, name: Name) -> Bool {
   @rows.row(name) is some(room) and (room.visibility is :public or room.members.has(person))
 }
 
+pub spec fn Rooms.has_in(self, person: Name, name: Name) -> Bool {
+  @rows.row(name) is some(room) and room.members.has(person)
+}
+
 // To an outsider, a private room looks like one that doesn't exist.
 pub fn Rooms.get_for(self, reader: Name, name: Name) -> Room? {
   claim (result is not none) == @is_open_to(reader, name)
@@ -65,9 +69,25 @@ pub fn Rooms.get_for_member(self, person: Name, name: Name) -> Room fails Refusa
 
 // ## Changing
 
+// Whether everyone has the place that they had in every room, apart from `person` in `name`, and
+// each room that there was is as public or private as it was.
+spec fn Rooms.only_moved(self, before: Rooms, person: Name, name: Name) -> Bool {
+  @rows.differs_only_at(before.rows, name)
+    and (before.rows.row(name) is none
+      or @rows.row(name)?.visibility == before.rows.row(name)?.visibility)
+    and every other: Name {
+      other == person or @has_in(other, name) == before.has_in(other, name)
+    }
+}
+
 pub fn Rooms.create(edit self, creator: Name, name: Name, visibility: Visibility) {
   // Nobody gets into a room by creating it again.
   claim if (old @rows).row(name) is not none { fails }
+
+  claim @only_moved(old self, creator, name)
+  claim if succeeds {
+    @has_in(creator, name) and @rows.row(name)?.visibility == some(visibility)
+  }
 
   if @rows.has(name) { fail Refusal.name_taken }
   if @rows.size() >= max_rooms
@@ -82,6 +102,9 @@ pub fn Rooms.join(edit self, person: Name, name: Name) {
   // Nobody lets themselves into a private room.
   claim succeeds == (old self).is_open_to(person, name)
 
+  claim @only_moved(old self, person, name)
+  claim if succeeds { @has_in(person, name) }
+
   var room = @get_for(person, name) else fail Refusal.no_such_room
   room.members.add(person)
   @rows.put(name, room)
@@ -89,7 +112,8 @@ pub fn Rooms.join(edit self, person: Name, name: Name) {
 
 pub fn Rooms.invite(edit self, host: Name, name: Name, guest: Name) {
   claim succeeds == ((old @rows).row(name) is some(room) and room.members.has(host))
-  claim if succeeds { @is_open_to(guest, name) }
+  claim @only_moved(old self, guest, name)
+  claim if succeeds { @has_in(guest, name) and @is_open_to(guest, name) }
 
   var room = @get_for_member(host, name)
   room.members.add(guest)
@@ -98,6 +122,10 @@ pub fn Rooms.invite(edit self, host: Name, name: Name, guest: Name) {
 
 // To leave a room, a member removes themselves.
 pub fn Rooms.remove(edit self, remover: Name, name: Name, person: Name) {
+  // Only someone in a room removes a person from it.
+  claim succeeds == ((old self).has_in(remover, name) and (old self).has_in(person, name))
+
+  claim @only_moved(old self, person, name)
   claim if succeeds {
     @rows.row(name) is some(room) and not room.members.has(person)
   }
