@@ -1,5 +1,7 @@
 // Teams of people and of other teams. A team only decides whom a mention reaches, and never gives
 // access to a room.
+part proofs/teams
+
 import server/store
 import ./members { Members }
 import ./names { Name }
@@ -30,6 +32,32 @@ spec fn Teams.nests(self, outer: Name, inner: Name) -> Bool {
   @rows.row(outer) is some(team) and team.teams.has(inner)
 }
 
+// Whether `inner` is `outer`, or is nested in it no more than `depth` teams down.
+spec fn Teams.nests_within(self, outer: Name, inner: Name, depth: Int) -> Bool {
+  decreases depth
+
+  if inner == outer { return true }
+  depth > 0 and any parent: Name {
+    @nests(parent, inner) and @nests_within(outer, parent, depth - 1)
+  }
+}
+
+// A spec's number has no limit, where `any depth: Int` would stop at 64 bits.
+spec data Depth { levels: Int }
+
+spec fn Teams.encloses(self, outer: Name, inner: Name) -> Bool {
+  any depth: Depth { @nests_within(outer, inner, depth.levels) }
+}
+
+spec fn Teams.lists(self, team: Name, person: Name) -> Bool {
+  @rows.row(team) is some(row) and row.people.has(person)
+}
+
+// Whether the person is in this team, or in one that's nested in it at any depth.
+pub spec fn Teams.has_in(self, person: Name, team: Name) -> Bool {
+  any inner: Name { @encloses(team, inner) and @lists(inner, person) }
+}
+
 spec fn Teams.is_covered(self, found: Map<Name, Name>, name: Name) -> Bool {
   found.has(name) or @rows.row(name) is none
 }
@@ -43,9 +71,13 @@ fn Teams.with_nested(self, names: [Name]) -> Map<Name, Name> {
     if result.has(outer) and @nests(outer, inner) { @is_covered(result, inner) }
   }
 
+  // None is added, and each is given with a name that really encloses it.
+  claim every team, outermost in result { names.has(outermost) and @encloses(outermost, team) }
+
   var found = Map<Name, Name>()
   for done, outermost in names {
     var pending: List<Name> = [outermost]
+    proof encloses_itself(self, outermost)
     while pending.pop() is some(name) {
       invariant every earlier in names[..done] { @is_covered(found, earlier) }
       invariant @is_covered(found, outermost) or pending.has(outermost)
@@ -55,9 +87,13 @@ fn Teams.with_nested(self, names: [Name]) -> Map<Name, Name> {
         }
       }
 
+      invariant every team, first in found { names.has(first) and @encloses(first, team) }
+      invariant every team in pending { @encloses(outermost, team) }
+
       if found.has(name) { continue }
       team = @rows.get(name) else continue
       found[name] = outermost
+      proof encloses_nested(self, outermost, name)
       pending.append(team.teams.keys())
     }
   }
@@ -68,10 +104,39 @@ fn Teams.with_nested(self, names: [Name]) -> Map<Name, Name> {
 // Returns everyone in these teams at any depth, each with the first of `names` that has them.
 // A name that isn't a team's has nobody in it.
 pub fn Teams.people_in(self, names: [Name]) -> Map<Name, Name> {
+  // Nobody is missed and nobody is added.
+  claim every team in names {
+    every person: Name {
+      if @has_in(person, team) { result.has(person) }
+    }
+  }
+
+  claim every person, team in result { names.has(team) and @has_in(person, team) }
+
+  found = @with_nested(names)
+  prove every team in names {
+    every inner: Name {
+      if @encloses(team, inner) { @is_covered(found, inner) }
+    }
+  } by {
+    covers_enclosed(self, found, team)
+  }
+
   var people = Map<Name, Name>()
-  for name, outermost in @with_nested(names) {
+  for name, outermost in found {
+    invariant every team: Name, person: Name {
+      if found.has(team) and not _rest.has(team) and @lists(team, person) { people.has(person) }
+    }
+
+    spec earlier = people
     team = @rows.get(name) else panic("with_nested only returns teams")
     for person in team.people {
+      invariant every other: Name {
+        if earlier.has(other) or (team.people.has(other) and not _rest.has(other)) {
+          people.has(other)
+        }
+      }
+
       if not people.has(person) { people[person] = outermost }
     }
   }
