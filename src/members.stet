@@ -24,9 +24,25 @@ pub fn Members.set_current(edit self, names: [Name]) {
   }
 }
 
-pub fn Members.is_current(self, name: Name) -> Bool { @rows.get(name)?.is_current == true }
+pub spec fn Members.has(self, name: Name) -> Bool {
+  @rows.row(name) is some(member) and member.is_current
+}
+
+pub fn Members.is_current(self, name: Name) -> Bool {
+  claim result == @has(name)
+
+  @rows.get(name)?.is_current == true
+}
 
 pub fn Members.was_ever(self, name: Name) -> Bool { @rows.has(name) }
 
 // Returns the names in alphabetical order.
-pub fn Members.current(self) -> List<Name> { @rows.all().keys().filter(name => @is_current(name)) }
+pub fn Members.current(self) -> List<Name> {
+  // It has each current member once, and nobody else.
+  claim every name: Name { result.has(name) == @has(name) }
+  claim every j in 0..result.size {
+    every i in 0..j { result[i] != result[j] }
+  }
+
+  @rows.all().keys().filter(name => @is_current(name))
+}

@@ -9,6 +9,12 @@ import ./teams { Teams }
 // An edit only mentions the names that it adds. Otherwise mending a typo would bring back someone
 // who had left the thread, and interrupt those who have joined a team since.
 pub fn names_added(replaced: Words?, words: Words) -> List<Name> {
+  claim every name: Name {
+    result.has(name)
+      == (names_in(words).has(name)
+        and not (replaced is some(before) and names_in(before).has(name)))
+  }
+
   earlier = Set.of(names_in(replaced else return names_in(words)))
   names_in(words).filter(name => not earlier.has(name))
 }
@@ -40,6 +46,22 @@ fn trim_punctuation(word: Str) -> Str { unicode.split_suffix_where(word, c => c 
 
 // Returns the people whom these names reach, and how.
 pub fn resolve(names: [Name], members: Members, teams: Teams) -> Map<Name, Mention> {
+  // A mention is personal exactly if it has the member's own name.
+  claim every person: Name {
+    (result.get(person) is some(:personal)) == (names.has(person) and members.has(person))
+  }
+
+  // Everyone in a team that's named is reached, and a team that's given as the reason has them.
+  claim every team in names {
+    every person: Name {
+      if teams.has_in(person, team) { result.has(person) }
+    }
+  }
+
+  claim every person, mention in result {
+    if mention is :team(team) { names.has(team) and teams.has_in(person, team) }
+  }
+
   var reached = Map<Name, Mention>()
   for person, team in teams.people_in(names) { reached[person] = :team(team) }
 
