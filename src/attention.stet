@@ -17,6 +17,14 @@ pub type Reason =
 
 pub type Attention = highlight(Mention) | quiet(Reason)
 
+// The mention that's given as the reason, if one is.
+pub spec fn Attention.mention(self) -> Mention? {
+  match self {
+    :highlight(mention) | :quiet(:mentioned_again(mention)) => mention
+    :quiet(:earlier | :following | :participant | :room) => none
+  }
+}
+
 // All that the decision depends on, as it is just before the message goes out.
 pub data Occasion {
   author: Name,
@@ -54,6 +62,18 @@ pub fn Occasion.attention_for(self, person: Name) -> Attention? {
     or (@starts_thread and @room.members.has(person))
 
   claim (result is not none) == (is_reachable and is_concerned)
+
+  // The reason that's given is true, and it's the mention if there is one.
+  claim if result is some(attention) { attention.mention() == @mentions.get(person) }
+  claim if result is some(:quiet(:following)) { @follows.get(person) is some(:chosen) }
+  claim if result is some(:quiet(:participant)) { @follows.get(person) is some(:automatic) }
+  claim if result is some(:quiet(:earlier)) {
+    @highlighted.has(person) and not @follows.has(person)
+  }
+
+  claim if result is some(:quiet(:room)) {
+    not @highlighted.has(person) and not @follows.has(person)
+  }
 
   if person == @author or not @room.may_read(person) { return none }
 

@@ -5,6 +5,7 @@ import ./lines
 import ./mentions
 import ./messages { MessageId, Words }
 import ./names { Name }
+import ./news { News }
 import ./state { State }
 
 spec fn does_no_harm(state: State, person: Name, notice: Notice) -> Bool {
@@ -15,12 +16,27 @@ spec fn does_no_harm(state: State, person: Name, notice: Notice) -> Bool {
     and not (notice.attention is :highlight(_) and state.highlights.has(notice.message, person))
 }
 
+pub spec fn news_of(state: State, author: Name, id: MessageId, replaced: Words?) -> News? {
+  message = state.messages.row(id) else return none
+  News { id, room: message.room, thread: message.thread, author, words: message.words, replaced }
+}
+
 // Announces a message that has just been written, or edited if it has `replaced` words.
 pub fn announce(edit state: State, author: Name, id: MessageId, replaced: Words? = none) {
   // The rules hold of the stored rooms, follows and highlights, and not just of the Occasion.
   claim before Inboxes.push(_, person, notice) {
     notice.message == id and does_no_harm(old state, person, notice)
   }
+
+  spec before = old state
+
+  // Everyone gets what they're due and no more, in their inbox, their highlights and their follows.
+  claim news_of(before, author, id, replaced) is some(news)
+    and (every person: Name { news.is_queued(before, state, person) })
+    and (every person: Name, other: MessageId { news.is_recorded(before, state, person, other) })
+    and (every person: Name, thread: MessageId {
+      state.follows.state_of(thread, person) == news.follow_after(before, person, thread)
+    })
 
   message = state.messages.get_for(state.rooms, author, id) else panic("the author just wrote it")
   room = state.rooms.get_for(author, message.room) else panic("the author just wrote in it")
@@ -34,8 +50,58 @@ pub fn announce(edit state: State, author: Name, id: MessageId, replaced: Words?
     follows: state.follows.of_thread(message.thread),
   }
 
-  for person in state.members.current() {
+  spec news = News {
+    id,
+    room: message.room,
+    thread: message.thread,
+    author,
+    words: message.words,
+    replaced,
+  }
+
+  prove every person: Name {
+    if before.members.has(person) {
+      occasion.mentions.has(person) == news.mentions(before, person)
+    }
+  }
+
+  prove every person: Name {
+    if before.members.has(person) and occasion.mentions.get(person) is some(mention) {
+      news.mentions_as(before, person, mention)
+    }
+  }
+
+  people = state.members.current()
+  for done, person in people {
+    invariant every other: Name { state.inboxes.has(other) == before.inboxes.has(other) }
+    invariant every other: Name {
+      if people[..done].has(other) {
+        news.is_queued(before, state, other)
+      } else {
+        state.inboxes.count_for(other) == before.inboxes.count_for(other)
+      }
+    }
+
+    invariant every other: Name, any_id: MessageId {
+      if people[..done].has(other) {
+        news.is_recorded(before, state, other, any_id)
+      } else {
+        state.highlights.has(any_id, other) == before.highlights.has(any_id, other)
+      }
+    }
+
+    invariant every other: Name, thread: MessageId {
+      state.follows.state_of(thread, other)
+        == if people[..done].has(other) {
+          news.follow_after(before, other, thread)
+        } else {
+          before.follows.state_of(thread, other)
+        }
+    }
+
+    prove not people[..done].has(person) and before.members.has(person)
     attention = occasion.attention_for(person) else continue
+    prove news.is_due_to(before, person) and news.calls_for(before, person, attention)
     if attention is :highlight(mention) { state.highlights.add(id, person, mention) }
     if occasion.mentions.get(person) is some(:personal) {
       state.follows.record(message.thread, person, :was_named_personally)

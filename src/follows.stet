@@ -40,9 +40,10 @@ pub fn Follows.record(edit self, thread: MessageId, person: Name, event: Event) 
     @state_of(thread, person) == if before is none { some(Follow.automatic) } else { before }
   }
 
-  // Being named personally brings anyone in, even someone who left.
+  // Being named personally brings anyone in, even someone who left, and keeps a choice to follow.
   claim if event is :was_named_personally {
-    @state_of(thread, person) is some(:automatic | :chosen)
+    @state_of(thread, person)
+      == some(if before is some(:chosen) { Follow.chosen } else { Follow.automatic })
   }
 
   @rows.put((thread, person), after_event(@rows.get((thread, person)), event))

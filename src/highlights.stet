@@ -30,6 +30,9 @@ pub spec fn Highlights.has(self, message: MessageId, person: Name) -> Bool {
 
 // Panics if the person has already been highlighted for this message.
 pub fn Highlights.add(edit self, message: MessageId, person: Name, mention: Mention) {
+  claim @rows.differs_only_at(old @rows, (message, person))
+  claim @rows.row((message, person))?.mention == some(mention)
+
   number = (@counts.get(person) else 0) + 1
   @counts.put(person, number)
   @rows.insert((message, person), Highlight { number, mention })

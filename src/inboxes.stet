@@ -22,6 +22,20 @@ pub Inboxes is store.Tables
 
 pub fn Inboxes.new() -> Inboxes { Inboxes {} }
 
+// Whether the member has signed in since the server started.
+pub spec fn Inboxes.has(self, member: Name) -> Bool { @inboxes.row(member) is not none }
+
+// How many notices have ever been added to the member's inbox.
+pub spec fn Inboxes.count_for(self, member: Name) -> Int {
+  @inboxes.row(member)?.notice_count else 0
+}
+
+// The notice that the member's inbox has gained since `before`, or the first of them.
+pub spec fn Inboxes.added_since(self, before: Inboxes, member: Name) -> Notice? {
+  position = before.inboxes.row(member)?.notice_count else 0
+  if @count_for(member) > position { @notices.row((member, position)) } else { none }
+}
+
 // One connection's place in its member's inbox.
 pub type Cursor { pub readonly member: Name, login: Int, position: Int }
 
@@ -34,6 +48,23 @@ pub fn Inboxes.open(edit self, member: Name) -> Cursor {
 }
 
 pub fn Inboxes.push(edit self, member: Name, notice: Notice) {
+  spec before = old self
+
+  // The notice goes at the end of this member's inbox, if they have one, and in nobody else's.
+  claim if before.has(member) { @added_since(before, member) == some(notice) }
+  claim every other: Name {
+    @has(other) == before.has(other)
+      and @count_for(other)
+        == before.count_for(other) + if other == member and @has(member) { 1 } else { 0 }
+  }
+
+  // The only one that's dropped to make room is the oldest of a full inbox.
+  claim every other: Name, position: Int {
+    if other != member or @count_for(member) - max_backlog <= position < before.count_for(member) {
+      @notices.row((other, position)) == before.notices.row((other, position))
+    }
+  }
+
   var inbox = @inboxes.get(member) else return  // They haven't signed in since the server started.
   @notices.insert((member, inbox.notice_count), notice)
   @notices.remove((member, inbox.notice_count - max_backlog))

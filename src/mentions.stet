@@ -6,14 +6,15 @@ import ./messages { Words }
 import ./names { Name }
 import ./teams { Teams }
 
+// Whether these words have `@name`, and any that they replace didn't.
+pub spec fn adds(replaced: Words?, words: Words, name: Name) -> Bool {
+  names_in(words).has(name) and not (replaced is some(before) and names_in(before).has(name))
+}
+
 // An edit only mentions the names that it adds. Otherwise mending a typo would bring back someone
 // who had left the thread, and interrupt those who have joined a team since.
 pub fn names_added(replaced: Words?, words: Words) -> List<Name> {
-  claim every name: Name {
-    result.has(name)
-      == (names_in(words).has(name)
-        and not (replaced is some(before) and names_in(before).has(name)))
-  }
+  claim every name: Name { result.has(name) == adds(replaced, words, name) }
 
   earlier = Set.of(names_in(replaced else return names_in(words)))
   names_in(words).filter(name => not earlier.has(name))

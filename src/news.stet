@@ -1,0 +1,96 @@
+// Says, in terms of the stored data, what each person is due when a message is written or edited.
+// This is README.md's table, and `delivery.announce` is proved to follow it. None of it runs.
+import ./attention { Attention, Mention }
+import ./follows { Follow }
+import ./mentions
+import ./messages { MessageId, Words }
+import ./names { Name }
+import ./state { State }
+
+// A new message, or an edit if it has `replaced` words.
+pub data News {
+  id: MessageId,
+  room: Name,
+  thread: MessageId,
+  author: Name,
+  words: Words,
+  replaced: Words?,
+}
+
+pub spec fn News.names(self, name: Name) -> Bool { mentions.adds(@replaced, @words, name) }
+
+pub spec fn News.mentions(self, state: State, person: Name) -> Bool {
+  @names(person) or any team: Name { @names(team) and state.teams.has_in(person, team) }
+}
+
+// Whether the person really is mentioned in this way. Their own name comes before any team's.
+pub spec fn News.mentions_as(self, state: State, person: Name, mention: Mention) -> Bool {
+  match mention {
+    :personal => @names(person)
+    :team(team) => not @names(person) and @names(team) and state.teams.has_in(person, team)
+  }
+}
+
+pub spec fn News.may_reach(self, state: State, person: Name) -> Bool {
+  state.members.has(person)
+    and person != @author
+    and state.rooms.is_open_to(person, @room)
+    and (@names(person) or state.follows.state_of(@thread, person) is not some(:left))
+}
+
+pub spec fn News.is_due_to(self, state: State, person: Name) -> Bool {
+  @may_reach(state, person)
+    and (@mentions(state, person)
+      or state.follows.state_of(@thread, person) is not none
+      or state.highlights.has(@id, person)
+      or (@id == @thread and state.rooms.has_in(person, @room)))
+}
+
+// Whether this is the level and the reason for someone to whom the message is due.
+pub spec fn News.calls_for(self, state: State, person: Name, attention: Attention) -> Bool {
+  follow = state.follows.state_of(@thread, person)
+  was_highlighted = state.highlights.has(@id, person)
+  is_mentioned = @mentions(state, person)
+  match attention {
+    :highlight(mention) => @mentions_as(state, person, mention) and not was_highlighted
+    :quiet(:mentioned_again(mention)) => @mentions_as(state, person, mention) and was_highlighted
+    :quiet(:following) => not is_mentioned and follow is some(:chosen)
+    :quiet(:participant) => not is_mentioned and follow is some(:automatic)
+    :quiet(:earlier) => not is_mentioned and follow is none and was_highlighted
+    :quiet(:room) => not is_mentioned and follow is none and not was_highlighted
+  }
+}
+
+// ## What an announcement leaves behind
+
+// The person's inbox has gained the one right notice if they're due one, and otherwise nothing.
+pub spec fn News.is_queued(self, before: State, after: State, person: Name) -> Bool {
+  gained = after.inboxes.count_for(person) - before.inboxes.count_for(person)
+  if not @is_due_to(before, person) or not before.inboxes.has(person) { return gained == 0 }
+
+  notice = after.inboxes.added_since(before.inboxes, person) else return false
+  gained == 1
+    and notice.message == @id
+    and notice.is_edit == (@replaced is not none)
+    and @calls_for(before, person, notice.attention)
+}
+
+// The person is on record as highlighted for message `id` if they were, or if this mentions them.
+pub spec fn News.is_recorded(
+  self,
+  before: State,
+  after: State,
+  person: Name,
+  id: MessageId,
+) -> Bool {
+  after.highlights.has(id, person)
+    == (before.highlights.has(id, person)
+      or (id == @id and @may_reach(before, person) and @mentions(before, person)))
+}
+
+// Being named brings someone into the thread, and keeps a choice to follow it.
+pub spec fn News.follow_after(self, before: State, person: Name, thread: MessageId) -> Follow? {
+  follow = before.follows.state_of(thread, person)
+  is_brought_in = thread == @thread and @names(person) and @may_reach(before, person)
+  if is_brought_in and follow is not some(:chosen) { some(:automatic) } else { follow }
+}
