@@ -4,7 +4,7 @@ import ./delivery
 import ./follows { Event }
 import ./messages { MessageId }
 import ./names { Name }
-import ./promises { outsiders_move_nobody, places_follow_requests }
+import ./promises
 import ./protocol { Command }
 import ./refusal { Refusal }
 import ./state { State }
@@ -12,12 +12,21 @@ import ./state { State }
 // Returns the reply.
 pub fn run(edit state: State, sender: Name, command: Command, now: Moment) -> Text {
   spec before = old state
+  spec news = promises.news_in(before, sender, command)
 
   claim if succeeds {
     every person: Name, room: Name {
-      places_follow_requests(before, state, sender, command, person, room)
-        and outsiders_move_nobody(before, state, sender, person, room)
+      promises.places_follow_requests(before, state, sender, command, person, room)
+        and promises.outsiders_move_nobody(before, state, sender, person, room)
     }
+  }
+
+  claim if succeeds {
+    every id: MessageId { promises.saves_only_the_news(before, state, news, id) }
+  }
+
+  claim if succeeds {
+    every person: Name { promises.queues_what_is_due(before, state, news, person) }
   }
 
   match command {
@@ -53,6 +62,19 @@ pub fn run(edit state: State, sender: Name, command: Command, now: Moment) -> Te
 }
 
 fn publish(edit state: State, author: Name, id: MessageId) -> Text {
+  spec before = old state
+
+  claim if succeeds {
+    delivery.news_of(before, author, id, none) is some(news) and news.is_announced(before, state)
+  }
+
+  claim identical(state, State {
+    ..before,
+    follows: state.follows,
+    highlights: state.highlights,
+    inboxes: state.inboxes,
+  })
+
   record_event(edit state, author, id, :wrote)
   delivery.announce(edit state, author, id)
   "ok {Int(id)}"

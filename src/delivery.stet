@@ -31,12 +31,17 @@ pub fn announce(edit state: State, author: Name, id: MessageId, replaced: Words?
   spec before = old state
 
   // Everyone gets what they're due and no more, in their inbox, their highlights and their follows.
-  claim news_of(before, author, id, replaced) is some(news)
-    and (every person: Name { news.is_queued(before, state, person) })
-    and (every person: Name, other: MessageId { news.is_recorded(before, state, person, other) })
-    and (every person: Name, thread: MessageId {
-      state.follows.state_of(thread, person) == news.follow_after(before, person, thread)
-    })
+  claim news_of(before, author, id, replaced) is some(news) and news.is_announced(before, state)
+  claim every thread: MessageId {
+    state.follows.state_of(thread, author) == before.follows.state_of(thread, author)
+  }
+
+  claim identical(state, State {
+    ..before,
+    follows: state.follows,
+    highlights: state.highlights,
+    inboxes: state.inboxes,
+  })
 
   message = state.messages.get_for(state.rooms, author, id) else panic("the author just wrote it")
   room = state.rooms.get_for(author, message.room) else panic("the author just wrote in it")
@@ -61,13 +66,13 @@ pub fn announce(edit state: State, author: Name, id: MessageId, replaced: Words?
 
   prove every person: Name {
     if before.members.has(person) {
-      occasion.mentions.has(person) == news.mentions(before, person)
+      occasion.mentions.has(person) == news.mentions(before.teams, person)
     }
   }
 
   prove every person: Name {
     if before.members.has(person) and occasion.mentions.get(person) is some(mention) {
-      news.mentions_as(before, person, mention)
+      news.mentions_as(before.teams, person, mention)
     }
   }
 

@@ -46,6 +46,10 @@ pub fn Messages.new() -> Messages { Messages { rows: store.Table() } }
 
 pub spec fn Messages.row(self, id: MessageId) -> Message? { @rows.row(id) }
 
+pub spec fn Messages.next_number(self) -> MessageId {
+  MessageId(min(@rows.count_in(:all) + 1, Int.max_value()))
+}
+
 // To an outsider, a private room's message looks like one that doesn't exist.
 pub fn Messages.get_for(self, rooms: Rooms, reader: Name, id: MessageId) -> Message? {
   // **Privacy.** A message is given to exactly those who may read its room now.
@@ -74,6 +78,13 @@ pub fn Messages.threads_in(self, room: Name, before: MessageId?, limit: Int) -> 
 
 // ## Writing
 
+spec fn Messages.has_added(self, before: Messages, id: MessageId, message: Message) -> Bool {
+  id == before.next_number()
+    and before.row(id) is none
+    and @row(id) == some(message)
+    and @rows.differs_only_at(before.rows, id)
+}
+
 pub fn Messages.post(
   edit self,
   rooms: Rooms,
@@ -82,7 +93,10 @@ pub fn Messages.post(
   words: Words,
   now: Moment,
 ) -> MessageId {
-  claim if succeeds { @rows.row(result)?.room == some(room) }
+  claim succeeds == rooms.has_in(author, room)
+  claim if succeeds {
+    @has_added(old self, result, Message { room, thread: result, author, sent_at: now, words })
+  }
 
   _ = rooms.get_for_member(author, room)
   id = @next_id()
@@ -101,6 +115,17 @@ pub fn Messages.reply(
 ) -> MessageId {
   // A reply is as private as what it answers.
   claim if succeeds { @rows.row(result)?.room == (old @rows).row(to)?.room }
+
+  claim succeeds == ((old @rows).row(to) is some(row) and rooms.is_open_to(author, row.room))
+  claim if succeeds {
+    (old @rows).row(to) is some(row) and @has_added(old self, result, Message {
+      room: row.room,
+      thread: row.thread,
+      author,
+      sent_at: now,
+      words,
+    })
+  }
 
   parent = @get_for(rooms, author, to) else fail Refusal.no_such_message
   id = @next_id()
@@ -129,8 +154,13 @@ pub fn Messages.rewrite(
       and row.author == editor
       and rooms.is_open_to(editor, row.room))
 
-  // An edit can't move a message to another room.
-  claim if succeeds { @rows.row(id)?.room == (old @rows).row(id)?.room }
+  // An edit changes only the words, so it can't move a message to another room.
+  claim @rows.differs_only_at(old @rows, id)
+  claim if succeeds {
+    (old @rows).row(id) is some(row)
+      and result == row.words
+      and @rows.row(id) == some(Message { ..row, words, is_edited: true })
+  }
 
   message = @get_for(rooms, editor, id) else fail Refusal.no_such_message
   if message.author != editor { fail Refusal.not_yours }

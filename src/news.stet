@@ -6,6 +6,7 @@ import ./mentions
 import ./messages { MessageId, Words }
 import ./names { Name }
 import ./state { State }
+import ./teams { Teams }
 
 // A new message, or an edit if it has `replaced` words.
 pub data News {
@@ -19,15 +20,15 @@ pub data News {
 
 pub spec fn News.names(self, name: Name) -> Bool { mentions.adds(@replaced, @words, name) }
 
-pub spec fn News.mentions(self, state: State, person: Name) -> Bool {
-  @names(person) or any team: Name { @names(team) and state.teams.has_in(person, team) }
+pub spec fn News.mentions(self, teams: Teams, person: Name) -> Bool {
+  @names(person) or any team: Name { @names(team) and teams.has_in(person, team) }
 }
 
 // Whether the person really is mentioned in this way. Their own name comes before any team's.
-pub spec fn News.mentions_as(self, state: State, person: Name, mention: Mention) -> Bool {
+pub spec fn News.mentions_as(self, teams: Teams, person: Name, mention: Mention) -> Bool {
   match mention {
     :personal => @names(person)
-    :team(team) => not @names(person) and @names(team) and state.teams.has_in(person, team)
+    :team(team) => not @names(person) and @names(team) and teams.has_in(person, team)
   }
 }
 
@@ -40,7 +41,7 @@ pub spec fn News.may_reach(self, state: State, person: Name) -> Bool {
 
 pub spec fn News.is_due_to(self, state: State, person: Name) -> Bool {
   @may_reach(state, person)
-    and (@mentions(state, person)
+    and (@mentions(state.teams, person)
       or state.follows.state_of(@thread, person) is not none
       or state.highlights.has(@id, person)
       or (@id == @thread and state.rooms.has_in(person, @room)))
@@ -50,10 +51,11 @@ pub spec fn News.is_due_to(self, state: State, person: Name) -> Bool {
 pub spec fn News.calls_for(self, state: State, person: Name, attention: Attention) -> Bool {
   follow = state.follows.state_of(@thread, person)
   was_highlighted = state.highlights.has(@id, person)
-  is_mentioned = @mentions(state, person)
+  is_mentioned = @mentions(state.teams, person)
   match attention {
-    :highlight(mention) => @mentions_as(state, person, mention) and not was_highlighted
-    :quiet(:mentioned_again(mention)) => @mentions_as(state, person, mention) and was_highlighted
+    :highlight(mention) => @mentions_as(state.teams, person, mention) and not was_highlighted
+    :quiet(:mentioned_again(mention)) =>
+      @mentions_as(state.teams, person, mention) and was_highlighted
     :quiet(:following) => not is_mentioned and follow is some(:chosen)
     :quiet(:participant) => not is_mentioned and follow is some(:automatic)
     :quiet(:earlier) => not is_mentioned and follow is none and was_highlighted
@@ -85,7 +87,7 @@ pub spec fn News.is_recorded(
 ) -> Bool {
   after.highlights.has(id, person)
     == (before.highlights.has(id, person)
-      or (id == @id and @may_reach(before, person) and @mentions(before, person)))
+      or (id == @id and @may_reach(before, person) and @mentions(before.teams, person)))
 }
 
 // Being named brings someone into the thread, and keeps a choice to follow it.
@@ -93,4 +95,13 @@ pub spec fn News.follow_after(self, before: State, person: Name, thread: Message
   follow = before.follows.state_of(thread, person)
   is_brought_in = thread == @thread and @names(person) and @may_reach(before, person)
   if is_brought_in and follow is not some(:chosen) { some(:automatic) } else { follow }
+}
+
+pub spec fn News.is_announced(self, before: State, after: State) -> Bool {
+  (every person: Name { @is_queued(before, after, person) })
+    and (every person: Name, id: MessageId { @is_recorded(before, after, person, id) })
+    and (every person: Name, thread: MessageId {
+      person == @author
+        or after.follows.state_of(thread, person) == @follow_after(before, person, thread)
+    })
 }
