@@ -1,7 +1,7 @@
 // The requests that write. Each one edits a draft of the State, which is discarded if the request
 // is refused, so a command doesn't have to undo its earlier edits.
 import ./delivery
-import ./follows { Event }
+import ./follows { Event, Follow }
 import ./messages { MessageId }
 import ./names { Name }
 import ./promises
@@ -27,6 +27,41 @@ pub fn run(edit state: State, sender: Name, command: Command, now: Moment) -> Te
 
   claim if succeeds {
     every person: Name { promises.queues_what_is_due(before, state, news, person) }
+  }
+
+  // The rules in NOTES.md, from 1 to 6.
+  claim if succeeds {
+    every person: Name { promises.outsiders_get_nothing(before, state, news, person) }
+  }
+
+  claim if succeeds {
+    every person: Name { promises.highlights_only_once(before, state, person) }
+  }
+
+  claim if succeeds {
+    every person: Name, thread: MessageId {
+      promises.leaving_lasts(before, state, sender, command, person, thread)
+    }
+  }
+
+  claim if succeeds {
+    every person: Name, name: Name { promises.mentions_arrive(before, state, news, person, name) }
+  }
+
+  claim if succeeds {
+    every person: Name, id: MessageId {
+      promises.only_mentions_interrupt(before, state, news, person, id)
+    }
+  }
+
+  claim if succeeds {
+    every person: Name, thread: MessageId {
+      promises.follows_follow_requests(before, state, sender, command, person, thread)
+    }
+  }
+
+  claim if succeeds {
+    every person: Name { promises.followers_get_replies(before, state, news, person) }
   }
 
   match command {
@@ -74,6 +109,18 @@ fn publish(edit state: State, author: Name, id: MessageId) -> Text {
     highlights: state.highlights,
     inboxes: state.inboxes,
   })
+
+  claim if succeeds {
+    every thread: MessageId {
+      state.follows.state_of(thread, author)
+        == if before.messages.row(id)?.thread == some(thread)
+            and before.follows.state_of(thread, author) is none {
+              some(Follow.automatic)
+            } else {
+              before.follows.state_of(thread, author)
+            }
+    }
+  }
 
   record_event(edit state, author, id, :wrote)
   delivery.announce(edit state, author, id)

@@ -8,8 +8,16 @@ import ./teams { Teams }
 
 // Whether these words have `@name`, and any that they replace didn't.
 pub spec fn adds(replaced: Words?, words: Words, name: Name) -> Bool {
-  names_in(words).has(name) and not (replaced is some(before) and names_in(before).has(name))
+  opaque
+  mentions(words, name) and not (replaced is some(before) and mentions(before, name))
 }
+
+spec fn mentions(words: Words, name: Name) -> Bool {
+  known_names_in(words) is some(names) and names.has(name)
+}
+
+// To a proof this is none if memory runs out, where a call of `names_in` would have no value.
+fn known_names_in(words: Words) -> List<Name>? { names_in(words) }
 
 // An edit only mentions the names that it adds. Otherwise mending a typo would bring back someone
 // who had left the thread, and interrupt those who have joined a team since.
@@ -22,6 +30,9 @@ pub fn names_added(replaced: Words?, words: Words) -> List<Name> {
 
 // Returns each name that follows an `@`, once, in the order that they first appear.
 fn names_in(text: Str) -> List<Name> {
+  claim never panics
+  claim terminates
+
   var found = Set<Name>(), is_inside_word = false
   for (at, c) in unicode.char_indices(text) {
     // An `@` inside a word is part of an address, such as help@ops.example.

@@ -1,5 +1,6 @@
 // The rules in NOTES.md, each as a statement about the stored data before and after one request.
 // `commands.run` is proved to keep them, whatever the request. None of this runs.
+import ./inboxes { Notice }
 import ./messages { MessageId }
 import ./names { Name }
 import ./news { News }
@@ -87,4 +88,169 @@ pub spec fn queues_what_is_due(before: State, after: State, news: News?, person:
     some(sent) => sent.is_queued(before, after, person)
     none => after.inboxes.count_for(person) == before.inboxes.count_for(person)
   }
+}
+
+// ## The numbered rules
+//
+// These don't go through the table in news.stet, so a mistake in that table would break one.
+
+spec fn queued_for(before: State, after: State, person: Name) -> Notice? {
+  after.inboxes.added_since(before.inboxes, person)
+}
+
+// **Rule 1.** A message in a room that's closed to me leaves no trace in anything of mine.
+pub spec fn outsiders_get_nothing(before: State, after: State, news: News?, person: Name) -> Bool {
+  sent = news else return true
+  if before.rooms.is_open_to(person, sent.room) { return true }
+
+  after.inboxes.count_for(person) == before.inboxes.count_for(person)
+    and (every id: MessageId {
+      after.highlights.has(id, person) == before.highlights.has(id, person)
+    })
+    and (every thread: MessageId {
+      after.follows.state_of(thread, person) == before.follows.state_of(thread, person)
+    })
+}
+
+// **Rule 2.** A request queues me one notice at most. If that's a highlight, it wasn't on record
+// and now it is, and the record is never forgotten. So no later request can queue me another.
+pub spec fn highlights_only_once(before: State, after: State, person: Name) -> Bool {
+  after.inboxes.count_for(person) <= before.inboxes.count_for(person) + 1
+    and (if queued_for(before, after, person) is some(notice)
+        and notice.attention is :highlight(_) {
+          not before.highlights.has(notice.message, person)
+            and after.highlights.has(notice.message, person)
+        })
+    and (every id: MessageId {
+      if before.highlights.has(id, person) { after.highlights.has(id, person) }
+    })
+}
+
+// Whether `id` is a message in this thread.
+spec fn is_in_thread(state: State, id: MessageId, thread: MessageId) -> Bool {
+  state.messages.row(id)?.thread == some(thread)
+}
+
+// **Rule 3.** Once I've left a thread, I stay out and get nothing from it, unless I ask to follow
+// it or someone else adds my own name to a message in it.
+pub spec fn leaving_lasts(
+  before: State,
+  after: State,
+  sender: Name,
+  command: Command,
+  person: Name,
+  thread: MessageId,
+) -> Bool {
+  has_left = before.follows.state_of(thread, person) is some(:left)
+  rejoins = sender == person and command is :follow(id) and is_in_thread(before, id, thread)
+  is_named = sender != person
+    and news_in(before, sender, command) is some(sent)
+    and sent.thread == thread
+    and sent.names(person)
+
+  if not has_left or rejoins or is_named { return true }
+
+  after.follows.state_of(thread, person) is some(:left)
+    and not (queued_for(before, after, person) is some(notice)
+      and is_in_thread(after, notice.message, thread))
+    and (every id: MessageId {
+      if is_in_thread(after, id, thread) {
+        after.highlights.has(id, person) == before.highlights.has(id, person)
+      }
+    })
+}
+
+// Whether I'm a current member who may read the message, and didn't write it.
+spec fn may_hear(before: State, sent: News, person: Name) -> Bool {
+  before.members.has(person)
+    and person != sent.author
+    and before.rooms.is_open_to(person, sent.room)
+}
+
+// **Rule 4.** My own name reaches me, and so does any of my teams' unless I've left the thread.
+// It goes on my record of highlights, and if I've signed in, it's queued with a mention as its
+// reason, as a highlight unless the message has already highlighted me.
+pub spec fn mentions_arrive(
+  before: State,
+  after: State,
+  news: News?,
+  person: Name,
+  name: Name,
+) -> Bool {
+  sent = news else return true
+  has_left = before.follows.state_of(sent.thread, person) is some(:left)
+  means_me = name == person or (before.teams.has_in(person, name) and not has_left)
+  if not (sent.names(name) and means_me and may_hear(before, sent, person)) { return true }
+
+  after.highlights.has(sent.id, person)
+    and if before.inboxes.has(person) {
+      queued_for(before, after, person) is some(notice)
+        and notice.message == sent.id
+        and notice.attention.mention() is not none
+        and (notice.attention is :highlight(_) or before.highlights.has(sent.id, person))
+    }
+}
+
+// **Rule 5.** I'm only highlighted, live or on record, for a message that has just added my name or
+// that of a team that I'm in.
+pub spec fn only_mentions_interrupt(
+  before: State,
+  after: State,
+  news: News?,
+  person: Name,
+  id: MessageId,
+) -> Bool {
+  is_live = queued_for(before, after, person) is some(notice)
+    and notice.message == id
+    and notice.attention is :highlight(_)
+  is_recorded = after.highlights.has(id, person) and not before.highlights.has(id, person)
+  if is_live or is_recorded {
+    news is some(sent)
+      and sent.id == id
+      and (sent.names(person)
+        or any team: Name { sent.names(team) and before.teams.has_in(person, team) })
+  } else {
+    true
+  }
+}
+
+// **Rule 6.** Writing in a thread follows it, unless I've made a choice, and a choice takes effect.
+// Nothing else changes how I follow a thread, except that being named brings me in.
+pub spec fn follows_follow_requests(
+  before: State,
+  after: State,
+  sender: Name,
+  command: Command,
+  person: Name,
+  thread: MessageId,
+) -> Bool {
+  was = before.follows.state_of(thread, person)
+  now = after.follows.state_of(thread, person)
+  if person == sender and command is :follow(id) and is_in_thread(before, id, thread) {
+    return now is some(:chosen)
+  }
+
+  if person == sender and command is :unfollow(id) and is_in_thread(before, id, thread) {
+    return now is some(:left)
+  }
+
+  sent = news_in(before, sender, command) else return now == was
+  joins_by_writing = person == sender and sent.replaced is none and was is none
+  joins_by_name = sent.names(person) and may_hear(before, sent, person) and was is not some(:chosen)
+  if sent.thread == thread and (joins_by_writing or joins_by_name) {
+    now is some(:automatic)
+  } else {
+    now == was
+  }
+}
+
+// **Rule 6.** If I follow a thread and have signed in, I'm queued each reply that I may read.
+pub spec fn followers_get_replies(before: State, after: State, news: News?, person: Name) -> Bool {
+  sent = news else return true
+  is_following = before.follows.state_of(sent.thread, person) is some(:automatic | :chosen)
+  if not (is_following and may_hear(before, sent, person) and before.inboxes.has(person)) {
+    return true
+  }
+
+  queued_for(before, after, person)?.message == some(sent.id)
 }
