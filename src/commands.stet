@@ -14,6 +14,18 @@ pub fn run(edit state: State, sender: Name, command: Command, now: Moment) -> Te
   spec before = old state
   spec news = promises.news_in(before, sender, command)
 
+  // A request is accepted exactly when it's permitted, unless it goes over a quota.
+  claim if succeeds { promises.is_permitted(before, sender, command) }
+  claim if promises.is_permitted(before, sender, command) {
+    succeeds or (fails :too_many and command is :create_team(_) | :create_room(_, _))
+  }
+
+  claim if succeeds {
+    every team: Name, entry: Name {
+      promises.teams_follow_requests(before, state, command, team, entry)
+    }
+  }
+
   claim if succeeds {
     every person: Name, room: Name {
       promises.places_follow_requests(before, state, sender, command, person, room)
@@ -99,6 +111,8 @@ pub fn run(edit state: State, sender: Name, command: Command, now: Moment) -> Te
 fn publish(edit state: State, author: Name, id: MessageId) -> Text {
   spec before = old state
 
+  claim succeeds
+    == (before.messages.row(id) is some(row) and before.rooms.is_open_to(author, row.room))
   claim if succeeds {
     delivery.news_of(before, author, id, none) is some(news) and news.is_announced(before, state)
   }

@@ -28,6 +28,8 @@ pub spec fn Members.has(self, name: Name) -> Bool {
   @rows.row(name) is some(member) and member.is_current
 }
 
+pub spec fn Members.has_had(self, name: Name) -> Bool { @rows.row(name) is not none }
+
 pub fn Members.is_current(self, name: Name) -> Bool {
   claim result == @has(name)
 

@@ -7,6 +7,68 @@ import ./news { News }
 import ./protocol { Command }
 import ./state { State }
 
+// ## Who may ask for what
+
+spec fn may_read(state: State, person: Name, id: MessageId) -> Bool {
+  state.messages.row(id) is some(message) and state.rooms.is_open_to(person, message.room)
+}
+
+// Whether the request should be accepted, leaving aside the quotas on rooms and teams.
+pub spec fn is_permitted(state: State, sender: Name, command: Command) -> Bool {
+  State { members, teams, rooms, .. } = state
+  match command {
+    :create_team(team) => teams.rows.row(team) is none and not members.has_had(team)
+    :delete_team(team) => teams.may_change(sender, team)
+    :add_to_team(team, entry) => teams.may_change(sender, team)
+      and if teams.rows.row(entry) is none {
+        members.has(entry)
+      } else {
+        not teams.encloses(entry, team)
+      }
+    :remove_from_team(team, entry) =>
+      teams.may_change(sender, team) and (teams.lists(team, entry) or teams.nests(team, entry))
+    :create_room(room, _) => rooms.rows.row(room) is none
+    :join_room(room) => rooms.is_open_to(sender, room)
+    :leave_room(room) | :post(room, _) => rooms.has_in(sender, room)
+    :invite(room, guest) => rooms.has_in(sender, room) and members.has(guest)
+    :remove_from_room(room, person) => rooms.has_in(sender, room) and rooms.has_in(person, room)
+    :reply(id, _) | :follow(id) | :unfollow(id) => may_read(state, sender, id)
+    :edit_message(id, _) =>
+      may_read(state, sender, id) and state.messages.row(id)?.author == some(sender)
+  }
+}
+
+// ## Teams
+
+// A request makes the one change to a team that it asks for. Deleting a team also takes it out of
+// the teams that it was in.
+pub spec fn teams_follow_requests(
+  before: State,
+  after: State,
+  command: Command,
+  team: Name,
+  entry: Name,
+) -> Bool {
+  was = (before.teams.lists(team, entry), before.teams.nests(team, entry))
+  now = (after.teams.lists(team, entry), after.teams.nests(team, entry))
+  now == match command {
+    :add_to_team(name, added) if name == team and added == entry => if before.teams.rows.row(entry)
+        is none {
+      (true, was.1)
+    } else {
+      (was.0, true)
+    }
+    :remove_from_team(name, removed) if name == team and removed == entry => if was.0 {
+      (false, was.1)
+    } else {
+      (false, false)
+    }
+    :delete_team(name) if name == team => (false, false)
+    :delete_team(name) if name == entry => (was.0, false)
+    else => was
+  }
+}
+
 // ## Rooms
 
 // A request moves the one person that it's about into or out of the one room, and nobody else.

@@ -28,7 +28,7 @@ pub fn Teams.new() -> Teams { Teams { rows: store.Table() } }
 
 pub fn Teams.get(self, name: Name) -> Team { @rows.get(name) else fail Refusal.no_such_team }
 
-spec fn Teams.nests(self, outer: Name, inner: Name) -> Bool {
+pub spec fn Teams.nests(self, outer: Name, inner: Name) -> Bool {
   @rows.row(outer) is some(team) and team.teams.has(inner)
 }
 
@@ -45,11 +45,11 @@ spec fn Teams.nests_within(self, outer: Name, inner: Name, depth: Int) -> Bool {
 // A spec's number has no limit, where `any depth: Int` would stop at 64 bits.
 spec data Depth { levels: Int }
 
-spec fn Teams.encloses(self, outer: Name, inner: Name) -> Bool {
+pub spec fn Teams.encloses(self, outer: Name, inner: Name) -> Bool {
   any depth: Depth { @nests_within(outer, inner, depth.levels) }
 }
 
-spec fn Teams.lists(self, team: Name, person: Name) -> Bool {
+pub spec fn Teams.lists(self, team: Name, person: Name) -> Bool {
   @rows.row(team) is some(row) and row.people.has(person)
 }
 
@@ -156,8 +156,15 @@ pub fn Teams.create(edit self, members: Members, creator: Name, name: Name) {
   @rows.insert(name, Team { creator })
 }
 
+pub spec fn Teams.may_change(self, editor: Name, name: Name) -> Bool {
+  @rows.row(name) is some(team) and (team.creator == editor or @has_in(editor, name))
+}
+
 // Fails unless `editor` created the team, or is in it at any depth.
 fn Teams.get_for_editor(self, editor: Name, name: Name) -> Team {
+  claim succeeds == @may_change(editor, name)
+  claim if succeeds { @rows.row(name) is some(row) and identical(result, row) }
+
   team = @get(name)
   if team.creator != editor and not @people_in([name]).has(editor) { fail Refusal.not_yours }
   team
@@ -165,9 +172,19 @@ fn Teams.get_for_editor(self, editor: Name, name: Name) -> Team {
 
 // `entry` is a person or another team.
 pub fn Teams.add(edit self, members: Members, editor: Name, name: Name, entry: Name) {
+  spec before = old self
+  spec is_team = before.rows.row(entry) is not none
+
+  // A team can't come to contain itself.
+  claim succeeds
+    == (before.may_change(editor, name)
+      and if is_team { not before.encloses(entry, name) } else { members.has(entry) })
+
   var team = @get_for_editor(editor, name)
   if @rows.has(entry) {
-    if @with_nested([entry]).has(name) { fail Refusal.cycle }
+    nested = @with_nested([entry])
+    proof covers_enclosed(self, nested, entry)
+    if nested.has(name) { fail Refusal.cycle }
     team.teams.add(entry)
   } else {
     if not members.is_current(entry) { fail Refusal.no_such_person }
@@ -187,11 +204,34 @@ pub fn Teams.remove(edit self, editor: Name, name: Name, entry: Name) {
 }
 
 pub fn Teams.delete(edit self, editor: Name, name: Name) {
+  spec before = old self
+
+  claim succeeds == before.may_change(editor, name)
+  claim if succeeds {
+    every team: Name, entry: Name {
+      @lists(team, entry) == (before.lists(team, entry) and team != name)
+        and @nests(team, entry) == (before.nests(team, entry) and team != name and entry != name)
+    }
+  }
+
   _ = @get_for_editor(editor, name)
   @rows.remove(name)
 
   // Otherwise a new team with the same name would be nested where this one was.
-  for outer in @rows.all().keys() {
+  others = @rows.all().keys()
+  for done, outer in others {
+    invariant every team: Name {
+      (@rows.row(team) is none) == (team == name or before.rows.row(team) is none)
+    }
+
+    invariant every team: Name, entry: Name {
+      @lists(team, entry) == (before.lists(team, entry) and team != name)
+        and @nests(team, entry)
+          == (before.nests(team, entry)
+            and team != name
+            and not (entry == name and others[..done].has(team)))
+    }
+
     if @get(outer).teams.has(name) {
       _ = @rows.update(outer, team => { team.teams.swap_remove(name) })
     }
