@@ -6,10 +6,11 @@ import server/auth_throttle
 import server/config
 import server/listener
 import server/rules
+import server/saved_state
 import server/store
 import ./commands
 import ./delivery
-import ./inboxes { Cursor }
+import ./inboxes { Cursor, Inboxes }
 import ./names { Name }
 import ./protocol
 import ./queries
@@ -26,7 +27,24 @@ pub const options: listener.Options = listener.Options {
   files_per_connection: 0,
 }
 
+spec fn is_signed_in(member: Name) -> Bool {
+  any auth_throttle.verify_token_text(_, _, _) returned verdict {
+    verdict is :valid(name) and name == member
+  }
+}
+
 pub fn handle_connection(edit connection: listener.Connection, tokens: config.Tokens) {
+  // Everything that a connection writes, asks or is sent is as the member whose token it gave.
+  claim before commands.run(_, sender, _, _) { is_signed_in(sender) }
+  claim before queries.run(_, reader, _) { is_signed_in(reader) }
+  claim before delivery.output_at(_, cursor, _) { is_signed_in(cursor.member) }
+
+  // It only edits a table by signing in, or through `commands.run`, which keeps the rules.
+  claim never uses store.Table.put except [commands.run, Inboxes.open, saved_state.Store]
+  claim never uses store.Table.insert except [commands.run, saved_state.Store]
+  claim never uses store.Table.update except [commands.run, saved_state.Store]
+  claim never uses store.Table.remove except [commands.run, saved_state.Store]
+
   connection.mark_idle()
   token_line = connection.read_line(max_line_size)
   token = protocol.parse_login(token_line) else return connection.send("bye login_first\n")
