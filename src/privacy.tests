@@ -1,0 +1,134 @@
+// Plays the same requests in two offices that differ only in a private room's words, and checks
+// that someone outside the room receives exactly the same in both.
+import random { Rng }
+import ./helpers { Office }
+import ./names { Name }
+
+const people: List<Text> = ["ann", "bob", "cy", "dee"]
+const teams: List<Text> = ["eng", "ops"]
+
+fn pick(edit rng: Rng, choices: [Text]) -> Text { choices[rng.below(choices.size)] }
+
+fn random_words(edit rng: Rng) -> Text {
+  names = List.filled_by(rng.below(4), _ => " @{pick(edit rng, people + teams)}")
+  "x".repeat(if rng.below(10) == 0 { 3_900 } else { 1 + rng.below(9) }) + names.join("")
+}
+
+// A request, with its words apart. `room` is where the words would go.
+data Request { start: Text, room: Text? = none }
+
+// `rooms` has the room of each message so far.
+fn random_request(edit rng: Rng, rooms: [Text]) -> Request {
+  room = pick(edit rng, ["hr", "hr", "lobby"])
+  id = max(rooms.size + 1 - rng.below(6), 1)
+  person = pick(edit rng, people)
+  team_entry = "{pick(edit rng, teams)} {pick(edit rng, people + teams)}"
+  match rng.below(8) {
+    0 => Request { start: "post {room}", room }
+    1 | 2 => Request { start: "reply {id}", room: rooms.get(id - 1) else "lobby" }
+    3 | 4 => Request { start: "edit {id}", room: rooms.get(id - 1) else "lobby" }
+    5 => Request { start: pick(edit rng, ["follow {id}", "unfollow {id}"]) }
+    else => Request {
+      start: pick(edit rng, [
+        "create {room} public",
+        "join {room}",
+        "leave {room}",
+        "invite {room} {person}",
+        "invite {room} {person}",
+        "remove {room} {person}",
+        "team add {team_entry}",
+        "team add {team_entry}",
+        "team remove {team_entry}",
+        "team create ops",
+        "team delete ops",
+      ]),
+    }
+  }
+}
+
+// Every listing, with each id up to one past the last.
+fn listings(message_count: Int) -> List<Text> {
+  var lines: List<Text> = ["people", "teams", "team show eng", "rooms", "who hr", "who lobby"]
+  lines.append(["threads hr", "threads lobby", "mentions"])
+  for id in 1..=message_count + 1 {
+    lines.append(["read {id}", "read {id} 1", "read 1 {id}", "mentions {id}"])
+    lines.append(["threads hr {id}", "threads lobby {id}"])
+  }
+
+  lines
+}
+
+fn lines_for_dee(edit office: Office) -> List<Text> {
+  office.deliveries().filter(line => line.starts_with("dee: "))
+}
+
+// Dee is in hr for her first `steps_inside` steps, so she may follow its threads, have highlights
+// from it, and have lines from it still waiting when the words start to differ.
+test "nothing that an outsider receives depends on a private room's words" (seed: u64) {
+  var rng = random.new(seed)
+  steps_inside = 20 * rng.below(2)
+  var first = Office([
+    ("ann", "create lobby public"),
+    ("dee", "join lobby"),
+    ("ann", "create hr private"),
+    ("ann", "invite hr bob"),
+    ("ann", "invite hr dee"),
+    ("ann", "team create eng"),
+    ("ann", "team add eng dee"),
+    ("ann", "post lobby hello"),
+    ("ann", "post hr hello"),
+  ])
+  var second = copy first, rooms: List<Text> = ["lobby", "hr"]
+  for step in 0..70 {
+    is_outside = step >= steps_inside
+    if step == steps_inside {
+      expect first.send("dee", "leave hr") == second.send("dee", "leave hr")
+    }
+
+    sender = Name(pick(edit rng, people))
+    request = random_request(edit rng, rooms)
+
+    // Once she's invited back, she may read the room's whole history.
+    if is_outside and sender != "dee" and request.start == "invite hr dee" { continue }
+
+    words = if request.room is none { "" } else { random_words(edit rng) }
+    is_secret = is_outside and sender != "dee" and request.room == some("hr")
+    other_words = if is_secret { random_words(edit rng) } else { words }
+    reply = first.send(sender, "{request.start} {words}")
+    other_reply = second.send(sender, "{request.start} {other_words}")
+    if sender == "dee" { expect reply == other_reply }
+    if reply.starts_with("ok ") {
+      rooms.push(request.room else panic("only a message gets an id"))
+    }
+
+    if rng.below(8) == 0 {
+      expect lines_for_dee(edit first) == lines_for_dee(edit second)
+    }
+  }
+
+  expect lines_for_dee(edit first) == lines_for_dee(edit second)
+  for line in listings(rooms.size) { expect first.send("dee", line) == second.send("dee", line) }
+}
+
+// README.md owns up to these two.
+test "an outsider can count private messages by the gaps in ids" {
+  var office = Office([("ann", "create lobby public"), ("ann", "create hr private")])
+  for line in ["post lobby one", "post hr secret", "reply 2 secret"] {
+    _ = office.after("ann", line)
+  }
+
+  expect office.send("dee", "reply 1 two") == "ok 4"
+}
+
+test "someone who was in a private room can count its highlights of them" {
+  var office = Office([
+    ("ann", "create lobby public"),
+    ("ann", "create hr private"),
+    ("ann", "invite hr dee"),
+    ("ann", "post hr @dee counted"),
+    ("ann", "remove hr dee"),
+    ("ann", "post hr @dee not counted"),
+    ("ann", "post lobby @dee"),
+  ])
+  expect office.send("dee", "mentions") == "ok 1\npast 2 mention lobby 3 3 ann @dee"
+}
