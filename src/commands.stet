@@ -20,6 +20,9 @@ pub fn run(edit state: State, sender: Name, command: Command, now: Moment) -> Te
     succeeds or (fails :too_many and command is :create_team(_) | :create_room(_, _))
   }
 
+  claim if succeeds { promises.is_reply_to(before, command, result) }
+  claim if fails Refusal(reason) { promises.hides_closed_rooms(before, sender, command, reason) }
+
   claim if succeeds {
     every team: Name, entry: Name {
       promises.teams_follow_requests(before, state, command, team, entry)
@@ -113,6 +116,7 @@ fn publish(edit state: State, author: Name, id: MessageId) -> Text {
 
   claim succeeds
     == (before.messages.row(id) is some(row) and before.rooms.is_open_to(author, row.room))
+  claim if succeeds { result == "ok {Int(id)}" }
   claim if succeeds {
     delivery.news_of(before, author, id, none) is some(news) and news.is_announced(before, state)
   }

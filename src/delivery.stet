@@ -120,6 +120,13 @@ pub data Output { text: Text, next: Cursor }
 
 // Returns the lines for up to `limit` notices, or none if another connection has taken over.
 pub fn output_at(state: State, cursor: Cursor, limit: Int) -> Output? {
+  // **Privacy.** A line is only written from its notice's own message, if the member may read it
+  // now.
+  claim before lines.describe_notice(notice, message) {
+    state.messages.row(notice.message) == some(message)
+      and state.rooms.is_open_to(cursor.member, message.room)
+  }
+
   batch = try state.inboxes.read(cursor, limit)
   var text = if batch.missed > 0 { "missed {batch.missed}\n" } else { "" }
   for notice in batch.notices {

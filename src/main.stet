@@ -12,6 +12,7 @@ import server/saved_state
 import server/saved_state_disk
 import ./members { max_members }
 import ./names { Name }
+import ./privacy
 import ./state { database }
 import ./talk
 

@@ -5,6 +5,7 @@ import ./messages { MessageId }
 import ./names { Name }
 import ./news { News }
 import ./protocol { Command }
+import ./refusal { Refusal }
 import ./state { State }
 
 // ## Who may ask for what
@@ -35,6 +36,37 @@ pub spec fn is_permitted(state: State, sender: Name, command: Command) -> Bool {
     :reply(id, _) | :follow(id) | :unfollow(id) => may_read(state, sender, id)
     :edit_message(id, _) =>
       may_read(state, sender, id) and state.messages.row(id)?.author == some(sender)
+  }
+}
+
+// The reply to a request that's accepted gives a new message's id, and nothing else.
+pub spec fn is_reply_to(state: State, command: Command, reply: Str) -> Bool {
+  if command is :post(_, _) | :reply(_, _) {
+    reply == "ok {Int(state.messages.next_number())}"
+  } else {
+    reply == "ok"
+  }
+}
+
+// A closed room, or a message in one, is refused just as if it didn't exist.
+pub spec fn hides_closed_rooms(
+  state: State,
+  sender: Name,
+  command: Command,
+  refusal: Refusal,
+) -> Bool {
+  match command {
+    :reply(id, _) | :edit_message(id, _) | :follow(id) | :unfollow(id) => refusal
+      == if may_read(state, sender, id) { Refusal.not_yours } else { Refusal.no_such_message }
+    :post(room, _) => refusal
+      == if state.rooms.is_open_to(sender, room) {
+        Refusal.not_in_room
+      } else {
+        Refusal.no_such_room
+      }
+    :join_room(room) | :leave_room(room) | :invite(room, _) | :remove_from_room(room, _) =>
+      (refusal is :no_such_room) == not state.rooms.is_open_to(sender, room)
+    else => true
   }
 }
 

@@ -1,6 +1,6 @@
 // The requests that only read.
 import ./lines { describe, describe_mention }
-import ./messages { MessageId }
+import ./messages { MessageId, Messages }
 import ./names { Name }
 import ./protocol { Query }
 import ./refusal { Refusal }
@@ -10,6 +10,15 @@ const page_size = 50
 
 // Returns the reply, which is `ok N` and then N lines.
 pub fn run(state: State, reader: Name, query: Query) -> Text {
+  // **Privacy.** A message is only looked up for the reader, against the rooms as they are now.
+  claim before Messages.get_for(_, rooms, person, _) {
+    person == reader and identical(rooms, state.rooms)
+  }
+
+  claim before describe(id, message) {
+    state.messages.row(id) == some(message) and state.rooms.is_open_to(reader, message.room)
+  }
+
   lines = match query {
     :people => name_lines("person", state.members.current())
     :teams => name_lines("team", state.teams.rows.all().keys())

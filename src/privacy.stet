@@ -1,0 +1,67 @@
+// Proves that a private room's words make no difference to what an outsider is told. Nothing calls
+// this code.
+import ./commands
+import ./messages { Message, MessageId }
+import ./names { Name }
+import ./protocol { Command }
+import ./refusal { Refusal }
+import ./state { State }
+
+// Whether the two states have the same members, teams, rooms and messages, apart from the words in
+// rooms that are closed to this person. Follows, highlights and inboxes may differ in any way.
+spec fn look_alike(first: State, second: State, person: Name) -> Bool {
+  identical(first.members, second.members)
+    and identical(first.teams, second.teams)
+    and identical(first.rooms, second.rooms)
+    and first.messages.next_number() == second.messages.next_number()
+    and every id: MessageId {
+      match (first.messages.row(id), second.messages.row(id)) {
+        (some(one), some(other)) => one == other
+          or (one == Message { ..other, words: one.words }
+            and not first.rooms.is_open_to(person, one.room))
+        (one, other) => one == other
+      }
+    }
+}
+
+pub fn hidden_words_change_no_lookup(
+  first: State,
+  second: State,
+  reader: Name,
+  id: MessageId,
+) -> ProofOnly<Bool> fails nothing {
+  claim result
+
+  one = first.messages.get_for(first.rooms, reader, id)
+  other = second.messages.get_for(second.rooms, reader, id)
+  proof_only(not look_alike(first, second, reader) or one == other)
+}
+
+type Outcome = replied(Text) | refused(Refusal)
+
+fn outcome_of(edit state: State, sender: Name, command: Command, now: Moment) -> Outcome {
+  :replied(commands.run(edit state, sender, command, now) catch refusal {
+    return :refused(refusal)
+  })
+}
+
+// This compares refusals too. The other requests are about rooms and teams, whose modules aren't
+// given the messages.
+pub fn hidden_words_change_no_reply(
+  edit first: State,
+  edit second: State,
+  sender: Name,
+  command: Command,
+  now: Moment,
+) -> ProofOnly<Bool> fails nothing {
+  claim result
+
+  if command is not :post(_, _) | :reply(_, _) | :edit_message(_, _) | :follow(_) | :unfollow(_) {
+    return proof_only(true)
+  }
+
+  spec is_alike = look_alike(first, second, sender)
+  one = outcome_of(edit first, sender, command, now)
+  other = outcome_of(edit second, sender, command, now)
+  proof_only(not is_alike or one == other)
+}
