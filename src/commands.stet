@@ -23,10 +23,22 @@ pub fn run(edit state: State, sender: Name, command: Command, now: Moment) -> Te
   claim if succeeds { promises.is_reply_to(before, command, result) }
   claim if fails Refusal(reason) { promises.hides_closed_rooms(before, sender, command, reason) }
 
+  // It changes what it's about, and nothing else.
+  claim identical(state.members, before.members)
   claim if succeeds {
     every team: Name, entry: Name {
       promises.teams_follow_requests(before, state, command, team, entry)
     }
+  }
+
+  claim if succeeds {
+    every team: Name {
+      promises.teams_keep_creators(before, state, sender, command, team)
+    }
+  }
+
+  claim if succeeds {
+    every room: Name { promises.rooms_keep_visibility(before, state, command, room) }
   }
 
   claim if succeeds {
@@ -114,8 +126,7 @@ pub fn run(edit state: State, sender: Name, command: Command, now: Moment) -> Te
 fn publish(edit state: State, author: Name, id: MessageId) -> Text {
   spec before = old state
 
-  claim succeeds
-    == (before.messages.row(id) is some(row) and before.rooms.is_open_to(author, row.room))
+  claim succeeds == promises.may_read(before, author, id)
   claim if succeeds { result == "ok {Int(id)}" }
   claim if succeeds {
     delivery.news_of(before, author, id, none) is some(news) and news.is_announced(before, state)
@@ -146,5 +157,7 @@ fn publish(edit state: State, author: Name, id: MessageId) -> Text {
 }
 
 fn record_event(edit state: State, person: Name, id: MessageId, event: Event) {
+  claim succeeds == promises.may_read(old state, person, id)
+
   state.follows.record(state.messages.thread_of(state.rooms, person, id), person, event)
 }

@@ -63,6 +63,9 @@ pub fn Messages.get_for(self, rooms: Rooms, reader: Name, id: MessageId) -> Mess
 
 // Returns the thread that any of its messages is in.
 pub fn Messages.thread_of(self, rooms: Rooms, reader: Name, id: MessageId) -> MessageId {
+  claim succeeds == (@rows.row(id) is some(row) and rooms.is_open_to(reader, row.room))
+  claim if succeeds { @rows.row(id)?.thread == some(result) }
+
   (@get_for(rooms, reader, id) else fail Refusal.no_such_message).thread
 }
 

@@ -10,7 +10,7 @@ import ./state { State }
 
 // ## Who may ask for what
 
-spec fn may_read(state: State, person: Name, id: MessageId) -> Bool {
+pub spec fn may_read(state: State, person: Name, id: MessageId) -> Bool {
   state.messages.row(id) is some(message) and state.rooms.is_open_to(person, message.room)
 }
 
@@ -101,7 +101,35 @@ pub spec fn teams_follow_requests(
   }
 }
 
+// A team is there from its creation to its deletion, and belongs to its creator throughout.
+pub spec fn teams_keep_creators(
+  before: State,
+  after: State,
+  sender: Name,
+  command: Command,
+  team: Name,
+) -> Bool {
+  after.teams.rows.row(team)?.creator == match command {
+    :create_team(name) if name == team => some(sender)
+    :delete_team(name) if name == team => none
+    else => before.teams.rows.row(team)?.creator
+  }
+}
+
 // ## Rooms
+
+// A room is created as public or private as was asked, and stays so.
+pub spec fn rooms_keep_visibility(
+  before: State,
+  after: State,
+  command: Command,
+  room: Name,
+) -> Bool {
+  after.rooms.rows.row(room)?.visibility == match command {
+    :create_room(name, visibility) if name == room => some(visibility)
+    else => before.rooms.rows.row(room)?.visibility
+  }
+}
 
 // A request moves the one person that it's about into or out of the one room, and nobody else.
 pub spec fn places_follow_requests(

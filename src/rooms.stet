@@ -62,6 +62,8 @@ pub fn Rooms.all_for(self, reader: Name) -> List<Summary> {
 
 // Fails unless the person is in the room.
 pub fn Rooms.get_for_member(self, person: Name, name: Name) -> Room fails Refusal {
+  claim succeeds == @has_in(person, name)
+
   room = @get_for(person, name) else fail Refusal.no_such_room
   if not room.members.has(person) { fail Refusal.not_in_room }
   room

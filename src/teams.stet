@@ -46,6 +46,7 @@ spec fn Teams.nests_within(self, outer: Name, inner: Name, depth: Int) -> Bool {
 spec data Depth { levels: Int }
 
 pub spec fn Teams.encloses(self, outer: Name, inner: Name) -> Bool {
+  opaque
   any depth: Depth { @nests_within(outer, inner, depth.levels) }
 }
 
@@ -55,6 +56,7 @@ pub spec fn Teams.lists(self, team: Name, person: Name) -> Bool {
 
 // Whether the person is in this team, or in one that's nested in it at any depth.
 pub spec fn Teams.has_in(self, person: Name, team: Name) -> Bool {
+  opaque
   any inner: Name { @encloses(team, inner) and @lists(inner, person) }
 }
 
@@ -180,6 +182,8 @@ pub fn Teams.add(edit self, members: Members, editor: Name, name: Name, entry: N
     == (before.may_change(editor, name)
       and if is_team { not before.encloses(entry, name) } else { members.has(entry) })
 
+  claim @rows.differs_only_at(before.rows, name)
+
   var team = @get_for_editor(editor, name)
   if @rows.has(entry) {
     nested = @with_nested([entry])
@@ -195,6 +199,13 @@ pub fn Teams.add(edit self, members: Members, editor: Name, name: Name, entry: N
 }
 
 pub fn Teams.remove(edit self, editor: Name, name: Name, entry: Name) {
+  spec before = old self
+
+  claim succeeds
+    == (before.may_change(editor, name)
+      and (before.lists(name, entry) or before.nests(name, entry)))
+  claim @rows.differs_only_at(before.rows, name)
+
   var team = @get_for_editor(editor, name)
   if not team.people.swap_remove(entry) and not team.teams.swap_remove(entry) {
     fail Refusal.not_in_team
@@ -207,6 +218,12 @@ pub fn Teams.delete(edit self, editor: Name, name: Name) {
   spec before = old self
 
   claim succeeds == before.may_change(editor, name)
+  claim if succeeds {
+    every team: Name {
+      @rows.row(team)?.creator == if team == name { none } else { before.rows.row(team)?.creator }
+    }
+  }
+
   claim if succeeds {
     every team: Name, entry: Name {
       @lists(team, entry) == (before.lists(team, entry) and team != name)
@@ -221,7 +238,7 @@ pub fn Teams.delete(edit self, editor: Name, name: Name) {
   others = @rows.all().keys()
   for done, outer in others {
     invariant every team: Name {
-      (@rows.row(team) is none) == (team == name or before.rows.row(team) is none)
+      @rows.row(team)?.creator == if team == name { none } else { before.rows.row(team)?.creator }
     }
 
     invariant every team: Name, entry: Name {
