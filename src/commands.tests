@@ -148,6 +148,16 @@ test "someone who is removed from a private room doesn't get what was waiting fo
   expect office.send("bob", "follow 1") == "error no_such_message"
 }
 
+test "a member who falls behind is told how much they missed, and can still list their mention" {
+  var office = office_with_thread()
+  expect office.send("bob", "reply 1 @ann") == "ok 2"
+  for _ in 0..1_001 { _ = office.send("bob", "reply 1 so") }
+
+  expect office.deliveries().first_items(2)
+    == ["ann: missed 2", "ann: quiet participant new lobby 1 4 bob so"]
+  expect office.send("ann", "mentions") == "ok 1\npast 1 mention lobby 1 2 bob @ann"
+}
+
 // ## Mentions
 
 test "a mention highlights once, reaches past a public room, and follows the thread" {

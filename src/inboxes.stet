@@ -41,6 +41,12 @@ pub type Cursor { pub readonly member: Name, login: Int, position: Int }
 
 // Starts at the end of the inbox and ends any earlier cursor, so that no notice is sent twice.
 pub fn Inboxes.open(edit self, member: Name) -> Cursor {
+  claim result.member == member and @has(member)
+  claim result.position == @count_for(member) and @count_for(member) == (old self).count_for(member)
+  claim result.login == ((old @inboxes).row(member)?.logins else 0) + 1
+  claim @inboxes.row(member)?.logins == some(result.login)
+  claim @inboxes.differs_only_at(old @inboxes, member) and identical(@notices, old @notices)
+
   var inbox = @inboxes.get(member) else Inbox {}
   inbox.logins += 1
   @inboxes.put(member, inbox)
@@ -53,7 +59,7 @@ pub fn Inboxes.push(edit self, member: Name, notice: Notice) {
   // The notice goes at the end of this member's inbox, if they have one, and in nobody else's.
   claim if before.has(member) { @added_since(before, member) == some(notice) }
   claim every other: Name {
-    @has(other) == before.has(other)
+    @inboxes.row(other)?.logins == before.inboxes.row(other)?.logins
       and @count_for(other)
         == before.count_for(other) + if other == member and @has(member) { 1 } else { 0 }
   }
@@ -92,6 +98,21 @@ pub data Batch { missed: Int, notices: List<Notice>, next: Cursor }
 
 // Returns none if the member has signed in again since the cursor was opened.
 pub fn Inboxes.read(self, cursor: Cursor, limit: Int) -> Batch? {
+  // Only a member's latest cursor reads.
+  claim (result is not none) == (@inboxes.row(cursor.member)?.logins == some(cursor.login))
+
+  // It reads the notices of its own member that lie between it and the next cursor, and no others.
+  claim if result is some(batch) {
+    batch.next.member == cursor.member
+      and batch.next.login == cursor.login
+      and every notice in batch.notices {
+        any key: (Name, Int) {
+          @notices.row(key) == some(notice)
+            and (cursor.member, cursor.position) <= key < (cursor.member, batch.next.position)
+        }
+      }
+  }
+
   if @is_replaced(cursor) { return none }
   count = @at(cursor).notice_count
   first = max(cursor.position, count - max_backlog)

@@ -28,3 +28,50 @@ test "two cursors never read the same notice" {
   expect inboxes.read(earlier, 9) is none
   expect inboxes.read(later, 9) is some(batch) and ids(batch) == [2]
 }
+
+// One name starts with the other, so their notices lie side by side in the table.
+type Reader = ann | anna
+type Step = sign_in(Reader) | push(Reader) | flood(Reader) | read(Reader, limit: Limit)
+type Limit = Int where 1 <= it <= 20
+type Steps = List<Step> where it.size <= 20
+
+test "an inbox agrees with a plain list of what's unread" (steps: Steps) {
+  var inboxes = Inboxes()
+  var cursors = Map<Reader, Cursor>()
+  var unread = Map<Reader, List<Int>>()
+  var last = 0
+  for step in [Step.sign_in(:ann)] + steps {
+    match step {
+      :sign_in(reader) => {
+        earlier = cursors.put(reader, inboxes.open(Name(reader.name)))
+        unread[reader] = []
+        if earlier is some(cursor) {
+          expect inboxes.has_news(cursor) and inboxes.read(cursor, 1) is none
+        }
+      }
+      :push(reader) | :flood(reader) => for _ in 0..if step is :flood(_) { 999 } else { 1 } {
+        last += 1
+        inboxes.push(Name(reader.name), Notice {
+          message: MessageId(last),
+          attention: :quiet(:room),
+          is_edit: false,
+        })
+
+        if edit unread.get(reader) is some(waiting) { waiting.push(last) }
+      }
+      :read(reader, limit) => if cursors.get(reader) is some(cursor) {
+        batch = inboxes.read(cursor, limit) else panic("it's the latest cursor")
+        kept = copy unread[reader].last_items(1_000)
+        expect batch.missed == unread[reader].size - kept.size
+        expect ids(batch) == kept.first_items(limit)
+        unread[reader] = copy kept[batch.notices.size..]
+        cursors[reader] = batch.next
+      }
+    }
+
+    for reader, cursor in cursors {
+      expect inboxes.backlog(cursor) == min(unread[reader].size, 1_000)
+      expect inboxes.has_news(cursor) == not unread[reader].is_empty()
+    }
+  }
+}

@@ -167,6 +167,62 @@ test "nothing from a thread arrives after the reply to leaving it" {
   })
 }
 
+// Bob stops reading, so the server's sends to him wait, and most of these lines stay in his inbox.
+fn stall_bob_with_long_replies(count: Int) {
+  for _ in 0..count {
+    expect send("ann", "reply 1 {"x".repeat(4_000)}").starts_with("ok")
+  }
+}
+
+test "a slow reader gets all that was due, in order, before the reply to leaving" {
+  with_server(() => {
+    meet_in_lobby(["ann", "bob"])
+    expect send("bob", "post lobby hi") == "ok 1"
+    expect receive("ann") == "quiet room new lobby 1 1 bob hi"
+    stall_bob_with_long_replies(60)
+    heard = send("bob", "unfollow 1")
+    expect numbers_after("quiet participant new lobby 1 ", heard) == List.filled_by(60, i => i + 2)
+    expect heard.lines().size == 61 and heard.lines().last() == "ok"
+  })
+}
+
+test "a slow reader who is removed from a private room doesn't see a later edit of a waiting line" {
+  with_server(() => {
+    log_in(["ann", "bob"])
+    for line in ["create hr private", "invite hr bob", "post hr @bob"] {
+      expect send("ann", line).starts_with("ok")
+    }
+
+    stall_bob_with_long_replies(60)
+    expect send("ann", "remove hr bob") == "ok"
+    expect send("ann", "edit 61 @bob secret") == "ok"
+    heard = send("bob", "mentions")
+    expect not heard.contains("secret") and not heard.contains("hr 1 61 ")
+    expect heard.lines().last() == "ok 0"
+  })
+}
+
+test "words that are written after a removal never reach the person, whatever they do meanwhile" {
+  with_server(() => {
+    log_in(["ann", "bob", "cy"])
+    for line in ["create hr private", "invite hr bob", "invite hr cy", "post hr hello"] {
+      expect send("ann", line).starts_with("ok")
+    }
+
+    (_, _, heard) = simulate(
+      only: [],
+      () => tasks.all(
+        () => send("ann", "remove hr bob\nedit 1 @bob secret\nreply 1 @bob secret"),
+        () => send("cy", "reply 1 @bob"),
+        () => send("bob", "follow 1\nread 1\njoin hr\ninvite hr bob\nmentions"),
+      ),
+    )
+    expect not "{heard}{receive("bob")}".contains("secret")
+    expect send("bob", "read 1") == "error no_such_message"
+    expect send("cy", "read 1").count("secret") >= 2
+  })
+}
+
 // ## Failures
 
 test "a message that can't be saved isn't delivered, and members can still sign in and read" {
