@@ -1,4 +1,5 @@
 import ./helpers { Office }
+import ./messages { Words }
 
 // ## Rooms
 
@@ -37,7 +38,7 @@ test "one member can't use up the rooms" {
 
 test "a malformed request is told why" {
   var office = Office([])
-  for line in ["", "join", "join a b", "create a secret", "JOIN a"] {
+  for line in ["", "join", "join a b", "create a secret", "JOIN a", "join\u{b}a"] {
     expect office.send("ann", line) == "error bad_request"
   }
 
@@ -104,6 +105,14 @@ test "a message has to be one printable line" {
 test "any line is either parsed or refused" (line: List<u8>, command: Text) {
   _ = protocol.parse(line) catch _ {}
   _ = protocol.parse("post\tlobby {command}") catch _ {}
+}
+
+test "a message's words are all that follows its room, whatever spaces are around them" (
+  words: Words,
+) {
+  gap = each(" ", "\t", " \r", "\u{c} ")
+  expect protocol.parse("{gap}post{gap}lobby{gap}{words}{gap}")
+    == :command(:post("lobby", Words(words.trim())))
 }
 
 // ## Following

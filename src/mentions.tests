@@ -13,3 +13,41 @@ test "an address, or a word that can't be a name, mentions nobody" {
 test "a mention is found whatever is around it" (before: Text, after: Text) {
   expect names_in("{before} @ann {after}").has("ann")
 }
+
+// Every proof about mentions starts from what `names_in` finds, so this checks it against the rule
+// in README.md, on every text of up to five of these pieces.
+const pieces: List<Text> = ["", "@", "a", "B", "7", "-", "_", " ", ".", "é"]
+
+// Whether the characters from `start` to `end` are the name in a mention.
+fn is_mention_at(chars: [Char], start: Int, end: Int) -> Bool {
+  is_letter_at = List.filled_by(chars.size, at => chars[at] is 'a' | 'B' | '7' | 'é')
+  after_dashes = end + (chars[end..].find_where(c => c is not '-' | '_') else chars.size - end)
+  chars[start - 1] == '@'
+    and is_letter_at.get(start - 2) != some(true)
+    and chars[start] is 'a' | 'B'
+    and chars[start..end].all(c => c is 'a' | 'B' | '7' | '-' | '_')
+    and is_letter_at[end - 1]
+    and is_letter_at.get(after_dashes) != some(true)
+}
+
+test "the names in every short text are those that a plain search finds" {
+  for number in 0..pieces.size.pow(5) {
+    text =
+      List.filled_by(5, place => pieces[number / pieces.size.pow(place) % pieces.size]).join("")
+    chars = text.char_list()
+    var expected = List<Text>()
+    for start in 1..chars.size {
+      for end in start + 1..=chars.size {
+        if is_mention_at(chars, start, end) {
+          expected.push_unique(chars[start..end].map(c => "{c}").join("").lower_ascii())
+        }
+      }
+    }
+
+    expect (text, names_in(text).map(name => "{name}")) == (text, expected)
+  }
+}
+
+test "a name of the greatest length is found" {
+  expect names_in("@{"a".repeat(32)}--") == [Name("a".repeat(32))]
+}

@@ -8,7 +8,9 @@ const people: List<Text> = ["ann", "bob", "cy", "dee"]
 const team_names: List<Text> = ["eng", "web", "ops"]
 const room_names: List<Text> = ["lobby", "hr"]  // Only hr is private.
 
-data Post { room: Text, thread: Int, author: Text, names: List<Text> }
+data Post { room: Text, thread: Int, author: Text, names: List<Text>, is_edited: Bool = false }
+
+data Highlight { id: Int, person: Text, reason: Text }
 
 // The model works out who follows a thread from all that has happened in it.
 type Happening = wrote | named | followed | unfollowed
@@ -18,7 +20,7 @@ type Model {
   entries: Set<(Text, Text)> = Set(),  // a team, and a person or team that's directly in it
   posts: List<Post> = [],
   history: List<(Int, Text, Happening)> = [],
-  highlights: List<(Int, Text)> = [],
+  highlights: List<Highlight> = [],
 }
 
 fn Model.may_read(self, person: Text, room: Text) -> Bool {
@@ -43,7 +45,7 @@ fn Model.attention(self, id: Int, added: [Text], person: Text) -> Text? {
   post = @posts[id - 1]
   if person == post.author or not @may_read(person, post.room) { return none }
 
-  was_highlighted = @highlights.has((id, person))
+  was_highlighted = @highlights.any(past => past.id == id and past.person == person)
   level = if was_highlighted { "quiet" } else { "highlight" }
   if added.has(person) { return "{level} mention" }
 
@@ -60,15 +62,22 @@ fn Model.attention(self, id: Int, added: [Text], person: Text) -> Text? {
 
 fn words_with(names: [Text]) -> Text { "hi" + names.map(name => " @{name}").join("") }
 
+fn Model.describe(self, id: Int) -> Text {
+  post = @posts[id - 1]
+  "{post.room} {post.thread} {id} {post.author} {words_with(post.names)}"
+}
+
 fn Model.send_out(edit self, id: Int, kind: Str, added: [Text]) -> List<Text> {
   post = @posts[id - 1]
   var lines = List<Text>()
   for person in people {
     attention = @attention(id, added, person) else continue
-    if attention.starts_with("highlight") { @highlights.push((id, person)) }
+    if attention.strip_prefix("highlight ") is some(reason) {
+      @highlights.push(Highlight { id, person, reason })
+    }
+
     if added.has(person) { @history.push((post.thread, person, :named)) }
-    place = "{post.room} {post.thread} {id}"
-    lines.push("{person}: {attention} {kind} {place} {post.author} {words_with(post.names)}")
+    lines.push("{person}: {attention} {kind} {@describe(id)}")
   }
 
   lines
@@ -120,11 +129,11 @@ fn Model.run(edit self, sender: Text, step: Step) -> List<Text>? {
       return @write(Post { room, thread: @posts.size + 1, author: sender, names })
     }
     :reply(id, names) =>
-      return @write(Post { ..(try @post_for(sender, id)), author: sender, names })
+      return @write(Post { ..(try @post_for(sender, id)), author: sender, names, is_edited: false })
     :rewrite(id, names) => {
       before = try @post_for(sender, id)
       if before.author != sender { return none }
-      @posts[id - 1].names = names
+      @posts[id - 1] = Post { ..before, names, is_edited: true }
       return @send_out(id, "edit", names.filter(name => not before.names.has(name)))
     }
     :follow(id) => @history.push(((try @post_for(sender, id)).thread, sender, :followed))
@@ -152,6 +161,43 @@ fn Model.run(edit self, sender: Text, step: Step) -> List<Text>? {
   }
 
   some([])
+}
+
+fn first_page(lines: [Text]) -> Text {
+  page = lines.first_items(50)
+  "ok {page.size}" + page.map(line => "\n{line}").join("")
+}
+
+fn Model.mentions(self, reader: Text) -> Text {
+  var lines = List<Text>()
+  for index, past in @highlights.filter(past => past.person == reader) {
+    if @post_for(reader, past.id) is not none {
+      lines.push("past {index + 1} {past.reason} {@describe(past.id)}")
+    }
+  }
+
+  first_page(lines.reversed())
+}
+
+// Oldest first.
+fn Model.lines_where(self, is_listed: fn(Int, Post) -> Bool) -> List<Text> {
+  var lines = List<Text>()
+  for index, post in @posts {
+    kind = if post.is_edited { "edited" } else { "message" }
+    if is_listed(index + 1, post) { lines.push("{kind} {@describe(index + 1)}") }
+  }
+
+  lines
+}
+
+fn Model.threads(self, reader: Text, room: Text) -> Text {
+  if not @may_read(reader, room) { return "error no_such_room" }
+  first_page(@lines_where((id, post) => post.room == room and post.thread == id).reversed())
+}
+
+fn Model.read_thread(self, reader: Text, id: Int) -> Text {
+  asked = @post_for(reader, id) else return "error no_such_message"
+  first_page(@lines_where((_, post) => post.thread == asked.thread))
 }
 
 fn pick(edit rng: Rng, choices: [Text]) -> Text { choices[rng.below(choices.size)] }
@@ -193,15 +239,13 @@ test "the server agrees with a plain model" (seed: u64) {
   }
 
   for person in people {
-    readable = model.highlights.filter(
-      ((id, who)) => who == person and model.post_for(person, id) is not none
-    )
-    listing = office.send(Name(person), "mentions").lines()
-    expect listing[1..].map(line => line.split(' ').get(5)?.to_int())
-      == readable.reversed().first_items(50).map(((id, _)) => some(id))
+    expect office.send(Name(person), "mentions") == model.mentions(person)
+    for room in room_names {
+      expect office.send(Name(person), "threads {room}") == model.threads(person, room)
+    }
+
     for id in 1..=model.posts.size {
-      expect office.send(Name(person), "read {id}").starts_with("ok")
-        == (model.post_for(person, id) is not none)
+      expect office.send(Name(person), "read {id}") == model.read_thread(person, id)
     }
   }
 }
