@@ -223,6 +223,40 @@ test "words that are written after a removal never reach the person, whatever th
   })
 }
 
+// privacy.tests tries many more requests, but without the connection.
+test "an outsider's connection gets the same lines whatever a private room's words are" {
+  secret = each("hello", "@cy", "@all and {"x".repeat(3_900)}")
+  with_server(() => {
+    meet_in_lobby(["ann", "cy"])
+    for line in [
+      "create hr private",
+      "team create all",
+      "team add all cy",
+      "post hr {secret}",
+      "reply 1 {secret}",
+      "edit 2 @bob {secret}",
+      "post lobby @cy",
+    ] {
+      expect send("ann", line).starts_with("ok")
+    }
+
+    expect send("cy", "read 1\nreply 2 hi\nedit 2 hi\nfollow 1\nthreads hr\nrooms\nmentions")
+        .lines()
+      == [
+        "highlight mention new lobby 3 3 ann @cy",
+        "error no_such_message",
+        "error no_such_message",
+        "error no_such_message",
+        "error no_such_message",
+        "error no_such_room",
+        "ok 1",
+        "room lobby public in",
+        "ok 1",
+        "past 1 mention lobby 3 3 ann @cy",
+      ]
+  })
+}
+
 // ## Failures
 
 test "a message that can't be saved isn't delivered, and members can still sign in and read" {
@@ -256,6 +290,80 @@ test "whatever fails, a confirmed message is kept, and so is its mention" {
   })
 }
 
+// All that's saved, as Ann can list it.
+const everything: Str =
+  "rooms\nwho lobby\nwho hr\nteams\nteam show ops\nthreads lobby\nread 1\nmentions"
+
+fn sign_in_afresh(members: [Str]) {
+  for member in members { scenarios.close(member) }
+
+  log_in(members)
+}
+
+test "every kind of write survives a power failure just after its reply" {
+  with_server(() => {
+    log_in(["ann", "bob"])
+    for (sender, line) in [
+      ("bob", "create lobby public"),
+      ("ann", "join lobby"),
+      ("ann", "create hr private"),
+      ("ann", "invite hr bob"),
+      ("ann", "remove hr bob"),
+      ("ann", "team create ops"),
+      ("ann", "team add ops ann"),
+      ("bob", "post lobby hi"),
+      ("bob", "reply 1 @ops"),
+      ("bob", "edit 1 @ann"),
+      ("ann", "team remove ops ann"),
+      ("ann", "team delete ops"),
+      ("bob", "leave lobby"),
+    ] {
+      earlier = send("ann", everything)
+      expect send(sender, line).starts_with("ok")
+      _ = receive("ann")
+      confirmed = send("ann", everything)
+      expect confirmed != earlier
+
+      power_loss()
+      start([])
+      sign_in_afresh(["ann", "bob"])
+      expect send("ann", everything) == confirmed
+    }
+  })
+}
+
+test "a power failure forgets neither way of following a thread" {
+  with_server(() => {
+    meet_in_lobby(["ann", "bob", "cy"])
+    expect send("ann", "post lobby hi") == "ok 1"
+    expect send("bob", "reply 1 ho").ends_with("ok 2")
+    expect send("cy", "follow 1").ends_with("ok")
+
+    power_loss()
+    start([])
+    sign_in_afresh(["ann", "bob", "cy"])
+    expect send("ann", "reply 1 so") == "ok 3"
+    expect receive("bob") == "quiet participant new lobby 1 3 ann so"
+    expect receive("cy") == "quiet following new lobby 1 3 ann so"
+  })
+}
+
+test "whatever fails, an edit that's sent again doesn't highlight twice" {
+  with_server(() => {
+    meet_in_lobby(["ann", "bob"])
+    expect send("ann", "post lobby hi") == "ok 1"
+    early = simulate(() => tasks.all(() => send("ann", "edit 1 @bob"), () => receive("bob")).1)
+    late = receive("bob")
+
+    sign_in_afresh(["ann", "bob"])
+    for words in ["hi", "@bob"] { expect send("ann", "edit 1 {words}") == "ok" }
+
+    heard = [early, late, receive("bob")].join("\n").lines()
+    expect heard.count(line => line.starts_with("highlight")) <= 1
+    expect send("bob", "mentions") == "ok 1\npast 1 mention lobby 1 1 ann @bob"
+  })
+}
+
 test "a power failure forgets no highlight, no choice to leave and nobody's removal" {
   with_server(() => {
     log_in(["ann"])
@@ -269,9 +377,7 @@ test "a power failure forgets no highlight, no choice to leave and nobody's remo
 
     power_loss()
     start([])
-    for member in ["ann", "bob", "cy"] { scenarios.close(member) }
-
-    log_in(["ann", "bob", "cy"])
+    sign_in_afresh(["ann", "bob", "cy"])
     expect send("ann", "edit 1 hello") == "ok"
     expect receive("bob") == ""
     expect send("ann", "edit 1 @bob @cy") == "ok"
