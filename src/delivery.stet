@@ -106,6 +106,8 @@ pub fn announce(edit state: State, author: Name, id: MessageId, replaced: Words?
 
     prove not people[..done].has(person) and before.members.has(person)
     attention = occasion.attention_for(person) else continue
+
+    // What was decided from the Occasion is what the stored data calls for.
     prove news.is_due_to(before, person) and news.calls_for(before, person, attention)
     if attention is :highlight(mention) { state.highlights.add(id, person, mention) }
     if occasion.mentions.get(person) is some(:personal) {

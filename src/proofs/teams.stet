@@ -1,11 +1,7 @@
 // Lemmas that tie the search for nested teams to what nesting means.
 part of teams
 
-proof fn encloses_itself(teams: Teams, team: Name) {
-  claim teams.encloses(team, team)
-
-  prove teams.nests_within(team, team, Depth { levels: 0 }.levels)
-}
+proof fn encloses_itself(teams: Teams, team: Name) { claim teams.encloses(team, team) }
 
 proof fn encloses_nested(teams: Teams, outer: Name, parent: Name) {
   require teams.encloses(outer, parent)
