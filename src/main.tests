@@ -259,6 +259,20 @@ test "an outsider's connection gets the same lines whatever a private room's wor
 
 // ## Failures
 
+// The claims on `commands.run` are about accepted requests. This one is refused after its edit.
+test "a refused request saves nothing" {
+  with_server(() => {
+    log_in(["ann"])
+    expect send("ann", "create hr private") == "ok"
+    expect send("ann", "invite hr dee") == "error no_such_person"
+    expect send("ann", "who hr") == "ok 1\nperson ann"
+
+    restart_with(["ann", "dee"])
+    log_in(["dee"])
+    expect send("dee", "who hr") == "error no_such_room"
+  })
+}
+
 test "a message that can't be saved isn't delivered, and members can still sign in and read" {
   with_server(() => {
     meet_in_lobby(["ann", "bob"])
