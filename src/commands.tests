@@ -36,6 +36,16 @@ test "one member can't use up the rooms" {
   expect office.send("bob", "create more public") == "ok"
 }
 
+test "the office can have 10,000 rooms, and no more" {
+  var office = Office([])
+  for i in 0..9_999 {
+    office.state.rooms.create(Name("m{i / 500}"), Name("room{i}"), :private)
+  }
+
+  expect office.send("ann", "create last public") == "ok"
+  expect office.send("ann", "create more public") == "error too_many"
+}
+
 test "a malformed request is told why" {
   var office = Office([])
   for line in ["", "join", "join a b", "create a secret", "JOIN a", "join\u{b}a"] {

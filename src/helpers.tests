@@ -15,7 +15,7 @@ pub fn without_times(text: Str) -> Text {
 fn is_time(word: Str) -> Bool { time.parse(word) is not none }
 
 // A State that tests send lines to, with no network and no disk.
-pub type Office { state: State, cursors: Map<Name, inboxes.Cursor> = Map() }
+pub type Office { pub state: State, cursors: Map<Name, inboxes.Cursor> = Map() }
 
 // Everyone signs in once the script has run.
 pub fn Office.new(script: [(Name, Str)]) -> Office {

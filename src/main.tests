@@ -82,6 +82,15 @@ test "the server doesn't start with a member who couldn't be mentioned" {
   })
 }
 
+test "the server doesn't start with more members than an inbox is sized for" {
+  with_server(() => {
+    members = List.filled_by(1_001, i => "m{i}")
+    since = checkpoint()
+    restart_with(members.map(member => member[..]))
+    expect since.exit_codes() == [0, 2]
+  })
+}
+
 test "a shutdown doesn't wait for an idle member" {
   with_server(() => {
     log_in(["ann"])
