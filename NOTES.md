@@ -5,20 +5,21 @@
 - **Is a follower highlighted for a reply?** No. Only a mention interrupts, and following delivers quietly.
 - **Does a mention reach someone who hasn't joined a public room?** Yes, in person or through a team, since they may read it anyway.
 - **Who are the members, and who is in charge?** The spec doesn't say. The operator lists the members and their tokens. There are no administrators: the people in a room or a team manage it.
+- **May an outsider learn how busy private rooms are?** The spec only protects their words, so ids still run across all rooms, and their gaps count the private messages. Hiding that would take ids that are random or counted by room, which changes the protocol and the saved data.
 
 ## What must always hold
-1. Nobody outside a private room gets its words, whoever mentions them.
+1. Nobody outside a private room gets its words, whoever mentions them, and nothing that they receive depends on those words.
 2. I'm never highlighted twice for one message, even through overlapping teams or edits.
 3. Once I leave a thread, I hear nothing from it until I follow it again or am named personally. My own reply doesn't undo that, and nor does a mention of my team.
 4. A mention reaches me if I may read it and rule 3 allows it, even through nested teams, and even if an edit added it.
 5. Only a mention of me or of one of my teams interrupts me.
 6. Replying to a thread follows it, unless I've chosen otherwise, and I get the replies in the threads that I follow.
 7. Whatever the server has confirmed survives a crash.
+8. Only someone in a room changes who is in it, except that anyone may join a public one. Such a change leaves everyone else's place in every room as it was.
 
 ## Other rules
 - `join` and `invite` succeed, and change nothing, for someone who is already in the room.
 - A room is never deleted, and never changes between public and private. Once everyone has left a private room, nobody can read it again.
-- A private room's name isn't secret: `create` says that it's taken.
 - Leaving a room doesn't change which of its threads you follow. A private room's threads are silent while you're out of it.
 - A member is never sent their own message.
 - Anything that was due before a request took effect is sent before its reply.

@@ -70,20 +70,45 @@ The server ends a connection with `bye WORD`: `login_first`, `bad_token`, `try_l
 
 A name has up to 32 of `a-z`, `0-9`, `-` and `_`, starts with a letter and ends with a letter or a digit. People and teams can't share one. A text has up to 4,000 bytes, and no control characters. There can be 1,000 members, 1,000 teams (200 per creator) and 10,000 rooms (500 per creator).
 
+## What a private room doesn't hide
+Its words stay inside, but some things about it show:
+- **How busy it is.** Messages are numbered across all rooms, so anyone can count the private ones by the gaps in the ids, and tell roughly when they were written. The gaps don't say in which room, or by whom.
+- **Its name,** since `create` says that it's taken. Private rooms also count toward the limit of 10,000.
+- **How often it highlighted you while you were in it,** by the gaps in the numbers that `mentions` lists.
+- **The load on the server.** Nothing hides how long a reply takes, or that the disk has filled.
+
 ## How we know that it works
-**Proved,** assuming that the store's tables work as documented:
-- Looking up a message for someone succeeds exactly when its room is public or they're in it. That's the only way in which listings and live lines can get a message. Nobody can join a private room by themselves, or create it again.
-- A message is never queued for someone outside its private room, and never as a highlight for someone who is on record as highlighted for it. It's only queued for someone who left the thread if the reason is `mention`.
-- Given who is mentioned, who follows and who was highlighted, each person gets the level in the table above. Their reason is only tested.
-- Recording a choice to follow or leave always takes effect. Recording that someone wrote follows the thread only if they've made no choice, and recording that they were named brings them in.
-- The search for nested teams misses none. Gathering their people is only tested.
-- Only a message's author can edit it, and a reply or an edit stays in the same room.
+**Proved of every request that writes,** from any stored data, assuming that the store's tables work as documented. src/promises.stet states these, and src/news.stet states the table above. A message *names* you if it adds `@name`, as found by code that's only tested. *Queued* means put in the inbox of a member who has signed in since the server started.
+- A message in a private room queues nothing for an outsider, and changes none of their highlights or follows.
+- A highlight is only queued if it wasn't on record. It's then recorded, and the record is never forgotten, so no message queues you two.
+- Once you've left a thread, you stay out and nothing from it is queued for you, until you ask to follow it or someone else names you in it.
+- If you may read someone else's message and it names you, it's queued for you and you're on record as highlighted for it. So it is if it names a team that has you at any depth, unless you've left the thread. Nothing else highlights you.
+- Writing in a thread follows it unless you've made a choice, and a choice always takes effect. A follower is queued each reply by someone else that they may read.
+- Each person is queued one line or none, with the level and the reason in the table above. A team that's given as the reason was named and has them. That it's the first such team is only tested.
+- Of the messages, the teams and everyone's places in rooms, a request changes just what it asks to. A deleted team is also taken out of the others, and a reply or an edit stays in its room and thread. Nobody outside a room can change who is in it, except by joining a public one. A room stays as public or private as it was created.
+- A request is accepted exactly when its sender may make it, so only its author edits a message. The exception is that creating a room or a team may be refused as `too_many`. A private room and its messages are refused to an outsider as if they didn't exist, except by `create`.
+
+**Proved of what's read and sent:**
+- Looking up a message for someone succeeds exactly when its room is public or they're in it. Listings and live lines only describe a message that their own reader may read at that moment.
+- A private room's words make no difference to what an outsider's lookup finds, or to the reply or refusal that they get from `post`, `reply`, `edit`, `follow` or `unfollow` (src/privacy.stet).
+- A connection writes, lists and listens as the member whose token it gave. The compiler checks that it puts, updates or removes rows only by signing in or by one of the requests above.
+- Only a member's latest connection reads their inbox, and it gets no notice from before its place there.
+- Finding the names in a text never panics, and always ends.
 
 **Checked on every change,** which isn't saved if it fails: a highlight is never recorded twice or forgotten, and a room never changes between public and private.
 
-**Only tested:** everything else. That includes finding the mentions in a text, that each request acts as the member who signed in and records the right events and highlights, and that a queued message is sent once and in order. Random requests are compared with a plain model of the rules. Races, crashes, power failures and a full disk are simulated, and test/office.py runs the built server with 1,000 members.
+**Only tested:** everything else. These are the places where the proofs stop:
+- **Reading a line.** Parsing a request, and finding the names in a text, which is compared with a plain search on all the short texts of a small alphabet.
+- **The rest of privacy.** That all that an outsider receives (replies, refusals, listings and live lines) is the same whatever a private room's words are. Random requests are played in two offices that differ only in those words.
+- **Listings.** Which rows they have, in what order, and the reason and the number of a past highlight. Random requests are compared with a plain model of the rules.
+- **Sending.** That a queued line is sent once and in order, is worded as above, or is counted in `missed`.
+- **Saving.** That a refused request saves nothing, and that a confirmed one survives. Races, crashes, power failures and a full disk are simulated.
+- **Limits and starting up.** The quotas, and taking the members from TOKENS. test/office.py runs the built server with 1,000 members and 1,000 teams.
+
+No test reaches `bye full` or `bye try_later`.
 
 ## The code
 - **attention** decides what one person gets, from **mentions**, **teams**, **follows** and **highlights**. **delivery** applies that to everyone, and fills their **inboxes**.
 - **rooms** and **messages** decide who may read what.
 - **talk** handles a connection, **protocol** parses its lines, and **commands** and **queries** carry them out on the **state**.
+- **promises**, **news** and **privacy** never run. They state what's proved, and a new request has to keep it.

@@ -1,5 +1,5 @@
 // The rules in NOTES.md, each as a statement about the stored data before and after one request.
-// `commands.run` is proved to keep them, whatever the request. None of this runs.
+// `commands.run` is proved to keep them, whatever request it accepts. None of this runs.
 import ./inboxes { Notice }
 import ./messages { MessageId }
 import ./names { Name }

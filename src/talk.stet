@@ -39,7 +39,7 @@ pub fn handle_connection(edit connection: listener.Connection, tokens: config.To
   claim before queries.run(_, reader, _) { is_signed_in(reader) }
   claim before delivery.output_at(_, cursor, _) { is_signed_in(cursor.member) }
 
-  // It only edits a table by signing in, or through `commands.run`, which keeps the rules.
+  // It only makes these edits by signing in, or through `commands.run`, which keeps the rules.
   claim never uses store.Table.put except [commands.run, Inboxes.open, saved_state.Store]
   claim never uses store.Table.insert except [commands.run, saved_state.Store]
   claim never uses store.Table.update except [commands.run, saved_state.Store]
