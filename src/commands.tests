@@ -192,6 +192,13 @@ test "a mention highlights once, reaches past a public room, and follows the thr
   ]
 }
 
+test "a mention that directly follows a warning sign highlights" {
+  var office = office_with_thread()
+  words = "\u{26a0}\u{fe0f}@dee the site is down"
+  expect office.after("ann", "reply 1 {words}")
+    == ["dee: highlight mention new lobby 1 2 ann {words}"]
+}
+
 test "being named personally brings back someone who left, unless they name themselves" {
   var office = office_with_thread()
   _ = office.after("ann", "unfollow 1")
