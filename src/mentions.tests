@@ -14,6 +14,44 @@ test "a mention is found whatever is around it" (before: Text, after: Text) {
   expect names_in("{before} @ann {after}").has("ann")
 }
 
+// Returns the characters that have a Unicode property, or are in a category.
+fn chars_with(property: Str) -> List<Char> {
+  ranges = unicode.property_ranges(property) else panic("Unicode has no such property")
+  var chars = List<Char>()
+  for range in ranges.chunks(2) {
+    for code in range[0]..=range[1] { chars.push(Char.of(u32(code)) else panic("a surrogate")) }
+  }
+
+  chars
+}
+
+// Each emoji in each of its spellings. An ASCII character is only one as a keycap, such as 1️⃣.
+fn every_emoji() -> List<Text> {
+  var all = List<Text>()
+  for c in chars_with("Emoji") {
+    for style in ["", "\u{fe0e}", "\u{fe0f}"] {
+      all.push(if Int(c) < 128 { "{c}{style}\u{20e3}" } else { "{c}{style}" })
+    }
+  }
+
+  all
+}
+
+test "an emoji sets a mention apart, as a space does" {
+  hiding = every_emoji().filter(emoji => {
+    texts: List<Text> = ["{emoji}@ann", "@ann{emoji}", "so{emoji}@ann{emoji}there"]
+    texts.any(text => names_in(text) != ["ann"])
+  })
+
+  expect (hiding.size, hiding.first_items(3)) == (0, [])
+}
+
+test "a mark is part of a word if it's on a letter, and not if it's on a symbol" {
+  for mark in chars_with("Mark") {
+    expect (mark, names_in("jose{mark}@ops @jose{mark} \u{2192}{mark}@ann")) == (mark, ["ann"])
+  }
+}
+
 // Every proof about mentions starts from what `names_in` finds, so this checks it against the rule
 // in README.md, on every text of up to five of these pieces.
 const pieces: List<Text> = ["", "@", "a", "B", "7", "-", "_", " ", ".", "é"]
