@@ -37,22 +37,40 @@ fn names_in(text: Str) -> List<Name> {
   for (at, c) in unicode.char_indices(text) {
     // An `@` inside a word is part of an address, such as help@ops.example.
     if c == '@' and not is_inside_word {
-      (word, _) = unicode.split_prefix_where(text[at + 1..], next => continues_name(next))
+      word = leading_word(text[at + 1..])
       if Name.of(trim_punctuation(word).lower_ascii()) is some(name) { found.add(name) }
     }
 
-    is_inside_word = is_alphanumeric(c)
+    // A mark belongs to what it's on, which may be a letter, as in é, or a symbol, as in ⚠️.
+    if not is_mark(c) { is_inside_word = starts_with_alphanumeric(text[at..]) }
   }
 
   found.into_list()
 }
 
 // This takes in any script's letters and accents, so that @josé isn't a mention of jos.
-fn is_alphanumeric(c: Char) -> Bool {
-  unicode.is_letter(c) or unicode.is_digit(c) or unicode.category(c).label.starts_with("M")
+fn leading_word(text: Str) -> Str {
+  for (at, c) in unicode.char_indices(text) {
+    is_in_word = starts_with_alphanumeric(text[at..]) or is_mark(c) or c is '-' | '_'
+    if not is_in_word { return text[..at] }
+  }
+
+  text
 }
 
-fn continues_name(c: Char) -> Bool { is_alphanumeric(c) or c is '-' | '_' }
+// An emoji doesn't count, though Unicode has ℹ️ as a letter, and 1️⃣ as a digit with marks on it.
+fn starts_with_alphanumeric(text: Str) -> Bool {
+  (c, size) = text.decode_char(0) else return false
+  if unicode.is_letter(c) { return c != '\u{2139}' }
+  unicode.is_digit(c) and not starts_with_keycap(text[size..])
+}
+
+// Either variation selector may come between a digit and the keycap that's drawn around it.
+fn starts_with_keycap(marks: Str) -> Bool {
+  marks.trim_prefix("\u{fe0e}").trim_prefix("\u{fe0f}").starts_with("\u{20e3}")
+}
+
+fn is_mark(c: Char) -> Bool { unicode.category(c).label.starts_with("M") }
 
 fn trim_punctuation(word: Str) -> Str { unicode.split_suffix_where(word, c => c is '-' | '_').0 }
 
