@@ -208,6 +208,13 @@ test "being named personally brings back someone who left, unless they name them
   expect office.after("bob", "reply 1 hello") == ["ann: quiet participant new lobby 1 5 bob hello"]
 }
 
+test "a link to someone's page doesn't bring them back to a thread" {
+  var office = office_with_thread()
+  _ = office.after("ann", "unfollow 1")
+  expect office.after("bob", "reply 1 see https://blog.example/@ann/post").is_empty()
+  expect office.after("bob", "reply 1 hello").is_empty()
+}
+
 test "a mention in a private room leaves no trace for an outsider, even once they're invited" {
   var office = Office([("ann", "create hr private")])
   expect office.after("ann", "post hr a raise for @bob").is_empty()
@@ -268,6 +275,11 @@ test "a team's mention reaches neither someone who left nor someone outside a pr
   _ = office.after("ann", "create hr private")
   _ = office.after("ann", "invite hr bob")
   expect office.after("ann", "post hr @eng") == ["bob: highlight team:eng new hr 3 3 ann @eng"]
+}
+
+test "an address at a domain with a team's name doesn't interrupt the team" {
+  var office = office_with_teams()
+  expect office.after("ann", "reply 1 write to jo_@ops.example").is_empty()
 }
 
 test "a team is changed by its creator or its people, and can't contain itself" {
