@@ -52,6 +52,47 @@ test "a mark is part of a word if it's on a letter, and not if it's on a symbol"
   }
 }
 
+// Returns every text that takes one piece from each list, in order.
+fn combinations(parts: [List<Text>]) -> List<Text> {
+  var texts: List<Text> = [""]
+  for part in parts {
+    texts = texts.flat_map(text => part.map(piece => "{text}{piece}"))
+  }
+
+  texts
+}
+
+// Each of these has `@ops` in it.
+fn links_and_addresses() -> List<Text> {
+  links = combinations([
+    ["https://", "HTTP://", "git+ssh://"],
+    ["blog.example", "10.0.0.1:8080", "jo@my-host"],
+    ["", "/~jo/a_b", "/caf\u{e9}%20", "/cafe\u{301}", "/@cy", "?q=a+b&c", "/#top"],
+    ["/", "/#", "?", "?by=", "/-", "/+", "/user:"],
+    ["@ops"],
+    ["", "/post", "?page=2"],
+  ])
+  addresses = combinations([
+    ["jo", "jo.lee2", "jo+list", "o'hara", "jose\u{301}"],
+    ["", "_", "__", "-", "+"],
+    ["@ops", "@OPS", "@ops-eu"],
+    [".example", ".co.example", ".3m.example"],
+  ])
+  links + addresses
+}
+
+test "a link or an address mentions nobody, and hides no mention that's beside it" {
+  gap = each(" ", ",", ", ", ")", ">", "\"", "!", "\u{3002}", "\u{26a0}\u{fe0f}")
+  for text in links_and_addresses() {
+    expect (text, names_in("@ann{gap}{text}{gap}@bob")) == (text, ["ann", "bob"])
+  }
+}
+
+test "a mention that's only a little like a link or an address is found" {
+  text = each("jo-@ann", "jo+@ann. So", "jo.@ann.So", "_@ann.So_", "jo/@ann", "cc:@ann", ":/@ann")
+  expect names_in(text) == ["ann"]
+}
+
 // Every proof about mentions starts from what `names_in` finds, so this checks it against the rule
 // in README.md, on every text of up to five of these pieces.
 const pieces: List<Text> = ["", "@", "a", "B", "7", "-", "_", " ", ".", "é"]
