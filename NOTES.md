@@ -24,6 +24,8 @@
 - A member is never sent their own message.
 - Anything that was due before a request took effect is sent before its reply.
 - Mentioning yourself does nothing. A name that's nobody's is just text.
+- A link runs from `://` over letters, digits and `/:.-_~?#=&%+@`. Anything else ends it, so a mention can follow it after just a comma or a bracket.
+- After a word and `-`, `_` or `+`, an `@` starts a mention unless a domain follows. So `thanks-@ann` is one, and `jo_@ops.example` isn't.
 - A mention that couldn't reach someone, because they weren't in the private room, doesn't reach them when they're invited later.
 - When several mentions reach one person, the reason is their own name if it's there, and otherwise the first team in the message that has them.
 - Deleting a team takes it out of the teams that it was in.

@@ -39,7 +39,7 @@ A live message is one line, `LEVEL REASON new|edit ROOM THREAD ID TIME AUTHOR TE
 | is in the room, and it's a thread's first message | `quiet` | `room` |
 | is anyone else | left out | |
 
-A mention is `@name`, in either case, and not inside a word such as an e-mail address. An emoji sets it apart as a space does. In an edit, only the names that it adds count. If a message has already highlighted someone, another mention of them is `quiet`. Being named brings back someone who left the thread.
+A mention is `@name`, in either case, and not inside a word, an e-mail address or a link that has `://`. An emoji sets it apart as a space does. In an edit, only the names that it adds count. If a message has already highlighted someone, another mention of them is `quiet`. Being named brings back someone who left the thread.
 
 Nothing is replayed when you sign in, so catch up with `mentions`, `threads` and `read`. A client that falls over 1,000 messages behind is sent `missed N` in place of the oldest.
 

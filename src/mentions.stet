@@ -28,24 +28,54 @@ pub fn names_added(replaced: Words?, words: Words) -> List<Name> {
   names_in(words).filter(name => not earlier.has(name))
 }
 
-// Returns each name that follows an `@`, once, in the order that they first appear.
+// Returns each name that's mentioned, once, in the order that they first appear.
 fn names_in(text: Str) -> List<Name> {
   claim never panics
   claim terminates
 
-  var found = Set<Name>(), is_inside_word = false
+  var found = Set<Name>(), place = Place.between_words
   for (at, c) in unicode.char_indices(text) {
-    // An `@` inside a word is part of an address, such as help@ops.example.
-    if c == '@' and not is_inside_word {
-      word = leading_word(text[at + 1..])
-      if Name.of(trim_punctuation(word).lower_ascii()) is some(name) { found.add(name) }
-    }
-
-    // A mark belongs to what it's on, which may be a letter, as in é, or a symbol, as in ⚠️.
-    if not is_mark(c) { is_inside_word = starts_with_alphanumeric(text[at..]) }
+    if c == '@' and name_at(place, text[at + 1..]) is some(name) { found.add(name) }
+    place = place_after(place, c, text[at..])
   }
 
   found.into_list()
+}
+
+// Where an `@` would be, going by the text before it.
+type Place =
+  | between_words
+  | in_word       // as in help@ops.example
+  | after_joiner  // after a word and then `-`, `_` or `+`, as in jo_@ops.example or thanks-@ann
+  | in_link       // as in https://blog.example/@ann
+
+// `rest` is the text from `c` on.
+fn place_after(place: Place, c: Char, rest: Str) -> Place {
+  // A mark belongs to what it's on, which may be a letter, as in é, or a symbol, as in ⚠️.
+  if is_mark(c) { return place }
+
+  is_alphanumeric = starts_with_alphanumeric(rest)
+  if rest.starts_with("://") { return :in_link }
+  if place is :in_link and (is_alphanumeric or is_link_punctuation(c)) { return :in_link }
+  if is_alphanumeric { return :in_word }
+  if place is :in_word | :after_joiner and c is '-' | '_' | '+' { return :after_joiner }
+  :between_words
+}
+
+// A link could have a comma or a bracket too, but those may come between it and a real mention.
+fn is_link_punctuation(c: Char) -> Bool {
+  c is '/' | ':' | '.' | '-' | '_' | '~' | '?' | '#' | '=' | '&' | '%' | '+' | '@'
+}
+
+// Returns the name that an `@` in this place mentions. `rest` is the text after the `@`.
+fn name_at(place: Place, rest: Str) -> Name? {
+  if place is :in_word | :in_link { return none }
+
+  word = leading_word(rest)
+  is_domain =
+    rest.strip_prefix("{word}.") is some(after_dot) and starts_with_alphanumeric(after_dot)
+  if place is :after_joiner and is_domain { return none }
+  Name.of(trim_punctuation(word).lower_ascii())
 }
 
 // This takes in any script's letters and accents, so that @josé isn't a mention of jos.
