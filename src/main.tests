@@ -82,6 +82,17 @@ test "the server doesn't start with a member who couldn't be mentioned" {
   })
 }
 
+test "a token that's written before its name isn't logged" {
+  with_server(() => {
+    since = checkpoint()
+    send_sigterm()
+    start(["--listen", "127.0.0.1:8090", "TOKENS=0f1e2d3c4b5a69788796a5b4c3d2e1f0:ann"])
+    expect since.exit_codes() == [0, 2]
+    expect since.was_logged("TOKENS has a bad name")
+    expect not since.was_logged("0f1e2d3c4b5a69788796a5b4c3d2e1f0")
+  })
+}
+
 test "the server doesn't start with more members than an inbox is sized for" {
   with_server(() => {
     members = List.filled_by(1_001, i => "m{i}")
