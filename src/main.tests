@@ -93,6 +93,43 @@ test "a token that's written before its name isn't logged" {
   })
 }
 
+test "however TOKENS is mistyped, refusing it logs no part of a token" {
+  secret = "9f8e7d6c5b4a"
+  token = each("0{secret}0123", "{"a".repeat(52)}{secret}", "Zm+/{secret}Zm9vYg==")
+  layout = each(
+    "TOKEN",
+    "TOKEN:ann",
+    "ann=TOKEN",
+    "Ann:TOKEN",
+    "ann: TOKEN",
+    "ann:TOKEN,bob:TOKEN",
+    "ann=TOKEN;bob:another-secret-token",
+    `{"ann":"TOKEN"}`,
+  )
+  with_server(() => {
+    since = checkpoint()
+    send_sigterm()
+    start(["--listen", "127.0.0.1:8090", "TOKENS={layout.replace("TOKEN", token)}"])
+    expect since.exit_codes() == [0, 2]
+    expect since.log_lines().filter(line => line.contains(secret)).is_empty()
+  })
+}
+
+test "a token that a client sends in the wrong place isn't logged" {
+  token = token_of("ann")
+  with_server(() => {
+    since = checkpoint()
+    for line in [token, "login {token}x", "login ann {token}"] {
+      expect send(line, line).starts_with("bye")
+    }
+
+    log_in(["ann"])
+    for line in ["login {token}", "join {token}"] { expect send("ann", line).starts_with("error") }
+
+    expect not since.was_logged(token)
+  })
+}
+
 test "the server doesn't start with more members than an inbox is sized for" {
   with_server(() => {
     members = List.filled_by(1_001, i => "m{i}")
