@@ -27,7 +27,9 @@ fn member_names(tokens: config.Tokens) -> List<Name> {
     fail config.exit_error(2, "TOKENS has more than {max_members} members")
   }
 
-  names.map(name => Name.of(name) else fail config.exit_error(2, "TOKENS has a bad name: {name}"))
+  // A bad name isn't logged, since it may be a token that was written in the wrong place.
+  bad_name_message: LogLine = "TOKENS has a bad name. Write name:token, with names such as ann-lee2"
+  names.map(name => Name.of(name) else fail config.exit_error(2, bad_name_message))
 }
 
 fn admit_members(names: [Name]) {
