@@ -3,7 +3,7 @@
 A chat server that interrupts only the people concerned. For each person and message, it works out whether to highlight it, deliver it quietly or leave it out, and says why.
 
 ## Running it
-Build it with `stet build`. TOKENS lists the members, each with a secret token, which should be random, as from `openssl rand -hex 16`. To change the members, restart the server.
+Build it with `stet build`. TOKENS lists the members, each with a secret token, which should be random, as from `openssl rand -hex 16`. To change the members, restart the server. Each connection takes a file, so for 1,000 members have `ulimit -Hn` at 2,200 or more, or the last to arrive get `bye full`.
 
     TOKENS=ann:ann-0123456789abcdef,bob:bob-0123456789abcdef tmp/main --listen 127.0.0.1:9000 --data data
 
@@ -103,9 +103,9 @@ Its words stay inside, but some things about it show:
 - **Listings.** Which rows they have, in what order, and the reason and the number of a past highlight. Random requests are compared with a plain model of the rules.
 - **Sending.** That a queued line is sent once and in order, is worded as above, or is counted in `missed`.
 - **Saving.** That a refused request saves nothing, and that a confirmed one survives. Races, crashes, power failures and a full disk are simulated.
-- **Limits and starting up.** The quotas, and taking the members from TOKENS. test/office.py runs the built server with 1,000 members and 1,000 teams.
+- **Limits and starting up.** The quotas, and taking the members from TOKENS. test/office.py runs the built server with 1,000 members and 1,000 teams, and with too few files for them all.
 
-No test reaches `bye full` or `bye try_later`.
+No test reaches `bye try_later`, which only a public address gets, after 30 wrong tokens.
 
 ## The code
 - **attention** decides what one person gets, from **mentions**, **teams**, **follows** and **highlights**. **delivery** applies that to everyone, and fills their **inboxes**.

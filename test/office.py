@@ -14,22 +14,24 @@ def token(member):
     return f"the-secret-token-of-{member}"
 
 
-def start_server():
+def start_server(before_start=None):
     tokens = ",".join(f"{member}:{token(member)}" for member in MEMBERS)
     server = subprocess.Popen(
         [os.environ["PROGRAM"], "--listen", f"127.0.0.1:{PORT}"],
         env={**os.environ, "TOKENS": tokens},
         stdout=subprocess.PIPE,
+        preexec_fn=before_start,
     )
     assert server.stdout.readline().startswith(b"listening on")
     return server
 
 
 class Client:
-    def __init__(self, member):
+    def __init__(self, member=None):
         self.socket = socket.create_connection(("127.0.0.1", PORT), timeout=60)
         self.lines = self.socket.makefile(encoding="utf-8")
-        self.expect(f"login {token(member)}", f"ok {member}")
+        if member:
+            self.expect(f"login {token(member)}", f"ok {member}")
 
     def send(self, line):
         self.socket.sendall(f"{line}\n".encode())
@@ -93,6 +95,22 @@ def post_at_once(clients, writer_count):
         assert heard == [id for id in all_ids if id not in own]
 
 
+def fill_up():
+    """On a server that may open 100 files, a newcomer is sent away and those inside carry on."""
+    inside = []
+    for member in MEMBERS[:100]:
+        client = Client()
+        client.send(f"login {token(member)}")
+        reply = client.receive()
+        if reply != f"ok {member}":
+            break
+        inside.append(client)
+    assert reply == "bye full", reply
+
+    inside[0].expect("post lobby @m1", "ok 102")
+    inside[1].expect_notice("highlight mention new lobby 102 102 ", "@m1")
+
+
 def timed(step, *arguments):
     began = time.monotonic()
     step(*arguments)
@@ -119,6 +137,9 @@ def main():
         server.terminate()
         assert reader.receive() == "bye shutdown"
         assert server.wait(timeout=20) == 0
+
+        server = start_server(lambda: resource.setrlimit(resource.RLIMIT_NOFILE, (100, 100)))
+        timed(fill_up)
     finally:
         server.kill()
 
