@@ -5,7 +5,13 @@
 - **Is a follower highlighted for a reply?** No. Only a mention interrupts, and following delivers quietly.
 - **Does a mention reach someone who hasn't joined a public room?** Yes, in person or through a team, since they may read it anyway.
 - **Who are the members, and who is in charge?** The spec doesn't say. The operator lists the members and their tokens. There are no administrators: the people in a room or a team manage it.
-- **May an outsider learn how busy private rooms are?** The spec only protects their words, so ids still run across all rooms, and their gaps count the private messages. Hiding that would take ids that are random or counted by room, which changes the protocol and the saved data.
+- **May an outsider learn how busy private rooms are?** The spec only protects their words, so ids still run across all rooms, and their gaps count the private messages. Hiding that would take ids that are random or counted by room, which changes the protocol and the saved data. README.md lists what else shows, such as a private room's name.
+- **Should a new member who is given a former member's name get their private rooms?** They do, with the whole history and no warning, which suits someone who returns. The alternative is to take a member out of every room once they're dropped from TOKENS, but then one slip in TOKENS could lock a room for good.
+- **Should an author be told that a mention reached nobody?** They aren't. If they name someone outside a private room, invite them and then reword the message, that person still isn't highlighted, since the edit adds no name. It takes a new message.
+- **Is `@name` a mention in a language that has no spaces?** Not if it touches a letter, so `请@bob看` and `@bobさん` reach nobody. The alternative is to let Chinese, Japanese and Thai letters set a mention apart, and then some addresses in those scripts would interrupt people.
+- **Is `@name` a mention in code, or in a link without `://`?** Yes, so `npm i @ops/cli` and `blog.example/@ann` interrupt people. They look just like `@ann/bob` and `ann/@bob`, and ruling them out would lose those.
+- **Should anyone be able to clear up?** Nobody can. A private room that everyone has left keeps its name and its place in the quotas. So does an empty team whose creator is no longer a member.
+- **Should a member's pace be limited?** It isn't, so one member's flood can delay everyone and fill the disk. A room of 1,000 signed-in members takes about 40 new threads a second.
 
 ## What must always hold
 1. Nobody outside a private room gets its words, whoever mentions them, and nothing that they receive depends on those words.

@@ -41,7 +41,7 @@ A live message is one line, `LEVEL REASON new|edit ROOM THREAD ID TIME AUTHOR TE
 
 A mention is `@name`, in either case, and not inside a word, an e-mail address or a link that has `://`. An emoji sets it apart as a space does. In an edit, only the names that it adds count. If a message has already highlighted someone, another mention of them is `quiet`. Being named brings back someone who left the thread.
 
-Nothing is replayed when you sign in, so catch up with `mentions`, `threads` and `read`. A client that falls over 1,000 messages behind is sent `missed N` in place of the oldest.
+Nothing is replayed when you sign in, so catch up with `mentions`, `threads` and `read`. A client that falls over 1,000 messages behind is sent `missed N` in place of the oldest. One that reads nothing for 60 s while lines are waiting is cut off with no `bye`. Lines that were waiting when a connection ended or was replaced are dropped, and aren't counted in `missed`.
 
 ## Requests
 A request is a line of UTF-8. The reply is `ok …` or `error WORD`, and src/refusal.stet explains each word. A listing is `ok N` and then N lines. Live messages can arrive before any reply, but never inside a listing.
@@ -68,7 +68,7 @@ A request is a line of UTF-8. The reply is `ok …` or `error WORD`, and src/ref
 
 The server ends a connection with `bye WORD`: `login_first`, `bad_token`, `try_later`, `replaced`, `idle` (30 s without signing in or finishing a line), `too_long` (a line of over 4,096 bytes), `full`, `shutdown` or `down`. After `down` or no reply, a write may or may not have been saved.
 
-A name has up to 32 of `a-z`, `0-9`, `-` and `_`, starts with a letter and ends with a letter or a digit. People and teams can't share one. A text has up to 4,000 bytes, and no control characters. There can be 1,000 members, 1,000 teams (200 per creator) and 10,000 rooms (500 per creator).
+A name has up to 32 of `a-z`, `0-9`, `-` and `_`, starts with a letter and ends with a letter or a digit. People and teams can't share one. A text has up to 4,000 bytes, and no control characters, which include tabs and the marks that set the direction of text. There can be 1,000 members, 1,000 teams (200 per creator) and 10,000 rooms (500 per creator).
 
 ## What a private room doesn't hide
 Its words stay inside, but some things about it show:
@@ -86,7 +86,7 @@ Its words stay inside, but some things about it show:
 - Writing in a thread follows it unless you've made a choice, and a choice always takes effect. A follower is queued each reply by someone else that they may read.
 - Each person is queued one line or none, with the level and the reason in the table above. A team that's given as the reason was named and has them. That it's the first such team is only tested.
 - Of the messages, the teams and everyone's places in rooms, a request changes just what it asks to. A deleted team is also taken out of the others, and a reply or an edit stays in its room and thread. Nobody outside a room can change who is in it, except by joining a public one. A room stays as public or private as it was created.
-- A request is accepted exactly when its sender may make it, so only its author edits a message. The exception is that creating a room or a team may be refused as `too_many`. A private room and its messages are refused to an outsider as if they didn't exist, except by `create`.
+- A request is accepted exactly when its sender may make it, so only its author edits a message. The exceptions are that creating a room or a team may be refused as `too_many`, and that the store may refuse any write as `try_later`. A private room and its messages are refused to an outsider as if they didn't exist, except by `create`.
 
 **Proved of what's read and sent:**
 - Looking up a message for someone succeeds exactly when its room is public or they're in it. Listings and live lines only describe a message that their own reader may read at that moment.
@@ -98,12 +98,12 @@ Its words stay inside, but some things about it show:
 **Checked on every change,** which isn't saved if it fails: a highlight is never recorded twice or forgotten, and a room never changes between public and private.
 
 **Only tested:** everything else. These are the places where the proofs stop:
-- **Reading a line.** Parsing a request, and finding the names in a text, which is compared with a plain search on all the short texts of a small alphabet.
+- **Reading a line.** Parsing a request, and finding the names in a text, which is compared with a plain search on all the short texts of a small alphabet, and tried beside every emoji and in many links and addresses.
 - **The rest of privacy.** That all that an outsider receives (replies, refusals, listings and live lines) is the same whatever a private room's words are. Random requests are played in two offices that differ only in those words.
 - **Listings.** Which rows they have, in what order, and the reason and the number of a past highlight. Random requests are compared with a plain model of the rules.
-- **Sending.** That a queued line is sent once and in order, is worded as above, or is counted in `missed`.
+- **Sending.** That later requests leave a queued line alone, and that it's sent once, in order and worded as above, or else counted in `missed`. It's dropped if the connection ends first, or if its reader may no longer read the room.
 - **Saving.** That a refused request saves nothing, and that a confirmed one survives. Races, crashes, power failures and a full disk are simulated.
-- **Limits and starting up.** The quotas, and taking the members from TOKENS. test/office.py runs the built server with 1,000 members and 1,000 teams, and with too few files for them all.
+- **Limits and starting up.** The quotas, and taking the members from TOKENS without logging a token. test/office.py runs the built server with 1,000 members and 1,000 teams, and with too few files for them all.
 
 No test reaches `bye try_later`, which only a public address gets, after 30 wrong tokens.
 
