@@ -18,8 +18,8 @@ fn with_server(scenario: fn()) {
   scenarios.run(main, settings: settings, scenario)
 }
 
+// `start` first stops the server, if it's running.
 fn restart_with(members: [Str]) {
-  send_sigterm()
   start(["--listen", "127.0.0.1:8090", tokens_setting(members)])
 }
 
@@ -147,6 +147,38 @@ test "a shutdown doesn't wait for an idle member" {
     expect since.exit_codes() == [0]
     expect checkpoint().at - since.at < 1000
     expect receive("ann") == "bye shutdown"
+  })
+}
+
+// ## Former members
+
+// Alex was in the private room hr, and has left the office.
+fn lose_alex() {
+  restart_with(["ann", "alex"])
+  log_in(["ann"])
+  for line in ["create hr private", "invite hr alex", "post hr salaries"] {
+    expect send("ann", line).starts_with("ok")
+  }
+
+  restart_with(["ann"])
+}
+
+test "the server doesn't start with a former member's name, and changes nothing" {
+  with_server(() => {
+    lose_alex()
+    send_sigterm()
+    for _ in 0..2 {
+      since = checkpoint()
+      restart_with(["ann", "alex"])
+      expect send("alex", "login {token_of("alex")}\nthreads hr") == ""
+      expect since.exit_codes() == [2] and since.output() == ""
+      expect since.was_logged("alex") and since.was_logged("--returning")
+    }
+
+    restart_with(["ann"])
+    sign_in_afresh(["ann"])
+    expect send("ann", "people") == "ok 1\nperson ann"
+    expect send("ann", "who hr") == "ok 2\nperson alex\nperson ann"
   })
 }
 
