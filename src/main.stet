@@ -1,4 +1,4 @@
-// TOKENS=name:token,… chat --listen HOST:PORT [--data DIR]
+// TOKENS=name:token,… chat --listen HOST:PORT [--data DIR] [--returning NAME,…]
 //
 // A chat server that interrupts only the people concerned. README.md describes its protocol.
 import cli
@@ -17,8 +17,9 @@ import ./state { database }
 import ./talk
 
 data Options is cli.Cli {
-  listen: net.Address,  // where members connect
-  data: cli.File?,      // the folder that holds the chat (data by default)
+  listen: net.Address,    // where members connect
+  data: cli.File?,        // the folder that holds the chat (data by default)
+  returning: List<Text>,  // former members who are the same people as before, with commas between
 }
 
 fn member_names(tokens: config.Tokens) -> List<Name> {
@@ -32,7 +33,7 @@ fn member_names(tokens: config.Tokens) -> List<Name> {
   names.map(name => Name.of(name) else fail config.exit_error(2, bad_name_message))
 }
 
-fn admit_members(names: [Name]) {
+fn admit_members(names: [Name], returning: [Text]) {
   // People and teams are mentioned in the same way, so they can't share a name.
   if names.first_where(name => database.state().teams.rows.has(name)) is some(name) {
     fail config.exit_error(2, "TOKENS has a member with a team's name: {name}")
@@ -40,7 +41,7 @@ fn admit_members(names: [Name]) {
 
   database.change(rules.no_caller(), (state, tx) => {
     tx.allow_when_full()
-    state.members.set_current(names)
+    state.members.set_current(names, returning)
   })
 }
 
@@ -63,10 +64,11 @@ fn main() {
   options = cli.read<Options>("chat")
   tokens = config.tokens_from_env("TOKENS")
   names = member_names(tokens)
+  returning = options.returning.flat_map(list => list.split(',').map(name => copy name))
   data: Path = options.data?.path() else "data"
   with saved_state.Store = saved_state_disk.open_in(database, data) {
     database.upkeep().run(() => {
-      admit_members(names)
+      admit_members(names, returning)
       run_listener(options.listen, tokens)
     })
   }

@@ -1,4 +1,5 @@
 // These tests run the real main on a simulated network, disk and clock.
+import random { Rng }
 import tasks
 import server/scenarios {
   checkpoint, power_loss, send_sigterm, set_disk_fault, start, wait, write_bytes,
@@ -19,8 +20,10 @@ fn with_server(scenario: fn()) {
 }
 
 // `start` first stops the server, if it's running.
-fn restart_with(members: [Str]) {
-  start(["--listen", "127.0.0.1:8090", tokens_setting(members)])
+fn restart_with(members: [Str], returning: Str = "") {
+  var settings: List<Text> = ["--listen", "127.0.0.1:8090", tokens_setting(members)]
+  if not returning.is_empty() { settings.append(["--returning", returning]) }
+  start(settings)
 }
 
 // Sends a line on the named connection, which stays open, and returns what arrives.
@@ -179,6 +182,46 @@ test "the server doesn't start with a former member's name, and changes nothing"
     sign_in_afresh(["ann"])
     expect send("ann", "people") == "ok 1\nperson ann"
     expect send("ann", "who hr") == "ok 2\nperson alex\nperson ann"
+  })
+}
+
+const staff: [Str] = ["alex", "bob", "cy", "dee"]
+
+fn some_staff(edit rng: Rng) -> List<Str> { staff.filter(_ => rng.below(2) == 0) }
+
+// Returns those of `names` that the log has as a word.
+fn logged_names(since: scenarios.Checkpoint, names: [Str]) -> List<Str> {
+  words = since.log_lines().join(" ").replace(",", " ").replace(".", " ")
+  names.filter(name => words.words().has(name))
+}
+
+test "over any run of starts, just those with an unconfirmed former member are refused" (
+  seed: u64,
+) {
+  var rng = random.new(seed)
+  with_server(() => {
+    log_in(["ann"])
+    var successes: List<List<Str>> = [["ann", "bob", "cy"]]
+    for _ in 0..6 {
+      members = ["ann"] + some_staff(edit rng)
+      confirmed = some_staff(edit rng)
+      latest = successes[successes.size - 1]
+      former =
+        members.filter(name => successes.any(past => past.has(name)) and not latest.has(name))
+      unconfirmed = former.filter(name => not confirmed.has(name))
+
+      since = checkpoint()
+      restart_with(members, returning: confirmed.join(","))
+      expect logged_names(since, ["ann"] + staff) == unconfirmed
+      if unconfirmed.is_empty() {
+        sign_in_afresh(["ann"])
+        expect send("ann", "people")
+          == "ok {members.size}\nperson {members.sorted().join("\nperson ")}"
+        successes.push(members)
+      } else {
+        expect since.exit_codes().last() == 2 and since.output() == ""
+      }
+    }
   })
 }
 

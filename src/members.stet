@@ -12,7 +12,24 @@ pub Members is store.Tables
 
 pub fn Members.new() -> Members { Members {} }
 
-pub fn Members.set_current(edit self, names: [Name]) {
+// `returning` has the names that the operator has confirmed to be the same people as before.
+pub fn Members.set_current(edit self, names: [Name], returning: [Text] = []) {
+  spec before = old self
+
+  // A name that was dropped stays a former member's until it's confirmed.
+  claim every name: Name {
+    if before.is_former(name) and not returning.has(name) { @is_former(name) }
+  }
+
+  // Nothing else is refused, and a refusal changes nothing.
+  claim succeeds == every name in names { returning.has(name) or not before.is_former(name) }
+  claim if fails { identical(self, before) }
+  claim if succeeds {
+    every name: Name {
+      @has(name) == names.has(name) and @has_had(name) == (before.has_had(name) or names.has(name))
+    }
+  }
+
   for name in @current() {
     _ = @rows.update(name, member => { member.is_current = false })
   }
@@ -29,6 +46,8 @@ pub spec fn Members.has(self, name: Name) -> Bool {
 }
 
 pub spec fn Members.has_had(self, name: Name) -> Bool { @rows.row(name) is not none }
+
+spec fn Members.is_former(self, name: Name) -> Bool { @has_had(name) and not @has(name) }
 
 pub fn Members.is_current(self, name: Name) -> Bool {
   claim result == @has(name)
