@@ -6,7 +6,6 @@
 - **Does a mention reach someone who hasn't joined a public room?** Yes, in person or through a team, since they may read it anyway.
 - **Who are the members, and who is in charge?** The spec doesn't say. The operator lists the members and their tokens. There are no administrators: the people in a room or a team manage it.
 - **May an outsider learn how busy private rooms are?** The spec only protects their words, so ids still run across all rooms, and their gaps count the private messages. Hiding that would take ids that are random or counted by room, which changes the protocol and the saved data. README.md lists what else shows, such as a private room's name.
-- **Should a new member who is given a former member's name get their private rooms?** They do, with the whole history and no warning, which suits someone who returns. The alternative is to take a member out of every room once they're dropped from TOKENS, but then one slip in TOKENS could lock a room for good.
 - **Should an author be told that a mention reached nobody?** They aren't. If they name someone outside a private room, invite them and then reword the message, that person still isn't highlighted, since the edit adds no name. It takes a new message.
 - **Is `@name` a mention in a language that has no spaces?** Not if it touches a letter, so `请@bob看` and `@bobさん` reach nobody. The alternative is to let Chinese, Japanese and Thai letters set a mention apart, and then some addresses in those scripts would interrupt people.
 - **Is `@name` a mention in code, or in a link without `://`?** Yes, so `npm i @ops/cli` and `blog.example/@ann` interrupt people. They look just like `@ann/bob` and `ann/@bob`, and ruling them out would lose those.
@@ -22,6 +21,7 @@
 6. Replying to a thread follows it, unless I've chosen otherwise, and I get the replies in the threads that I follow.
 7. Whatever the server has confirmed survives a crash.
 8. Only someone in a room changes who is in it, except that anyone may join a public one. Such a change leaves everyone else's place in every room as it was.
+9. A name that was dropped from the members never gets back in unless the operator confirms it.
 
 ## Other rules
 - `join` and `invite` succeed, and change nothing, for someone who is already in the room.
@@ -35,5 +35,5 @@
 - A mention that couldn't reach someone, because they weren't in the private room, doesn't reach them when they're invited later.
 - When several mentions reach one person, the reason is their own name if it's there, and otherwise the first team in the message that has them.
 - Deleting a team takes it out of the teams that it was in.
-- A name is an identity. A former member stays in their rooms and teams, and a team can't take their name. Whoever is given that name in TOKENS gets those rooms.
+- A name is an identity. A former member stays in their rooms and teams, and a team can't take their name.
 - A line has the message's words as they are when it's sent, so a slow reader may see an edit early. Earlier versions aren't kept.

@@ -22,6 +22,10 @@ Bob isn't in the room, so he gets nothing until the edit names him:
 
     highlight mention edit lobby 1 1 2027-01-06T09:30:00.250Z ann Can you review this, @bob?
 
+**Never hand on a name.** Whoever has it gets its private rooms, with their history. A former member is a name that was in TOKENS at some successful start, but not at the latest one. If TOKENS has any, the server names them and exits with code 2 before it listens, and nothing changes. Choose another name for a newcomer, or confirm that it's the same person with `--returning NAME`, or `--returning NAME,NAME` for several, and they come back with everything. Any other name in the option is ignored, so the same command still works after a crash. Drop the option once it has served, or it would confirm that name again after they next leave.
+
+That check has a limit. A new token for a current member needs no option, so the server can't tell if a name passes to someone else with no start in between that leaves it out.
+
 There's no encryption, so beyond one machine, run it over a VPN or a TLS tunnel. Members are trusted not to flood it: nothing limits their pace, and messages are kept forever.
 
 ## Who gets a message

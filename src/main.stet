@@ -10,7 +10,7 @@ import server/listener
 import server/rules
 import server/saved_state
 import server/saved_state_disk
-import ./members { max_members }
+import ./members { Unconfirmed, max_members }
 import ./names { Name }
 import ./privacy
 import ./state { database }
@@ -42,7 +42,19 @@ fn admit_members(names: [Name], returning: [Text]) {
   database.change(rules.no_caller(), (state, tx) => {
     tx.allow_when_full()
     state.members.set_current(names, returning)
-  })
+  }) catch Unconfirmed(former) {
+    fail config.exit_error(2, describe_unconfirmed(former.names))
+  }
+}
+
+// The names are added one at a time, since the log cuts a long text short.
+fn describe_unconfirmed(names: [Name]) -> LogLine {
+  var message: LogLine = "TOKENS has the name of a former member:"
+  for name in names { message.add(" {name}") }
+
+  message.add(". Choose another name for a newcomer, or confirm that it's the same person with ")
+  message.add("--returning NAME, or --returning NAME,NAME for several")
+  message
 }
 
 fn run_listener(address: net.Address, tokens: config.Tokens) {

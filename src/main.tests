@@ -185,6 +185,40 @@ test "the server doesn't start with a former member's name, and changes nothing"
   })
 }
 
+test "a former member who is confirmed comes back with everything, and only that once" {
+  with_server(() => {
+    lose_alex()
+    for returning in ["alex", "alex", ""] {
+      restart_with(["ann", "alex"], returning)
+      expect send("alex", "login {token_of("alex")}\nthreads hr")
+        == "ok alex\nok 1\nmessage hr 1 1 ann salaries"
+      scenarios.close("alex")
+    }
+
+    start(["{tokens_setting(["ann", "dee"])},alex:a-new-token-for-alex"])
+    expect send("alex", "login a-new-token-for-alex") == "ok alex"
+
+    restart_with(["ann"])
+    send_sigterm()
+    since = checkpoint()
+    restart_with(["ann", "alex", "dee"], returning: "alex")
+    expect since.was_logged("dee") and not since.was_logged("alex")
+    restart_with(["ann", "alex"])
+    expect since.exit_codes() == [2, 2]
+    restart_with(["ann", "alex", "dee"], returning: "alex,dee,zed")
+    log_in(["dee"])
+  })
+}
+
+test "--returning may be repeated, and ignores even what couldn't be a name" {
+  with_server(() => {
+    lose_alex()
+    options: List<Text> = ["--returning", "Not a name,,bob", "--returning", "alex,"]
+    start(["--listen", "127.0.0.1:8090", tokens_setting(["ann", "alex", "bob"])] + options)
+    log_in(["alex", "bob"])
+  })
+}
+
 const staff: [Str] = ["alex", "bob", "cy", "dee"]
 
 fn some_staff(edit rng: Rng) -> List<Str> { staff.filter(_ => rng.below(2) == 0) }

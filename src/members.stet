@@ -12,6 +12,9 @@ pub Members is store.Tables
 
 pub fn Members.new() -> Members { Members {} }
 
+// Former members' names, which may have been given to newcomers.
+pub data Unconfirmed { names: List<Name> }
+
 // `returning` has the names that the operator has confirmed to be the same people as before.
 pub fn Members.set_current(edit self, names: [Name], returning: [Text] = []) {
   spec before = old self
@@ -29,6 +32,10 @@ pub fn Members.set_current(edit self, names: [Name], returning: [Text] = []) {
       @has(name) == names.has(name) and @has_had(name) == (before.has_had(name) or names.has(name))
     }
   }
+
+  unconfirmed =
+    names.filter(name => @was_ever(name) and not @is_current(name) and not returning.has(name))
+  if not unconfirmed.is_empty() { fail Unconfirmed { names: unconfirmed } }
 
   for name in @current() {
     _ = @rows.update(name, member => { member.is_current = false })
