@@ -20,8 +20,8 @@ fn with_server(scenario: fn()) {
 }
 
 // `start` first stops the server, if it's running.
-fn restart_with(members: [Str], returning: Str = "") {
-  var settings: List<Text> = ["--listen", "127.0.0.1:8090", tokens_setting(members)]
+fn restart_with(members: [Str], returning: Str = "", host: Str = "127.0.0.1") {
+  var settings: List<Text> = ["--listen", "{host}:8090", tokens_setting(members)]
   if not returning.is_empty() { settings.append(["--returning", returning]) }
   start(settings)
 }
@@ -216,6 +216,20 @@ test "--returning may be repeated, and ignores even what couldn't be a name" {
     options: List<Text> = ["--returning", "Not a name,,bob", "--returning", "alex,"]
     start(["--listen", "127.0.0.1:8090", tokens_setting(["ann", "alex", "bob"])] + options)
     log_in(["alex", "bob"])
+  })
+}
+
+// The server only finds that it's no address as it tries to listen.
+const bad_host: Str = "nowhere"
+
+test "a start that can't listen doesn't make anyone a former member" {
+  with_server(() => {
+    since = checkpoint()
+    restart_with(["ann", "dee"], host: bad_host)
+    restart_with(["ann", "bob", "cy"])
+    restart_with(["ann", "bob", "cy", "dee"])
+    expect since.exit_codes() == [0, 1, 0]
+    log_in(["bob", "dee"])
   })
 }
 
