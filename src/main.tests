@@ -250,7 +250,7 @@ test "over any run of starts, just those with an unconfirmed former member are r
   with_server(() => {
     log_in(["ann"])
     var successes: List<List<Str>> = [["ann", "bob", "cy"]]
-    for _ in 0..6 {
+    for _ in 0..8 {
       members = ["ann"] + some_staff(edit rng)
       confirmed = some_staff(edit rng)
       latest = successes[successes.size - 1]
@@ -258,16 +258,18 @@ test "over any run of starts, just those with an unconfirmed former member are r
         members.filter(name => successes.any(past => past.has(name)) and not latest.has(name))
       unconfirmed = former.filter(name => not confirmed.has(name))
 
+      host = if rng.below(4) == 0 { bad_host } else { "127.0.0.1" }
       since = checkpoint()
-      restart_with(members, returning: confirmed.join(","))
+      restart_with(members, returning: confirmed.join(","), host: host)
       expect logged_names(since, ["ann"] + staff) == unconfirmed
-      if unconfirmed.is_empty() {
+      if unconfirmed.is_empty() and host != bad_host {
         sign_in_afresh(["ann"])
         expect send("ann", "people")
           == "ok {members.size}\nperson {members.sorted().join("\nperson ")}"
         successes.push(members)
       } else {
-        expect since.exit_codes().last() == 2 and since.output() == ""
+        expect since.exit_codes().last() == if unconfirmed.is_empty() { 1 } else { 2 }
+        expect since.output() == ""
       }
     }
   })
