@@ -36,4 +36,6 @@
 - When several mentions reach one person, the reason is their own name if it's there, and otherwise the first team in the message that has them.
 - Deleting a team takes it out of the teams that it was in.
 - A name is an identity. A former member stays in their rooms and teams, and a team can't take their name.
+- A start is successful once the server has opened its port and saved the members. One that can't listen drops nobody, adds nobody and confirms nobody.
+- `--returning` may be repeated. It confirms a name only if that start's TOKENS has it, spelled the same way.
 - A line has the message's words as they are when it's sent, so a slow reader may see an edit early. Earlier versions aren't kept.

@@ -10,7 +10,7 @@ import server/listener
 import server/rules
 import server/saved_state
 import server/saved_state_disk
-import ./members { Unconfirmed, max_members }
+import ./members { max_members }
 import ./names { Name }
 import ./privacy
 import ./state { database }
@@ -33,17 +33,14 @@ fn member_names(tokens: config.Tokens) -> List<Name> {
   names.map(name => Name.of(name) else fail config.exit_error(2, bad_name_message))
 }
 
-fn admit_members(names: [Name], returning: [Text]) {
+fn check_members(names: [Name], returning: [Text]) {
+  database.state().members.check_confirmed(names, returning) catch former {
+    fail config.exit_error(2, describe_unconfirmed(former.names))
+  }
+
   // People and teams are mentioned in the same way, so they can't share a name.
   if names.first_where(name => database.state().teams.rows.has(name)) is some(name) {
     fail config.exit_error(2, "TOKENS has a member with a team's name: {name}")
-  }
-
-  database.change(rules.no_caller(), (state, tx) => {
-    tx.allow_when_full()
-    state.members.set_current(names, returning)
-  }) catch Unconfirmed(former) {
-    fail config.exit_error(2, describe_unconfirmed(former.names))
   }
 }
 
@@ -57,12 +54,27 @@ fn describe_unconfirmed(names: [Name]) -> LogLine {
   message
 }
 
-fn run_listener(address: net.Address, tokens: config.Tokens) {
+fn admit_members(names: [Name], returning: [Text]) {
+  database.change(rules.no_caller(), (state, tx) => {
+    tx.allow_when_full()
+    state.members.set_current(names, returning) catch _ { panic("main has checked the members") }
+  }) catch failure {
+    Log.line("error: {failure}")
+    tasks.quit(failure.exit_code())
+  }
+}
+
+// The members change once the port is open, and before the first connection is accepted. So a start
+// that can't listen makes nobody a former member, and confirms nobody.
+fn run_listener(address: net.Address, tokens: config.Tokens, names: [Name], returning: [Text]) {
   has_listened = listener.serve(
     address.host,
     address.port,
     talk.options,
-    port => Console.line("listening on {address.line_with_port(port)}"),
+    port => {
+      admit_members(names, returning)
+      Console.line("listening on {address.line_with_port(port)}")
+    },
     connection => talk.handle_connection(edit connection, tokens),
     talk.send_goodbye,
   )
@@ -80,8 +92,8 @@ fn main() {
   data: Path = options.data?.path() else "data"
   with saved_state.Store = saved_state_disk.open_in(database, data) {
     database.upkeep().run(() => {
-      admit_members(names, returning)
-      run_listener(options.listen, tokens)
+      check_members(names, returning)
+      run_listener(options.listen, tokens, names, returning)
     })
   }
 }

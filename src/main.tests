@@ -233,6 +233,26 @@ test "a start that can't listen doesn't make anyone a former member" {
   })
 }
 
+test "nobody is served until the new members are saved" {
+  with_server(() => {
+    send_sigterm()
+    set_disk_fault(:slow(300ms))
+    restart_with(["ann", "dee"])
+    log_in(["dee"])
+    expect send("dee", "people") == "ok 2\nperson ann\nperson dee"
+  })
+}
+
+test "whatever fails as a former member returns, the same command works afterwards" {
+  with_server(() => {
+    lose_alex()
+    simulate(() => restart_with(["ann", "alex"], returning: "alex"))
+    restart_with(["ann", "alex"], returning: "alex")
+    log_in(["alex"])
+    expect send("alex", "threads hr") == "ok 1\nmessage hr 1 1 ann salaries"
+  })
+}
+
 const staff: [Str] = ["alex", "bob", "cy", "dee"]
 
 fn some_staff(edit rng: Rng) -> List<Str> { staff.filter(_ => rng.below(2) == 0) }

@@ -16,6 +16,12 @@ pub fn Members.new() -> Members { Members {} }
 pub data Unconfirmed { names: List<Name> }
 
 // `returning` has the names that the operator has confirmed to be the same people as before.
+pub fn Members.check_confirmed(self, names: [Name], returning: [Text]) {
+  unconfirmed =
+    names.filter(name => @was_ever(name) and not @is_current(name) and not returning.has(name))
+  if not unconfirmed.is_empty() { fail Unconfirmed { names: unconfirmed } }
+}
+
 pub fn Members.set_current(edit self, names: [Name], returning: [Text] = []) {
   spec before = old self
 
@@ -33,10 +39,7 @@ pub fn Members.set_current(edit self, names: [Name], returning: [Text] = []) {
     }
   }
 
-  unconfirmed =
-    names.filter(name => @was_ever(name) and not @is_current(name) and not returning.has(name))
-  if not unconfirmed.is_empty() { fail Unconfirmed { names: unconfirmed } }
-
+  @check_confirmed(names, returning)
   for name in @current() {
     _ = @rows.update(name, member => { member.is_current = false })
   }
