@@ -364,3 +364,13 @@ test "only its author edits a message, and the edit stays inside a private room"
   _ = office.after("bob", "leave hr")
   expect office.after("ann", "edit 1 @bob @cy secret").is_empty()
 }
+
+// ## Mentions that go nowhere
+
+test "the reply names someone outside the private room, and it takes a new mention to reach them" {
+  var office = Office([("ann", "create hr private")])
+  expect office.send("ann", "post hr @bob look") == "ok 1 unreached bob"
+  expect office.after("ann", "invite hr bob").is_empty()
+  expect office.send("ann", "reply 1 @bob look") == "ok 2"
+  expect office.deliveries() == ["bob: highlight mention new hr 1 2 ann @bob look"]
+}
