@@ -5,12 +5,11 @@ import ./follows { Event, Follow }
 import ./messages { MessageId }
 import ./names { Name }
 import ./promises
-import ./protocol { Command }
+import ./protocol { Command, Receipt }
 import ./refusal { Refusal }
 import ./state { State }
 
-// Returns the reply.
-pub fn run(edit state: State, sender: Name, command: Command, now: Moment) -> Text {
+pub fn run(edit state: State, sender: Name, command: Command, now: Moment) -> Receipt {
   spec before = old state
   spec news = promises.news_in(before, sender, command)
 
@@ -120,14 +119,14 @@ pub fn run(edit state: State, sender: Name, command: Command, now: Moment) -> Te
     :unfollow(id) => record_event(edit state, sender, id, :chose_to_leave)
   }
 
-  "ok"
+  Receipt {}
 }
 
-fn publish(edit state: State, author: Name, id: MessageId) -> Text {
+fn publish(edit state: State, author: Name, id: MessageId) -> Receipt {
   spec before = old state
 
   claim succeeds == promises.may_read(before, author, id)
-  claim if succeeds { result == "ok {Int(id)}" }
+  claim if succeeds { result.id == some(id) }
   claim if succeeds {
     delivery.news_of(before, author, id, none) is some(news) and news.is_announced(before, state)
   }
@@ -153,7 +152,7 @@ fn publish(edit state: State, author: Name, id: MessageId) -> Text {
 
   record_event(edit state, author, id, :wrote)
   delivery.announce(edit state, author, id)
-  "ok {Int(id)}"
+  Receipt { id }
 }
 
 fn record_event(edit state: State, person: Name, id: MessageId, event: Event) {

@@ -2,6 +2,7 @@ import time
 import ./commands
 import ./delivery
 import ./inboxes
+import ./lines { describe_receipt }
 import ./names { Name }
 import ./protocol
 import ./queries
@@ -59,6 +60,6 @@ pub fn Office.send(edit self, sender: Name, line: Str) -> Text {
 fn respond(edit state: State, sender: Name, line: Str) -> Text {
   match protocol.parse(line) {
     :query(query) => queries.run(state, sender, query)
-    :command(command) => commands.run(edit state, sender, command, Moment.epoch())
+    :command(command) => describe_receipt(commands.run(edit state, sender, command, Moment.epoch()))
   }
 }

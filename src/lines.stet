@@ -1,8 +1,17 @@
-// How a message is written to a client.
+// How messages and replies are written to a client.
 import time
 import ./attention { Attention, Mention }
 import ./inboxes { Notice }
 import ./messages { Message, MessageId }
+import ./protocol { Receipt }
+
+pub fn describe_receipt(receipt: Receipt) -> Text {
+  claim result == if receipt.id is some(id) { "ok {Int(id)}" } else { "ok" }
+
+  var line = "ok"
+  if receipt.id is some(id) { line.add(" {Int(id)}") }
+  line
+}
 
 // The words come last, since they may have spaces.
 pub fn describe(id: MessageId, message: Message) -> Text {

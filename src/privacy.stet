@@ -3,7 +3,7 @@
 import ./commands
 import ./messages { Message, MessageId }
 import ./names { Name }
-import ./protocol { Command }
+import ./protocol { Command, Receipt }
 import ./refusal { Refusal }
 import ./state { State }
 
@@ -37,7 +37,7 @@ pub fn hidden_words_change_no_lookup(
   proof_only(not look_alike(first, second, reader) or one == other)
 }
 
-type Outcome = replied(Text) | refused(Refusal)
+type Outcome = replied(Receipt) | refused(Refusal)
 
 fn outcome_of(edit state: State, sender: Name, command: Command, now: Moment) -> Outcome {
   :replied(commands.run(edit state, sender, command, now) catch refusal {

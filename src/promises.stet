@@ -4,7 +4,7 @@ import ./inboxes { Notice }
 import ./messages { MessageId }
 import ./names { Name }
 import ./news { News }
-import ./protocol { Command }
+import ./protocol { Command, Receipt }
 import ./refusal { Refusal }
 import ./state { State }
 
@@ -40,11 +40,11 @@ pub spec fn is_permitted(state: State, sender: Name, command: Command) -> Bool {
 }
 
 // The reply to a request that's accepted gives a new message's id, and nothing else.
-pub spec fn is_reply_to(state: State, command: Command, reply: Str) -> Bool {
+pub spec fn is_reply_to(state: State, command: Command, receipt: Receipt) -> Bool {
   if command is :post(_, _) | :reply(_, _) {
-    reply == "ok {Int(state.messages.next_number())}"
+    receipt.id == some(state.messages.next_number())
   } else {
-    reply == "ok"
+    receipt.id is none
   }
 }
 

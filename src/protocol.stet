@@ -32,6 +32,9 @@ pub type Command =
   | follow(id: MessageId)
   | unfollow(id: MessageId)
 
+// What the sender is told of a command that was accepted. `id` is a new message's.
+pub data Receipt { id: MessageId? = none }
+
 // Returns the token in a connection's first line.
 pub fn parse_login(line: [u8]) -> Str? { (try line.utf8()).strip_prefix("login ") }
 

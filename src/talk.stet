@@ -11,6 +11,7 @@ import server/store
 import ./commands
 import ./delivery
 import ./inboxes { Cursor, Inboxes }
+import ./lines
 import ./names { Name }
 import ./protocol
 import ./queries
@@ -118,9 +119,11 @@ fn respond(member: Name, line: [u8]) -> Text {
 fn run_request(member: Name, line: [u8]) -> Text {
   match protocol.parse(line) {
     :query(query) => store.read_state(database.state(), state => queries.run(state, member, query))
-    :command(command) => database.change(
-      rules.no_caller(),
-      (state, tx) => commands.run(edit state, member, command, tx.now),
+    :command(command) => lines.describe_receipt(
+      database.change(
+        rules.no_caller(),
+        (state, tx) => commands.run(edit state, member, command, tx.now),
+      )
     )
   }
 }
