@@ -19,7 +19,7 @@ pub fn run(edit state: State, sender: Name, command: Command, now: Moment) -> Re
     succeeds or (fails :too_many and command is :create_team(_) | :create_room(_, _))
   }
 
-  claim if succeeds { promises.is_reply_to(before, command, result) }
+  claim if succeeds { promises.is_reply_to(before, command, news, result) }
   claim if fails Refusal(reason) { promises.hides_closed_rooms(before, sender, command, reason) }
 
   // It changes what it's about, and nothing else.
@@ -55,7 +55,7 @@ pub fn run(edit state: State, sender: Name, command: Command, now: Moment) -> Re
     every person: Name { promises.queues_what_is_due(before, state, news, person) }
   }
 
-  // The rules in NOTES.md, from 1 to 6.
+  // The rules in NOTES.md, from 1 to 6, and 10.
   claim if succeeds {
     every person: Name { promises.outsiders_get_nothing(before, state, news, person) }
   }
@@ -88,6 +88,10 @@ pub fn run(edit state: State, sender: Name, command: Command, now: Moment) -> Re
 
   claim if succeeds {
     every person: Name { promises.followers_get_replies(before, state, news, person) }
+  }
+
+  claim if succeeds {
+    every name: Name { promises.lost_mentions_are_reported(before, news, result, name) }
   }
 
   match command {

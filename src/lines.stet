@@ -6,10 +6,16 @@ import ./messages { Message, MessageId }
 import ./protocol { Receipt }
 
 pub fn describe_receipt(receipt: Receipt) -> Text {
-  claim result == if receipt.id is some(id) { "ok {Int(id)}" } else { "ok" }
+  spec start = if receipt.id is some(id) { "ok {Int(id)}" } else { "ok" }
+
+  claim if receipt.unreached.is_empty() { result == start }
+  claim if not receipt.unreached.is_empty() {
+    result == "{start} unreached {receipt.unreached.join(" ")}"
+  }
 
   var line = "ok"
   if receipt.id is some(id) { line.add(" {Int(id)}") }
+  if not receipt.unreached.is_empty() { line.add(" unreached {receipt.unreached.join(" ")}") }
   line
 }
 

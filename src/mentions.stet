@@ -12,6 +12,12 @@ pub spec fn adds(replaced: Words?, words: Words, name: Name) -> Bool {
   mentions(words, name) and not (replaced is some(before) and mentions(before, name))
 }
 
+// The names that `adds` is true of, in the order that they first appear.
+pub spec fn added(replaced: Words?, words: Words) -> [Name] {
+  names = known_names_in(words) else return []
+  names.filter(name => adds(replaced, words, name))
+}
+
 spec fn mentions(words: Words, name: Name) -> Bool {
   known_names_in(words) is some(names) and names.has(name)
 }

@@ -1,5 +1,6 @@
 // Runs random requests through the real commands and through a plain model of the rules in NOTES.md
-// and README.md. They have to accept the same requests and send everyone the same lines.
+// and README.md. They have to accept the same requests with the same replies, and send everyone the
+// same lines.
 import random { Rng }
 import ./helpers { Office }
 import ./names { Name }
@@ -16,6 +17,7 @@ data Highlight { id: Int, person: Text, reason: Text }
 type Happening = wrote | named | followed | unfollowed
 
 type Model {
+  members: List<Text> = people,
   seats: Set<(Text, Text)> = Set.of([("lobby", "ann"), ("hr", "ann")]),
   entries: Set<(Text, Text)> = Set(),  // a team, and a person or team that's directly in it
   posts: List<Post> = [],
@@ -44,6 +46,7 @@ fn Model.standing(self, thread: Int, person: Text) -> Text {
 fn Model.attention(self, id: Int, added: [Text], person: Text) -> Text? {
   post = @posts[id - 1]
   if person == post.author or not @may_read(person, post.room) { return none }
+  if not @members.has(person) { return none }
 
   was_highlighted = @highlights.any(past => past.id == id and past.person == person)
   level = if was_highlighted { "quiet" } else { "highlight" }
@@ -67,7 +70,17 @@ fn Model.describe(self, id: Int) -> Text {
   "{post.room} {post.thread} {id} {post.author} {words_with(post.names)}"
 }
 
-fn Model.send_out(edit self, id: Int, kind: Str, added: [Text]) -> List<Text> {
+fn Model.is_unreached(self, name: Text, room: Text) -> Bool {
+  if @members.has(name) { return not @may_read(name, room) }
+  if not team_names.has(name) { return true }
+
+  in_team = @members.filter(person => @contains(name, person))
+  in_team.is_empty() or in_team.any(person => not @may_read(person, room))
+}
+
+data Outcome { reply: Text = "ok", deliveries: List<Text> = [] }
+
+fn Model.send_out(edit self, id: Int, kind: Str, added: [Text]) -> Outcome {
   post = @posts[id - 1]
   var lines = List<Text>()
   for person in people {
@@ -80,7 +93,14 @@ fn Model.send_out(edit self, id: Int, kind: Str, added: [Text]) -> List<Text> {
     lines.push("{person}: {attention} {kind} {@describe(id)}")
   }
 
-  lines
+  var unreached = List<Text>()
+  for name in added {
+    if @is_unreached(name, post.room) { unreached.push_unique(name) }
+  }
+
+  start = if kind == "new" { "ok {id}" } else { "ok" }
+  reply = if unreached.is_empty() { start } else { "{start} unreached {unreached.join(" ")}" }
+  Outcome { reply, deliveries: lines }
 }
 
 type Step =
@@ -115,14 +135,14 @@ fn Model.post_for(self, reader: Text, id: Int) -> Post? {
   if @may_read(reader, post.room) { post } else { none }
 }
 
-fn Model.write(edit self, post: Post) -> List<Text> {
+fn Model.write(edit self, post: Post) -> Outcome {
   @posts.push(post)
   @history.push((post.thread, post.author, :wrote))
   @send_out(@posts.size, "new", post.names)
 }
 
-// Returns what's delivered, or none if the step is refused. Ann created all of the teams.
-fn Model.run(edit self, sender: Text, step: Step) -> List<Text>? {
+// Returns none if the step is refused. Ann created all of the teams.
+fn Model.run(edit self, sender: Text, step: Step) -> Outcome? {
   match step {
     :post(room, names) => {
       if not @seats.has((room, sender)) { return none }
@@ -143,7 +163,7 @@ fn Model.run(edit self, sender: Text, step: Step) -> List<Text>? {
       @seats.add((room, sender))
     }
     :invite(room, person) => {
-      if not @seats.has((room, sender)) { return none }
+      if not @seats.has((room, sender)) or not @members.has(person) { return none }
       @seats.add((room, person))
     }
     :remove(room, person) => {
@@ -152,6 +172,7 @@ fn Model.run(edit self, sender: Text, step: Step) -> List<Text>? {
     :team_add(team, entry) => {
       if sender != "ann" and not @contains(team, sender) { return none }
       if entry == team or @contains(entry, team) { return none }
+      if not team_names.has(entry) and not @members.has(entry) { return none }
       @entries.add((team, entry))
     }
     :team_remove(team, entry) => {
@@ -160,7 +181,7 @@ fn Model.run(edit self, sender: Text, step: Step) -> List<Text>? {
     }
   }
 
-  some([])
+  Outcome {}
 }
 
 fn first_page(lines: [Text]) -> Text {
@@ -206,7 +227,7 @@ fn pick(edit rng: Rng, choices: [Text]) -> Text { choices[rng.below(choices.size
 fn random_step(edit rng: Rng, message_count: Int) -> Step {
   room = pick(edit rng, room_names)
   id = max(message_count - rng.below(3), 1)
-  names = List.filled_by(rng.below(4), _ => pick(edit rng, people + team_names))
+  names = List.filled_by(rng.below(4), _ => pick(edit rng, people + team_names + ["zed"]))
   match rng.below(16) {
     0 => :post(room, names)
     1 | 2 => :reply(id, names)
@@ -231,11 +252,24 @@ test "the server agrees with a plain model" (seed: u64) {
   ])
   var model = Model {}, rng = random.new(seed)
   for _ in 0..150 {
-    sender = pick(edit rng, people)
+    // Now and then the server starts again, with everyone or with all but one.
+    if rng.below(25) == 0 {
+      absent = pick(edit rng, people + ["nobody", "nobody"])
+      model.members = people.filter(person => person != absent)
+      office.state.members.set_current(model.members.map(name => Name(name)), returning: people)
+    }
+
+    sender = pick(edit rng, model.members)
     step = random_step(edit rng, model.posts.size)
     expected = model.run(sender, step)
-    expect office.send(Name(sender), step.line()).starts_with("ok") == (expected is not none)
-    expect office.deliveries() == (expected else [])
+    reply = office.send(Name(sender), step.line())
+    if expected is some(outcome) {
+      expect reply == outcome.reply
+    } else {
+      expect reply.starts_with("error")
+    }
+
+    expect office.deliveries() == (expected?.deliveries else [])
   }
 
   for person in people {

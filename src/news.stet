@@ -63,6 +63,22 @@ pub spec fn News.calls_for(self, state: State, person: Name, attention: Attentio
   }
 }
 
+// ## What the author is told
+
+// Whether the name means no current member, or means one who can't read the message.
+pub spec fn News.misses(self, state: State, name: Name) -> Bool {
+  not (any person: Name { state.members.has(person) and state.teams.means(name, person) })
+    or any person: Name {
+      state.members.has(person)
+        and state.teams.means(name, person)
+        and not state.rooms.is_open_to(person, @room)
+    }
+}
+
+pub spec fn News.unreached(self, state: State) -> [Name] {
+  mentions.added(@replaced, @words).filter(name => @misses(state, name))
+}
+
 // ## What an announcement leaves behind
 
 // The person's inbox has gained the one right notice if they're due one, and otherwise nothing.

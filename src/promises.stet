@@ -39,13 +39,15 @@ pub spec fn is_permitted(state: State, sender: Name, command: Command) -> Bool {
   }
 }
 
-// The reply to a request that's accepted gives a new message's id, and nothing else.
-pub spec fn is_reply_to(state: State, command: Command, receipt: Receipt) -> Bool {
-  if command is :post(_, _) | :reply(_, _) {
-    receipt.id == some(state.messages.next_number())
-  } else {
-    receipt.id is none
-  }
+// The reply to a request that's accepted gives a new message's id and the names that are unreached,
+// and nothing else.
+pub spec fn is_reply_to(state: State, command: Command, news: News?, receipt: Receipt) -> Bool {
+  is_new = command is :post(_, _) | :reply(_, _)
+  receipt.id == (if is_new { some(state.messages.next_number()) } else { none })
+    and match news {
+      some(sent) => receipt.unreached == sent.unreached(state)
+      none => receipt.unreached.is_empty()
+    }
 }
 
 // A closed room, or a message in one, is refused just as if it didn't exist.
@@ -375,4 +377,25 @@ pub spec fn followers_get_replies(before: State, after: State, news: News?, pers
   }
 
   queued_for(before, after, person)?.message == some(sent.id)
+}
+
+// **Rule 10.** If I mention a member who can't read my message, in person or through a team, the
+// reply tells me so. And if it doesn't list a name, some member by that name or in that team can.
+pub spec fn lost_mentions_are_reported(
+  before: State,
+  news: News?,
+  receipt: Receipt,
+  name: Name,
+) -> Bool {
+  sent = news else return true
+  if not sent.names(name) or receipt.unreached.has(name) { return true }
+
+  (every person: Name {
+    if before.members.has(person) and (name == person or before.teams.has_in(person, name)) {
+      before.rooms.is_open_to(person, sent.room)
+    }
+  })
+    and any person: Name {
+      before.members.has(person) and (name == person or before.teams.has_in(person, name))
+    }
 }

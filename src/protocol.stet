@@ -32,8 +32,11 @@ pub type Command =
   | follow(id: MessageId)
   | unfollow(id: MessageId)
 
-// What the sender is told of a command that was accepted. `id` is a new message's.
-pub data Receipt { id: MessageId? = none }
+// What the sender is told of a command that was accepted.
+pub data Receipt {
+  id: MessageId? = none,       // a new message's
+  unreached: List<Name> = [],  // the mentions that mean nobody, or someone who can't read it
+}
 
 // Returns the token in a connection's first line.
 pub fn parse_login(line: [u8]) -> Str? { (try line.utf8()).strip_prefix("login ") }

@@ -60,6 +60,11 @@ pub spec fn Teams.has_in(self, person: Name, team: Name) -> Bool {
   any inner: Name { @encloses(team, inner) and @lists(inner, person) }
 }
 
+// Whether this is the person's own name, or that of a team that has them.
+pub spec fn Teams.means(self, name: Name, person: Name) -> Bool {
+  name == person or @has_in(person, name)
+}
+
 spec fn Teams.is_covered(self, found: Map<Name, Name>, name: Name) -> Bool {
   found.has(name) or @rows.row(name) is none
 }
