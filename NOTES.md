@@ -6,7 +6,6 @@
 - **Does a mention reach someone who hasn't joined a public room?** Yes, in person or through a team, since they may read it anyway.
 - **Who are the members, and who is in charge?** The spec doesn't say. The operator lists the members and their tokens. There are no administrators: the people in a room or a team manage it.
 - **May an outsider learn how busy private rooms are?** The spec only protects their words, so ids still run across all rooms, and their gaps count the private messages. Hiding that would take ids that are random or counted by room, which changes the protocol and the saved data. README.md lists what else shows, such as a private room's name.
-- **Should an author be told that a mention reached nobody?** They aren't. If they name someone outside a private room, invite them and then reword the message, that person still isn't highlighted, since the edit adds no name. It takes a new message.
 - **Is `@name` a mention in a language that has no spaces?** Not if it touches a letter, so `请@bob看` and `@bobさん` reach nobody. The alternative is to let Chinese, Japanese and Thai letters set a mention apart, and then some addresses in those scripts would interrupt people.
 - **Is `@name` a mention in code, or in a link without `://`?** Yes, so `npm i @ops/cli` and `blog.example/@ann` interrupt people. They look just like `@ann/bob` and `ann/@bob`, and ruling them out would lose those.
 - **Should anyone be able to clear up?** Nobody can. A private room that everyone has left keeps its name and its place in the quotas. So does an empty team whose creator is no longer a member.
@@ -22,6 +21,7 @@
 7. Whatever the server has confirmed survives a crash.
 8. Only someone in a room changes who is in it, except that anyone may join a public one. Such a change leaves everyone else's place in every room as it was.
 9. A name that was dropped from the members never gets back in unless the operator confirms it.
+10. If I mention a member who can't read my message, in person or through a team, the reply tells me so.
 
 ## Other rules
 - `join` and `invite` succeed, and change nothing, for someone who is already in the room.
@@ -29,10 +29,9 @@
 - Leaving a room doesn't change which of its threads you follow. A private room's threads are silent while you're out of it.
 - A member is never sent their own message.
 - Anything that was due before a request took effect is sent before its reply.
-- Mentioning yourself does nothing. A name that's nobody's is just text.
+- Mentioning yourself does nothing. A name that's nobody's is sent as it was written. What couldn't be a name, such as `@2nd` or `@josé`, isn't listed as unreached.
 - A link runs from `://` over letters, digits and `/:.-_~?#=&%+@`. Anything else ends it, so a mention can follow it after just a comma or a bracket.
 - After a word and `-`, `_` or `+`, an `@` starts a mention unless a domain follows. So `thanks-@ann` is one, and `jo_@ops.example` isn't.
-- A mention that couldn't reach someone, because they weren't in the private room, doesn't reach them when they're invited later.
 - When several mentions reach one person, the reason is their own name if it's there, and otherwise the first team in the message that has them.
 - Deleting a team takes it out of the teams that it was in.
 - A name is an identity. A former member stays in their rooms and teams, and a team can't take their name.

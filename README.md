@@ -45,6 +45,13 @@ A live message is one line, `LEVEL REASON new|edit ROOM THREAD ID TIME AUTHOR TE
 
 A mention is `@name`, in either case, and not inside a word, an e-mail address or a link that has `://`. An emoji sets it apart as a space does. In an edit, only the names that it adds count. If a message has already highlighted someone, another mention of them is `quiet`. Being named brings back someone who left the thread.
 
+The reply to `post`, `reply` or `edit` ends with ` unreached` and the names that went nowhere, if there are any, as in `ok 7 unreached bob ops`, or for an edit `ok unreached bob`. Only the names that the text adds count, and each is listed once, in lower case, in the order of first appearance. A name is unreached if it's:
+- neither a current member nor a team;
+- a member outside the message's private room;
+- a team that has no current member at any depth, or has one at any depth who is outside the message's private room.
+
+Being signed out, having left the thread or having been highlighted already doesn't make a name unreached. The message is still saved, and delivered as in the table. Inviting someone afterwards doesn't highlight them, and it takes a new mention.
+
 Nothing is replayed when you sign in, so catch up with `mentions`, `threads` and `read`. A client that falls over 1,000 messages behind is sent `missed N` in place of the oldest. One that reads nothing for 60 s while lines are waiting is cut off with no `bye`. Lines that were waiting when a connection ended or was replaced are dropped, and aren't counted in `missed`.
 
 ## Requests
@@ -56,8 +63,8 @@ A request is a line of UTF-8. The reply is `ok …` or `error WORD`, and src/ref
 | `create ROOM public`, `create ROOM private` | Creates a room, with you in it. |
 | `join ROOM`, `leave ROOM` | Anyone may read or join a public room. |
 | `invite ROOM NAME`, `remove ROOM NAME` | Anyone in the room may. A newcomer can read its whole history. |
-| `post ROOM TEXT` | Starts a thread in a room that you're in. The reply is `ok ID`. |
-| `reply ID TEXT` | Replies in that message's thread, if you may read it. The reply is `ok ID`. |
+| `post ROOM TEXT` | Starts a thread in a room that you're in. The reply starts with `ok ID`. |
+| `reply ID TEXT` | Replies in that message's thread, if you may read it. The reply starts with `ok ID`. |
 | `edit ID TEXT` | Replaces the text of your own message. |
 | `follow ID`, `unfollow ID` | Follows or leaves that message's thread. Replying doesn't change either choice. |
 | `team create TEAM`, `team delete TEAM` | A team can be changed by its creator and by anyone in it. It gives no access to rooms. |

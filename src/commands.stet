@@ -91,7 +91,9 @@ pub fn run(edit state: State, sender: Name, command: Command, now: Moment) -> Re
   }
 
   claim if succeeds {
-    every name: Name { promises.lost_mentions_are_reported(before, news, result, name) }
+    every name: Name {
+      promises.lost_mentions_are_reported(before, news, result, name)
+    }
   }
 
   match command {
@@ -117,7 +119,7 @@ pub fn run(edit state: State, sender: Name, command: Command, now: Moment) -> Re
     }
     :edit_message(id, words) => {
       replaced = state.messages.rewrite(state.rooms, sender, id, words)
-      delivery.announce(edit state, sender, id, replaced)
+      return Receipt { unreached: delivery.announce(edit state, sender, id, replaced) }
     }
     :follow(id) => record_event(edit state, sender, id, :chose_to_follow)
     :unfollow(id) => record_event(edit state, sender, id, :chose_to_leave)
@@ -133,6 +135,11 @@ fn publish(edit state: State, author: Name, id: MessageId) -> Receipt {
   claim if succeeds { result.id == some(id) }
   claim if succeeds {
     delivery.news_of(before, author, id, none) is some(news) and news.is_announced(before, state)
+  }
+
+  claim if succeeds {
+    delivery.news_of(before, author, id, none) is some(news)
+      and result.unreached == news.unreached(before.members, before.teams, before.rooms)
   }
 
   claim identical(state, State {
@@ -155,8 +162,7 @@ fn publish(edit state: State, author: Name, id: MessageId) -> Receipt {
   }
 
   record_event(edit state, author, id, :wrote)
-  delivery.announce(edit state, author, id)
-  Receipt { id }
+  Receipt { id, unreached: delivery.announce(edit state, author, id) }
 }
 
 fn record_event(edit state: State, person: Name, id: MessageId, event: Event) {

@@ -374,3 +374,56 @@ test "the reply names someone outside the private room, and it takes a new menti
   expect office.send("ann", "reply 1 @bob look") == "ok 2"
   expect office.deliveries() == ["bob: highlight mention new hr 1 2 ann @bob look"]
 }
+
+// Ann and Bob are in the private room hr, where she has written messages 1 and 2.
+fn office_with_hr() -> Office {
+  Office([
+    ("ann", "create hr private"),
+    ("ann", "post hr @bob look"),
+    ("ann", "invite hr bob"),
+    ("ann", "reply 1 @bob look"),
+  ])
+}
+
+test "an edit's reply lists the unreached names that it adds, once each and in order" {
+  var office = office_with_hr()
+  line = "edit 1 @bob look, @Cy and @bobb, @cy"
+  expect office.send("ann", line) == "ok unreached cy bobb"
+  expect office.send("ann", line) == "ok"
+  expect office.deliveries()
+    == List.filled(2, "bob: quiet participant edit hr 1 1 ann @bob look, @Cy and @bobb, @cy")
+}
+
+test "a team is unreached if it has no member, or has one outside the private room" {
+  var office = office_with_hr()
+  _ = office.after("ann", "team create ops")
+  expect office.send("ann", "reply 1 @ops hi") == "ok 3 unreached ops"
+  _ = office.after("ann", "team add ops bob")
+  expect office.send("ann", "reply 1 @ops hi") == "ok 4"
+  for line in ["team create night", "team add night cy", "team add ops night"] {
+    _ = office.after("ann", line)
+  }
+
+  expect office.send("ann", "reply 1 @ops hi") == "ok 5 unreached ops"
+  expect office.deliveries() == ["bob: highlight team:ops new hr 1 5 ann @ops hi"]
+
+  // Neither being outside a public room nor having left the thread makes a name unreached.
+  _ = office.after("ann", "create lobby public")
+  expect office.send("ann", "post lobby @cy @ops @ann") == "ok 6"
+  _ = office.after("cy", "unfollow 6")
+  expect office.send("ann", "reply 6 @night") == "ok 7"
+  expect office.deliveries().is_empty()
+  expect office.send("ann", "reply 6 see https://x.example/@zed") == "ok 8"
+
+  // A former member is nobody, whether they're named or in a team.
+  office.state.members.set_current(["ann", "bob"])
+  expect office.send("ann", "reply 6 @cy @night @ops") == "ok 9 unreached cy night"
+  expect office.send("ann", "reply 1 @ops hi") == "ok 10"
+}
+
+test "a name isn't unreached for having been highlighted already, or for meaning just the author" {
+  var office = office_with_hr()
+  for line in ["team create me", "team add me ann", "edit 2 look"] { _ = office.after("ann", line) }
+
+  expect office.send("ann", "edit 2 @bob @me look") == "ok"
+}

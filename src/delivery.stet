@@ -21,8 +21,14 @@ pub spec fn news_of(state: State, author: Name, id: MessageId, replaced: Words?)
   News { id, room: message.room, thread: message.thread, author, words: message.words, replaced }
 }
 
-// Announces a message that has just been written, or edited if it has `replaced` words.
-pub fn announce(edit state: State, author: Name, id: MessageId, replaced: Words? = none) {
+// Announces a message that has just been written, or edited if it has `replaced` words. Returns
+// the names that are unreached.
+pub fn announce(
+  edit state: State,
+  author: Name,
+  id: MessageId,
+  replaced: Words? = none,
+) -> List<Name> {
   // The rules hold of the stored rooms, follows and highlights, and not just of the Occasion.
   claim before Inboxes.push(_, person, notice) {
     notice.message == id and does_no_harm(old state, person, notice)
@@ -35,6 +41,9 @@ pub fn announce(edit state: State, author: Name, id: MessageId, replaced: Words?
   claim every thread: MessageId {
     state.follows.state_of(thread, author) == before.follows.state_of(thread, author)
   }
+
+  claim news_of(before, author, id, replaced) is some(news)
+    and result == news.unreached(before.members, before.teams, before.rooms)
 
   claim identical(state, State {
     ..before,
@@ -116,6 +125,8 @@ pub fn announce(edit state: State, author: Name, id: MessageId, replaced: Words?
 
     state.inboxes.push(person, Notice { message: id, attention, is_edit: replaced is not none })
   }
+
+  mentions.unreached(names, state.members, state.teams, occasion.room)
 }
 
 pub data Output { text: Text, next: Cursor }

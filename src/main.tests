@@ -348,6 +348,15 @@ test "edits that race with a second sign-in don't highlight a member twice" {
   })
 }
 
+test "the reply tells of a former member's name, and not of someone who is signed out" {
+  with_server(() => {
+    restart_with(["ann", "bob"])
+    log_in(["ann"])
+    expect send("ann", "create lobby public") == "ok"
+    expect send("ann", "post lobby @bob @cy") == "ok 1 unreached cy"
+  })
+}
+
 // Returns the number that follows `prefix`, in each line that starts with it.
 fn numbers_after(prefix: Str, text: Str) -> List<Int> {
   text.lines().filter_map(line => (try line.strip_prefix(prefix)).cut(' ').0.to_int())
@@ -397,7 +406,7 @@ test "a slow reader who is removed from a private room doesn't see a later edit 
 
     stall_bob_with_long_replies(60)
     expect send("ann", "remove hr bob") == "ok"
-    expect send("ann", "edit 61 @bob secret") == "ok"
+    expect send("ann", "edit 61 @bob secret") == "ok unreached bob"
     heard = send("bob", "mentions")
     expect not heard.contains("secret") and not heard.contains("hr 1 61 ")
     expect heard.lines().last() == "ok 0"
@@ -596,7 +605,7 @@ test "a power failure forgets no highlight, no choice to leave and nobody's remo
     sign_in_afresh(["ann", "bob", "cy"])
     expect send("ann", "edit 1 hello") == "ok"
     expect receive("bob") == ""
-    expect send("ann", "edit 1 @bob @cy") == "ok"
+    expect send("ann", "edit 1 @bob @cy") == "ok unreached cy"
     expect receive("bob") == "quiet mention edit hr 1 1 ann @bob @cy"
     expect receive("cy") == ""
   })

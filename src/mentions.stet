@@ -4,6 +4,7 @@ import ./attention { Mention }
 import ./members { Members }
 import ./messages { Words }
 import ./names { Name }
+import ./rooms { Room }
 import ./teams { Teams }
 
 // Whether these words have `@name`, and any that they replace didn't.
@@ -29,6 +30,7 @@ fn known_names_in(words: Words) -> List<Name>? { names_in(words) }
 // who had left the thread, and interrupt those who have joined a team since.
 pub fn names_added(replaced: Words?, words: Words) -> List<Name> {
   claim every name: Name { result.has(name) == adds(replaced, words, name) }
+  claim result == added(replaced, words)
 
   earlier = Set.of(names_in(replaced else return names_in(words)))
   names_in(words).filter(name => not earlier.has(name))
@@ -136,4 +138,41 @@ pub fn resolve(names: [Name], members: Members, teams: Teams) -> Map<Name, Menti
   }
 
   reached
+}
+
+// Whether the name means no current member, or means one who is outside a private room.
+pub spec fn is_unreached(name: Name, members: Members, teams: Teams, room: Room) -> Bool {
+  not (any person: Name { members.has(person) and teams.means(name, person) })
+    or (room.visibility is :private and any person: Name {
+      members.has(person) and teams.means(name, person) and not room.members.has(person)
+    })
+}
+
+pub fn unreached(names: [Name], members: Members, teams: Teams, room: Room) -> List<Name> {
+  claim result == names.filter(name => is_unreached(name, members, teams, room))
+
+  if names.is_empty() { return [] }
+
+  people = members.current()
+  everyone = Set.of(people)
+  outsiders = Set.of(people.filter(person => not room.may_read(person)))
+  with_members = teams.with_any_of(names, everyone)
+  with_outsiders = teams.with_any_of(names, outsiders)
+  prove every person: Name {
+    everyone.has(person) == members.has(person)
+      and outsiders.has(person)
+        == (members.has(person) and room.visibility is :private and not room.members.has(person))
+  }
+
+  prove every name in names {
+    is_unreached(name, members, teams, room)
+      == (not (everyone.has(name) or with_members.has(name))
+        or outsiders.has(name)
+        or with_outsiders.has(name))
+  }
+
+  names.filter(name => {
+    means_member = everyone.has(name) or with_members.has(name)
+    not means_member or outsiders.has(name) or with_outsiders.has(name)
+  })
 }

@@ -2,9 +2,11 @@
 // This is README.md's table, and `delivery.announce` is proved to follow it. None of it runs.
 import ./attention { Attention, Mention }
 import ./follows { Follow }
+import ./members { Members }
 import ./mentions
 import ./messages { MessageId, Words }
 import ./names { Name }
+import ./rooms { Rooms }
 import ./state { State }
 import ./teams { Teams }
 
@@ -65,18 +67,12 @@ pub spec fn News.calls_for(self, state: State, person: Name, attention: Attentio
 
 // ## What the author is told
 
-// Whether the name means no current member, or means one who can't read the message.
-pub spec fn News.misses(self, state: State, name: Name) -> Bool {
-  not (any person: Name { state.members.has(person) and state.teams.means(name, person) })
-    or any person: Name {
-      state.members.has(person)
-        and state.teams.means(name, person)
-        and not state.rooms.is_open_to(person, @room)
-    }
-}
-
-pub spec fn News.unreached(self, state: State) -> [Name] {
-  mentions.added(@replaced, @words).filter(name => @misses(state, name))
+// The names that the reply lists. It isn't given the messages, so it can't depend on any other.
+pub spec fn News.unreached(self, members: Members, teams: Teams, rooms: Rooms) -> [Name] {
+  opaque
+  room = rooms.rows.row(@room) else return []
+  mentions.added(@replaced, @words)
+    .filter(name => mentions.is_unreached(name, members, teams, room))
 }
 
 // ## What an announcement leaves behind

@@ -97,7 +97,7 @@ test "nothing that an outsider receives depends on a private room's words" (seed
     reply = first.send(sender, "{request.start} {words}")
     other_reply = second.send(sender, "{request.start} {other_words}")
     if sender == "dee" { expect reply == other_reply }
-    if reply.starts_with("ok ") {
+    if reply.starts_with("ok ") and not request.start.starts_with("edit") {
       rooms.push(request.room else panic("only a message gets an id"))
     }
 

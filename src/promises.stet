@@ -43,11 +43,10 @@ pub spec fn is_permitted(state: State, sender: Name, command: Command) -> Bool {
 // and nothing else.
 pub spec fn is_reply_to(state: State, command: Command, news: News?, receipt: Receipt) -> Bool {
   is_new = command is :post(_, _) | :reply(_, _)
-  receipt.id == (if is_new { some(state.messages.next_number()) } else { none })
-    and match news {
-      some(sent) => receipt.unreached == sent.unreached(state)
-      none => receipt.unreached.is_empty()
-    }
+  receipt.id == (if is_new { some(state.messages.next_number()) } else { none }) and match news {
+    some(sent) => receipt.unreached == sent.unreached(state.members, state.teams, state.rooms)
+    none => receipt.unreached.is_empty()
+  }
 }
 
 // A closed room, or a message in one, is refused just as if it didn't exist.

@@ -65,6 +65,10 @@ pub spec fn Teams.means(self, name: Name, person: Name) -> Bool {
   name == person or @has_in(person, name)
 }
 
+pub spec fn Teams.has_any_in(self, people: Set<Name>, team: Name) -> Bool {
+  any person: Name { people.has(person) and @has_in(person, team) }
+}
+
 spec fn Teams.is_covered(self, found: Map<Name, Name>, name: Name) -> Bool {
   found.has(name) or @rows.row(name) is none
 }
@@ -149,6 +153,86 @@ pub fn Teams.people_in(self, names: [Name]) -> Map<Name, Name> {
   }
 
   people
+}
+
+spec fn is_under(parents: Map<Name, List<Name>>, inner: Name, outer: Name) -> Bool {
+  parents.get(inner) is some(outers) and outers.has(outer)
+}
+
+// Returns, for each team that's directly in any of `outers`, those that it's directly in.
+fn Teams.parents_among(self, outers: [Name]) -> Map<Name, List<Name>> {
+  claim every inner: Name, outer: Name {
+    is_under(result, inner, outer) == (outers.has(outer) and @nests(outer, inner))
+  }
+
+  var parents = Map<Name, List<Name>>()
+  for done, name in outers {
+    invariant every inner: Name, outer: Name {
+      is_under(parents, inner, outer) == (outers[..done].has(outer) and @nests(outer, inner))
+    }
+
+    spec earlier = parents
+    team = @rows.get(name) else panic("with_nested only returns teams")
+    for nested in team.teams {
+      invariant every inner: Name, outer: Name {
+        is_under(parents, inner, outer)
+          == (is_under(earlier, inner, outer)
+            or (outer == name and @nests(name, inner) and not _rest.has(inner)))
+      }
+
+      parents.get_or_insert(nested, []).push(name)
+    }
+  }
+
+  parents
+}
+
+// Returns those of these teams, and of the teams nested in them, that have any of `people` at any
+// depth. It works upward from where the people are, since going down from each name in turn would
+// visit a team once for every name that has it.
+pub fn Teams.with_any_of(self, names: [Name], people: Set<Name>) -> Set<Name> {
+  claim every name in names { result.has(name) == @has_any_in(people, name) }
+
+  if people.is_empty() { return Set() }
+
+  nested = @with_nested(names)
+  candidates = nested.keys()
+  parents = @parents_among(candidates)
+  var found = Set<Name>()
+  var pending = candidates.filter(name => @lists_any(name, people))
+  proof have_whom_they_list(self, people)
+  while pending.pop() is some(name) {
+    invariant every team in pending { @has_any_in(people, team) }
+    invariant every team in found { @has_any_in(people, team) }
+    invariant every team: Name, person: Name {
+      if nested.has(team) and people.has(person) and @lists(team, person) {
+        found.has(team) or pending.has(team)
+      }
+    }
+
+    invariant every outer: Name, inner: Name {
+      if found.has(inner) and nested.has(outer) and @nests(outer, inner) {
+        found.has(outer) or pending.has(outer)
+      }
+    }
+
+    proof parents_have_them_too(self, people, name)
+    if found.add(name) and parents.get(name) is some(outers) { pending.extend(outers) }
+  }
+
+  prove every name in names {
+    if @has_any_in(people, name) { found.has(name) }
+  } by {
+    climbs_to_outer(self, nested, found, people, name)
+  }
+
+  found
+}
+
+fn Teams.lists_any(self, name: Name, people: Set<Name>) -> Bool {
+  claim result == any person: Name { people.has(person) and @lists(name, person) }
+
+  @rows.get(name) is some(team) and team.people.has_any(people)
 }
 
 // ## Changing

@@ -68,9 +68,10 @@ def mention_everyone(clients):
         author.expect(f"invite board {member}", "ok")
 
     words = " ".join(f"@t{i}" for i in range(680)).ljust(4000, "!")
-    author.expect(f"post board {words}", "ok 1")
+    unreached = "unreached " + " ".join(f"t{i}" for i in range(680))
+    author.expect(f"post board {words}", f"ok 1 {unreached}")
     author.expect("edit 1 nobody", "ok")
-    author.expect(f"edit 1 {words}", "ok")
+    author.expect(f"edit 1 {words}", f"ok {unreached}")
     for client in insiders:
         client.expect_notice("highlight team:t0 new board 1 1 ", "")
         client.expect_notice("quiet earlier edit board 1 1 ", "")
