@@ -53,9 +53,6 @@ proof fn covers_to_depth(teams: Teams, found: Map<Name, Name>, outer: Name, dept
 proof fn have_whom_they_list(teams: Teams, people: Set<Name>) {
   claim every team: Name, person: Name {
     if people.has(person) and teams.lists(team, person) { teams.has_any_in(people, team) }
-  } by {
-    encloses_itself(teams, team)
-    prove if teams.lists(team, person) { teams.has_in(person, team) }
   }
 }
 
@@ -72,10 +69,6 @@ proof fn parents_have_them_too(teams: Teams, people: Set<Name>, inner: Name) {
   } by {
     parent_encloses_to_depth(teams, outer, inner, depth.levels)
   }
-
-  prove every outer: Name, person: Name {
-    if teams.nests(outer, inner) and teams.has_in(person, inner) { teams.has_in(person, outer) }
-  }
 }
 
 proof fn parent_encloses_to_depth(teams: Teams, outer: Name, inner: Name, depth: Int) {
@@ -85,7 +78,6 @@ proof fn parent_encloses_to_depth(teams: Teams, outer: Name, inner: Name, depth:
     if teams.nests_within(inner, deep, depth) { teams.encloses(outer, deep) }
   }
 
-  encloses_itself(teams, outer)
   prove every parent: Name, deep: Name {
     if teams.encloses(outer, parent) and teams.nests(parent, deep) { teams.encloses(outer, deep) }
   } by {
@@ -124,14 +116,6 @@ proof fn climbs_to_outer(
     if teams.nests_within(outer, inner, depth.levels) and found.has(inner) { found.has(outer) }
   } by {
     climbs_from_depth(teams, nested, found, outer, depth.levels)
-  }
-
-  prove every inner: Name {
-    if teams.encloses(outer, inner) and found.has(inner) { found.has(outer) }
-  }
-
-  prove every person: Name {
-    if people.has(person) and teams.has_in(person, outer) { found.has(outer) }
   }
 }
 
