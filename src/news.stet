@@ -70,6 +70,14 @@ pub spec fn News.calls_for(self, state: State, person: Name, attention: Attentio
 // The names that the reply lists. It isn't given the messages, so it can't depend on any other.
 pub spec fn News.unreached(self, members: Members, teams: Teams, rooms: Rooms) -> [Name] {
   opaque
+
+  claim every name: Name {
+    result.has(name)
+      == (@names(name)
+        and rooms.rows.row(@room) is some(row)
+        and mentions.is_unreached(name, members, teams, row))
+  }
+
   room = rooms.rows.row(@room) else return []
   mentions.added(@replaced, @words)
     .filter(name => mentions.is_unreached(name, members, teams, room))
