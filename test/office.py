@@ -1,6 +1,7 @@
 #!/usr/bin/env python3
 """Runs the built server with the most members, the deepest teams and the longest messages."""
 import os
+import re
 import resource
 import socket
 import subprocess
@@ -14,14 +15,18 @@ def token(member):
     return f"the-secret-token-of-{member}"
 
 
-def start_server(before_start=None):
-    tokens = ",".join(f"{member}:{token(member)}" for member in MEMBERS)
-    server = subprocess.Popen(
-        [os.environ["PROGRAM"], "--listen", f"127.0.0.1:{PORT}"],
+def launch(members, options, **settings):
+    tokens = ",".join(f"{member}:{token(member)}" for member in members)
+    return subprocess.Popen(
+        [os.environ["PROGRAM"], "--listen", f"127.0.0.1:{PORT}", *options],
         env={**os.environ, "TOKENS": tokens},
         stdout=subprocess.PIPE,
-        preexec_fn=before_start,
+        **settings,
     )
+
+
+def start_server(before_start=None, members=MEMBERS, options=()):
+    server = launch(members, options, preexec_fn=before_start)
     assert server.stdout.readline().startswith(b"listening on")
     return server
 
@@ -112,6 +117,36 @@ def fill_up():
     inside[1].expect_notice("highlight mention new lobby 102 102 ", "@m1")
 
 
+def start_and_kill(members, *options):
+    server = start_server(members=members, options=options)
+    server.kill()
+    server.wait()
+
+
+def fail_to_start(code, members, *options):
+    """Returns the words of the log."""
+    server = launch(members, options, stderr=subprocess.PIPE, text=True)
+    try:
+        output, log = server.communicate(timeout=60)
+    finally:
+        server.kill()
+    assert (server.returncode, output) == (code, ""), log[:200]
+    return set(re.findall(r"[\w-]+", log))
+
+
+def bring_everyone_back():
+    """A whole office with the longest names is dropped, and the refusal has every one of them."""
+    former = [member.ljust(32, "x") for member in MEMBERS]
+    confirmation = ["--returning", ",".join(former)]
+    start_and_kill(former)
+    start_and_kill(["ann"])
+    with socket.create_server(("127.0.0.1", PORT)):
+        fail_to_start(1, former, *confirmation)
+    assert fail_to_start(2, former) >= {"--returning", *former}
+    start_and_kill(former, *confirmation)
+    start_and_kill(former)
+
+
 def timed(step, *arguments):
     began = time.monotonic()
     step(*arguments)
@@ -143,6 +178,9 @@ def main():
         timed(fill_up)
     finally:
         server.kill()
+
+    server.wait()
+    timed(bring_everyone_back)
 
 
 main()
