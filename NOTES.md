@@ -1,15 +1,7 @@
 # Notes
 
 ## Open questions about the spec
-- **Does being named bring back someone who left a thread, or reach them just once?** The spec says that they stay out "until" they're named, so it brings them back, and they get the later replies quietly. It's the only automatic thing that ends a choice to leave.
-- **Is a follower highlighted for a reply?** No. Only a mention interrupts, and following delivers quietly.
-- **Does a mention reach someone who hasn't joined a public room?** Yes, in person or through a team, since they may read it anyway.
-- **Who are the members, and who is in charge?** The spec doesn't say. The operator lists the members and their tokens. There are no administrators: the people in a room or a team manage it.
-- **May an outsider learn how busy private rooms are?** The spec only protects their words, so ids still run across all rooms, and their gaps count the private messages. Hiding that would take ids that are random or counted by room, which changes the protocol and the saved data. README.md lists what else shows, such as a private room's name.
-- **Is `@name` a mention in a language that has no spaces?** Not if it touches a letter, so `请@bob看` and `@bobさん` reach nobody. The alternative is to let Chinese, Japanese and Thai letters set a mention apart, and then some addresses in those scripts would interrupt people.
-- **Is `@name` a mention in code, or in a link without `://`?** Yes, so `npm i @ops/cli` and `blog.example/@ann` interrupt people. They look just like `@ann/bob` and `ann/@bob`, and ruling them out would lose those.
-- **Should anyone be able to clear up?** Nobody can. A private room that everyone has left keeps its name and its place in the quotas. So does an empty team whose creator is no longer a member.
-- **Should a member's pace be limited?** It isn't, so one member's flood can delay everyone and fill the disk. A room of 1,000 signed-in members takes about 40 new threads a second.
+None.
 
 ## What must always hold
 1. Nobody outside a private room gets its words, whoever mentions them, and nothing that they receive depends on those words.
@@ -24,12 +16,16 @@
 10. If I mention a member who can't read my message, in person or through a team, the reply tells me so.
 
 ## Other rules
+- There are no administrators. The operator lists the members, and the people in a room or a team manage it.
+- Nobody clears up. A private room that everyone has left keeps its name and its place in the quotas. So does an empty team whose creator is no longer a member.
 - `join` and `invite` succeed, and change nothing, for someone who is already in the room.
 - A room is never deleted, and never changes between public and private. Once everyone has left a private room, nobody can read it again.
 - Leaving a room doesn't change which of its threads you follow. A private room's threads are silent while you're out of it.
 - A member is never sent their own message.
 - Anything that was due before a request took effect is sent before its reply.
 - Mentioning yourself does nothing. A name that's nobody's is sent as it was written. What couldn't be a name, such as `@2nd` or `@josé`, isn't listed as unreached.
+- An `@name` that touches a letter of any script isn't a mention, so `请@bob看` and `@bobさん` reach nobody, and the reply doesn't list them.
+- An `@name` in code, or in a link without `://`, is a mention, as in `npm i @ops/cli` and `blog.example/@ann`.
 - A link runs from `://` over letters, digits and `/:.-_~?#=&%+@`. Anything else ends it, so a mention can follow it after just a comma or a bracket.
 - After a word and `-`, `_` or `+`, an `@` starts a mention unless a domain follows. So `thanks-@ann` is one, and `jo_@ops.example` isn't.
 - When several mentions reach one person, the reason is their own name if it's there, and otherwise the first team in the message that has them.

@@ -94,6 +94,7 @@ Its words stay inside, but some things about it show:
 - A highlight is only queued if it wasn't on record. It's then recorded, and the record is never forgotten, so no message queues you two.
 - Once you've left a thread, you stay out and nothing from it is queued for you, until you ask to follow it or someone else names you in it.
 - If you may read someone else's message and it names you, it's queued for you and you're on record as highlighted for it. So it is if it names a team that has you at any depth, unless you've left the thread. Nothing else highlights you.
+- The reply lists exactly those names that the message adds and that are unreached, in the words given above. So if it names a current member who can't read it, or a team that has one at any depth, the reply has that name.
 - Writing in a thread follows it unless you've made a choice, and a choice always takes effect. A follower is queued each reply by someone else that they may read.
 - Each person is queued one line or none, with the level and the reason in the table above. A team that's given as the reason was named and has them. That it's the first such team is only tested.
 - Of the messages, the teams and everyone's places in rooms, a request changes just what it asks to. A deleted team is also taken out of the others, and a reply or an edit stays in its room and thread. Nobody outside a room can change who is in it, except by joining a public one. A room stays as public or private as it was created.
@@ -106,15 +107,17 @@ Its words stay inside, but some things about it show:
 - Only a member's latest connection reads their inbox, and it gets no notice from before its place there.
 - Finding the names in a text never panics, and always ends.
 
+**Proved of saving a list of members** (src/members.stet), with the same assumption: it's refused exactly when it has a former member who isn't confirmed, and then nothing changes. Otherwise the members become just those listed. A former member stays one until they're confirmed, and no request changes the members.
+
 **Checked on every change,** which isn't saved if it fails: a highlight is never recorded twice or forgotten, and a room never changes between public and private.
 
 **Only tested:** everything else. These are the places where the proofs stop:
-- **Reading a line.** Parsing a request, and finding the names in a text, which is compared with a plain search on all the short texts of a small alphabet, and tried beside every emoji and in many links and addresses.
+- **Reading a line.** Parsing a request, and finding the names in a text, in order and once each, which is compared with a plain search on all the short texts of a small alphabet, and tried beside every emoji and in many links and addresses.
 - **The rest of privacy.** That all that an outsider receives (replies, refusals, listings and live lines) is the same whatever a private room's words are. Random requests are played in two offices that differ only in those words.
 - **Listings.** Which rows they have, in what order, and the reason and the number of a past highlight. Random requests are compared with a plain model of the rules.
 - **Sending.** That later requests leave a queued line alone, and that it's sent once, in order and worded as above, or else counted in `missed`. It's dropped if the connection ends first, or if its reader may no longer read the room.
 - **Saving.** That a refused request saves nothing, and that a confirmed one survives. Races, crashes, power failures and a full disk are simulated.
-- **Limits and starting up.** The quotas, and taking the members from TOKENS without logging a token. test/office.py runs the built server with 1,000 members and 1,000 teams, and with too few files for them all.
+- **Limits and starting up.** The quotas, and taking the members from TOKENS without logging a token. That a start saves the list from TOKENS and `--returning`, only once its port is open and before anyone is served, and that a refusal exits with 2 and gives the names. Random runs of starts are compared with their history. test/office.py runs the built server with 1,000 members and 1,000 teams, with too few files for them all, and with 1,000 former members.
 
 No test reaches `bye try_later`, which only a public address gets, after 30 wrong tokens.
 
