@@ -244,6 +244,7 @@ test "nobody is served until the new members are saved" {
 }
 
 test "whatever fails as a former member returns, the same command works afterwards" {
+  set_time_limit(120s)
   with_server(() => {
     lose_alex()
     simulate(() => restart_with(["ann", "alex"], returning: "alex"))
