@@ -14,6 +14,9 @@ None.
 8. Only someone in a room changes who is in it, except that anyone may join a public one. Such a change leaves everyone else's place in every room as it was.
 9. A name that was dropped from the members never gets back in unless the operator confirms it.
 10. If I mention a member who can't read my message, in person or through a team, the reply tells me so.
+11. A new message or a mention that's due to me stays unread until I mark it seen or leave its thread, and nothing else is ever unread.
+12. Once I've cleared a highlight, that message never counts as a highlight for me again.
+13. Catching up shows me nothing of a private room that I'm outside, neither its words nor how many unread messages it has. Gaps in my own NUMBERs may show what it sent me while I was in it.
 
 ## Other rules
 - There are no administrators. The operator lists the members, and the people in a room or a team manage it.
@@ -34,3 +37,5 @@ None.
 - A start is successful once the server has opened its port and saved the members. One that can't listen drops nobody, adds nobody and confirms nobody.
 - `--returning` may be repeated. It confirms a name only if that start's TOKENS has it, spelled the same way.
 - A line has the message's words as they are when it's sent, so a slow reader may see an edit early. Earlier versions aren't kept.
+- An edit that takes a mention out leaves the message unread, with the level and the reason that it had.
+- A NUMBER above 9,223,372,036,854,775,807 gets `bad_number`, as an id does, and clears nothing. `seen room` with no room gets `bad_request`.
