@@ -146,6 +146,7 @@ fn publish(edit state: State, author: Name, id: MessageId) -> Receipt {
     ..before,
     follows: state.follows,
     highlights: state.highlights,
+    unreads: state.unreads,
     inboxes: state.inboxes,
   })
 

@@ -49,6 +49,7 @@ pub fn announce(
     ..before,
     follows: state.follows,
     highlights: state.highlights,
+    unreads: state.unreads,
     inboxes: state.inboxes,
   })
 
@@ -121,6 +122,10 @@ pub fn announce(
     if attention is :highlight(mention) { state.highlights.add(id, person, mention) }
     if occasion.mentions.get(person) is some(:personal) {
       state.follows.record(message.thread, person, :was_named_personally)
+    }
+
+    if replaced is none or occasion.mentions.has(person) {
+      state.unreads.add(person, message.room, message.thread, id, attention)
     }
 
     state.inboxes.push(person, Notice { message: id, attention, is_edit: replaced is not none })

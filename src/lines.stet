@@ -30,7 +30,7 @@ pub fn describe_notice(notice: Notice, message: Message) -> Text {
   "{describe_attention(notice.attention)} {kind} {describe(notice.message, message)}"
 }
 
-fn describe_attention(attention: Attention) -> Text {
+pub fn describe_attention(attention: Attention) -> Text {
   match attention {
     :highlight(mention) => "highlight {describe_mention(mention)}"
     :quiet(:mentioned_again(mention)) => "quiet {describe_mention(mention)}"

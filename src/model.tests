@@ -13,6 +13,9 @@ data Post { room: Text, thread: Int, author: Text, names: List<Text>, is_edited:
 
 data Highlight { id: Int, person: Text, reason: Text }
 
+// One time that a message became unread. Its NUMBER is its place among the person's arrivals.
+data Arrival { id: Int, person: Text, attention: Text, is_unread: Bool = true }
+
 // The model works out who follows a thread from all that has happened in it.
 type Happening = wrote | named | followed | unfollowed
 
@@ -23,6 +26,7 @@ type Model {
   posts: List<Post> = [],
   history: List<(Int, Text, Happening)> = [],
   highlights: List<Highlight> = [],
+  arrivals: List<Arrival> = [],
 }
 
 fn Model.may_read(self, person: Text, room: Text) -> Bool {
@@ -78,6 +82,17 @@ fn Model.is_unreached(self, name: Text, room: Text) -> Bool {
   in_team.is_empty() or in_team.any(person => not @may_read(person, room))
 }
 
+fn Model.make_unread(edit self, id: Int, person: Text, attention: Text) {
+  var arrival = Arrival { id, person, attention }
+  for edit earlier in @arrivals {
+    if earlier.id != id or earlier.person != person or not earlier.is_unread { continue }
+    if earlier.attention.starts_with("highlight") { arrival.attention = earlier.attention }
+    earlier.is_unread = false
+  }
+
+  @arrivals.push(arrival)
+}
+
 data Outcome { reply: Text = "ok", deliveries: List<Text> = [] }
 
 fn Model.send_out(edit self, id: Int, kind: Str, added: [Text]) -> Outcome {
@@ -87,6 +102,10 @@ fn Model.send_out(edit self, id: Int, kind: Str, added: [Text]) -> Outcome {
     attention = @attention(id, added, person) else continue
     if attention.strip_prefix("highlight ") is some(reason) {
       @highlights.push(Highlight { id, person, reason })
+    }
+
+    if kind == "new" or attention.ends_with(" mention") or attention.contains(" team:") {
+      @make_unread(id, person, attention)
     }
 
     if added.has(person) { @history.push((post.thread, person, :named)) }
@@ -221,6 +240,26 @@ fn Model.read_thread(self, reader: Text, id: Int) -> Text {
   first_page(@lines_where((_, post) => post.thread == asked.thread))
 }
 
+// Returns the unread messages with their NUMBERs, lowest first.
+fn Model.unread_in(self, reader: Text, thread: Int) -> List<(Int, Arrival)> {
+  var found = List<(Int, Arrival)>()
+  for index, arrival in @arrivals.filter(arrival => arrival.person == reader) {
+    if arrival.is_unread and @post_for(reader, arrival.id)?.thread == some(thread) {
+      found.push((index + 1, arrival))
+    }
+  }
+
+  found
+}
+
+fn Model.catch_up(self, reader: Text, id: Int, after: Int = 0) -> Text {
+  asked = @post_for(reader, id) else return "error no_such_message"
+  later = @unread_in(reader, asked.thread).filter(((number, _)) => number > after)
+  first_page(
+    later.map(((number, arrival)) => "unread {number} {arrival.attention} {@describe(arrival.id)}")
+  )
+}
+
 fn pick(edit rng: Rng, choices: [Text]) -> Text { choices[rng.below(choices.size)] }
 
 // Steps mostly name the latest few messages, so that they build on each other.
@@ -270,6 +309,10 @@ test "the server agrees with a plain model" (seed: u64) {
     }
 
     expect office.deliveries() == (expected?.deliveries else [])
+
+    id = max(model.posts.size - rng.below(3), 1)
+    number = rng.below(12)
+    expect office.send(Name(sender), "catchup {id} {number}") == model.catch_up(sender, id, number)
   }
 
   for person in people {
@@ -280,6 +323,7 @@ test "the server agrees with a plain model" (seed: u64) {
 
     for id in 1..=model.posts.size {
       expect office.send(Name(person), "read {id}") == model.read_thread(person, id)
+      expect office.send(Name(person), "catchup {id}") == model.catch_up(person, id)
     }
   }
 }

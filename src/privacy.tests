@@ -53,6 +53,7 @@ fn listings(message_count: Int) -> List<Text> {
   for id in 1..=message_count + 1 {
     lines.append(["read {id}", "read {id} 1", "read 1 {id}", "mentions {id}"])
     lines.append(["threads hr {id}", "threads lobby {id}"])
+    lines.append(["catchup {id}", "catchup 1 {id}"])
   }
 
   lines

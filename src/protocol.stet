@@ -15,6 +15,7 @@ pub type Query =
   | threads(room: Name, before: MessageId?)
   | read_thread(id: MessageId, after: MessageId?)
   | mentions(before: Int)
+  | catch_up(id: MessageId, after: Int)
 
 pub type Command =
   | create_team(team: Name)
@@ -66,6 +67,8 @@ pub fn parse(line: [u8]) -> Request {
     ["read", id, after] => :query(:read_thread(parse_id(id), parse_id(after)))
     ["mentions"] => :query(:mentions(Int.max_value()))
     ["mentions", before] => :query(:mentions(parse_number(before)))
+    ["catchup", id] => :query(:catch_up(parse_id(id), 0))
+    ["catchup", id, after] => :query(:catch_up(parse_id(id), parse_number(after)))
     ["post", room, ..] => :command(:post(parse_name(room), parse_words(text)))
     ["reply", id, ..] => :command(:reply(parse_id(id), parse_words(text)))
     ["edit", id, ..] => :command(:edit_message(parse_id(id), parse_words(text)))

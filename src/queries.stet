@@ -1,10 +1,11 @@
 // The requests that only read.
-import ./lines { describe, describe_mention }
-import ./messages { MessageId, Messages }
+import ./lines { describe, describe_attention, describe_mention }
+import ./messages { Message, MessageId, Messages }
 import ./names { Name }
 import ./protocol { Query }
 import ./refusal { Refusal }
 import ./state { State }
+import ./unreads { Unread }
 
 const page_size = 50
 
@@ -45,6 +46,10 @@ pub fn run(state: State, reader: Name, query: Query) -> Text {
       message = try state.messages.get_for(state.rooms, reader, id)
       "past {highlight.number} {describe_mention(highlight.mention)} {describe(id, message)}"
     })
+    :catch_up(id, after) => {
+      thread = state.messages.thread_of(state.rooms, reader, id)
+      unread_lines(state, reader, state.unreads.in_thread(reader, thread, after, page_size))
+    }
   }
 
   "ok {lines.size}" + lines.map(line => "\n{line}").join("")
@@ -56,7 +61,18 @@ fn name_lines(kind: Str, names: [Name]) -> List<Text> {
 
 fn message_lines(state: State, reader: Name, ids: [MessageId]) -> List<Text> {
   ids.map(id => {
-    message = state.messages.get_for(state.rooms, reader, id) else panic("its room was checked")
+    message = listed_message(state, reader, id)
     "{if message.is_edited { "edited" } else { "message" }} {describe(id, message)}"
   })
+}
+
+fn unread_lines(state: State, reader: Name, page: [(MessageId, Unread)]) -> List<Text> {
+  page.map(((id, unread)) => {
+    message = listed_message(state, reader, id)
+    "unread {unread.number} {describe_attention(unread.attention)} {describe(id, message)}"
+  })
+}
+
+fn listed_message(state: State, reader: Name, id: MessageId) -> Message {
+  state.messages.get_for(state.rooms, reader, id) else panic("its room was checked")
 }

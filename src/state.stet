@@ -8,6 +8,7 @@ import ./members { Members }
 import ./messages { Messages }
 import ./rooms { Rooms }
 import ./teams { Teams }
+import ./unreads { Unreads }
 
 pub type State {
   pub members: Members = Members(),
@@ -16,6 +17,7 @@ pub type State {
   pub messages: Messages = Messages(),
   pub follows: Follows = Follows(),
   pub highlights: Highlights = Highlights(),
+  pub unreads: Unreads = Unreads(),
   pub inboxes: Inboxes = Inboxes(),
 }
 
