@@ -260,6 +260,19 @@ fn Model.catch_up(self, reader: Text, id: Int, after: Int = 0) -> Text {
   )
 }
 
+fn Model.unread(self, reader: Text, only_mentions: Bool, before: Int = Int.max_value()) -> Text {
+  var rows = List<(Int, Text)>()
+  for thread in 1..=@posts.size {
+    found = @unread_in(reader, thread)
+    (number, _) = found.last() else continue
+    highlights = found.count(((_, arrival)) => arrival.attention.starts_with("highlight"))
+    if number >= before or (only_mentions and highlights == 0) { continue }
+    rows.push((number, "thread {number} {found.size} {highlights} {@describe(thread)}"))
+  }
+
+  first_page(rows.sorted().reversed().map(row => row.1))
+}
+
 fn pick(edit rng: Rng, choices: [Text]) -> Text { choices[rng.below(choices.size)] }
 
 // Steps mostly name the latest few messages, so that they build on each other.
@@ -313,10 +326,13 @@ test "the server agrees with a plain model" (seed: u64) {
     id = max(model.posts.size - rng.below(3), 1)
     number = rng.below(12)
     expect office.send(Name(sender), "catchup {id} {number}") == model.catch_up(sender, id, number)
+    expect office.send(Name(sender), "unread {number}") == model.unread(sender, false, number)
+    expect office.send(Name(sender), "unread mentions") == model.unread(sender, true)
   }
 
   for person in people {
     expect office.send(Name(person), "mentions") == model.mentions(person)
+    expect office.send(Name(person), "unread") == model.unread(person, false)
     for room in room_names {
       expect office.send(Name(person), "threads {room}") == model.threads(person, room)
     }

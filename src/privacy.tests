@@ -49,11 +49,11 @@ fn random_request(edit rng: Rng, rooms: [Text]) -> Request {
 // Every listing, with each id up to one past the last.
 fn listings(message_count: Int) -> List<Text> {
   var lines: List<Text> = ["people", "teams", "team show eng", "rooms", "who hr", "who lobby"]
-  lines.append(["threads hr", "threads lobby", "mentions"])
+  lines.append(["threads hr", "threads lobby", "mentions", "unread", "unread mentions"])
   for id in 1..=message_count + 1 {
     lines.append(["read {id}", "read {id} 1", "read 1 {id}", "mentions {id}"])
     lines.append(["threads hr {id}", "threads lobby {id}"])
-    lines.append(["catchup {id}", "catchup 1 {id}"])
+    lines.append(["catchup {id}", "catchup 1 {id}", "unread {id}", "unread mentions {id}"])
   }
 
   lines

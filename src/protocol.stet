@@ -15,6 +15,7 @@ pub type Query =
   | threads(room: Name, before: MessageId?)
   | read_thread(id: MessageId, after: MessageId?)
   | mentions(before: Int)
+  | unread(before: Int, only_mentions: Bool)
   | catch_up(id: MessageId, after: Int)
 
 pub type Command =
@@ -67,6 +68,10 @@ pub fn parse(line: [u8]) -> Request {
     ["read", id, after] => :query(:read_thread(parse_id(id), parse_id(after)))
     ["mentions"] => :query(:mentions(Int.max_value()))
     ["mentions", before] => :query(:mentions(parse_number(before)))
+    ["unread"] => :query(:unread(Int.max_value(), only_mentions: false))
+    ["unread", "mentions"] => :query(:unread(Int.max_value(), only_mentions: true))
+    ["unread", before] => :query(:unread(parse_number(before), only_mentions: false))
+    ["unread", "mentions", before] => :query(:unread(parse_number(before), only_mentions: true))
     ["catchup", id] => :query(:catch_up(parse_id(id), 0))
     ["catchup", id, after] => :query(:catch_up(parse_id(id), parse_number(after)))
     ["post", room, ..] => :command(:post(parse_name(room), parse_words(text)))

@@ -5,7 +5,7 @@ import ./names { Name }
 import ./protocol { Query }
 import ./refusal { Refusal }
 import ./state { State }
-import ./unreads { Unread }
+import ./unreads { Summary, Unread }
 
 const page_size = 50
 
@@ -46,6 +46,13 @@ pub fn run(state: State, reader: Name, query: Query) -> Text {
       message = try state.messages.get_for(state.rooms, reader, id)
       "past {highlight.number} {describe_mention(highlight.mention)} {describe(id, message)}"
     })
+    :unread(before, only_mentions) => {
+      page = state.unreads.threads(state.rooms, reader, page_size, summary => {
+        summary.number < before and (summary.highlights > 0 or not only_mentions)
+      })
+
+      summary_lines(state, reader, page)
+    }
     :catch_up(id, after) => {
       thread = state.messages.thread_of(state.rooms, reader, id)
       unread_lines(state, reader, state.unreads.in_thread(reader, thread, after, page_size))
@@ -63,6 +70,13 @@ fn message_lines(state: State, reader: Name, ids: [MessageId]) -> List<Text> {
   ids.map(id => {
     message = listed_message(state, reader, id)
     "{if message.is_edited { "edited" } else { "message" }} {describe(id, message)}"
+  })
+}
+
+fn summary_lines(state: State, reader: Name, page: [Summary]) -> List<Text> {
+  page.map(summary => {
+    first = describe(summary.thread, listed_message(state, reader, summary.thread))
+    "thread {summary.number} {summary.count} {summary.highlights} {first}"
   })
 }
 

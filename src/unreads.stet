@@ -3,6 +3,7 @@ import server/store
 import ./attention { Attention }
 import ./messages { MessageId }
 import ./names { Name }
+import ./rooms { Rooms }
 
 // A message takes the person's next number each time that it becomes unread.
 pub data Unread { room: Name, number: Int, attention: Attention }
@@ -17,6 +18,15 @@ pub type Unreads {
 pub Unreads is store.Tables
 
 pub fn Unreads.new() -> Unreads { Unreads {} }
+
+// `known` has the answers so far for this person, since looking a room up copies its members.
+fn may_read(edit known: Map<Name, Bool>, rooms: Rooms, person: Name, room: Name) -> Bool {
+  if known.get(room) is some(is_open) { return is_open }
+
+  is_open = rooms.get_for(person, room) is not none
+  known[room] = is_open
+  is_open
+}
 
 // ## Changing
 
@@ -58,6 +68,49 @@ pub fn Unreads.in_thread(
   }
 
   page
+}
+
+// A thread's unread messages. `number` is the highest of theirs.
+pub data Summary { thread: MessageId, number: Int = 0, count: Int = 0, highlights: Int = 0 }
+
+fn Summary.add(edit self, unread: Unread) {
+  @number = max(@number, unread.number)
+  @count += 1
+  if unread.attention is :highlight(_) { @highlights += 1 }
+}
+
+// Highest number first.
+pub fn Unreads.threads(
+  self,
+  rooms: Rooms,
+  person: Name,
+  limit: Size,
+  is_listed: fn(Summary) -> Bool,
+) -> List<Summary> {
+  var page = List<Summary>()
+  @each_summary(rooms, person, summary => {
+    if is_listed(summary) { add_to_page(edit page, summary, limit, item => -item.number) }
+  })
+
+  page
+}
+
+// A thread's rows are next to each other, so its summary is complete when the next thread starts.
+fn Unreads.each_summary(self, rooms: Rooms, person: Name, visit: fn(Summary)) {
+  var known = Map<Name, Bool>()
+  var current: Summary? = none
+  for row in @rows.all().under(person) {
+    thread = row.key().1
+    unread = row.value()
+    if not may_read(edit known, rooms, person, unread.room) { continue }
+
+    var summary = current else Summary { thread }
+    if summary.thread != thread { visit(replace(edit summary, Summary { thread })) }
+    summary.add(unread)
+    current = summary
+  }
+
+  if current is some(last) { visit(last) }
 }
 
 // Keeps the `limit` items of lowest rank, in order, so that a listing never holds more than a page.

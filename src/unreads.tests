@@ -66,11 +66,44 @@ test "catchup pages by NUMBER, so a message that an edit renumbered comes last" 
     == "ok 1\nunread 61 highlight mention lobby 1 2 ann @bob"
 }
 
+test "unread sums up each thread under its first message, with the highest NUMBER first" {
+  var office = lobby_with([
+    ("bob", "post lobby Lunch?"),
+    ("ann", "reply 1 Pizza"),
+    ("ann", "reply 1 Or pasta"),
+    ("ann", "post lobby News"),
+    ("ann", "edit 2 Pizza, @bob"),
+    ("bob", "edit 1 Dinner?"),
+  ])
+  dinner = "thread 4 2 1 lobby 1 1 bob Dinner?"
+  news = "thread 3 1 0 lobby 4 4 ann News"
+  expect office.send("bob", "unread") == "ok 2\n{dinner}\n{news}"
+  expect office.send("bob", "unread 4") == "ok 1\n{news}"
+  expect office.send("bob", "unread mentions") == "ok 1\n{dinner}"
+  expect office.send("bob", "unread mentions 4") == "ok 0"
+}
+
+test "a page of unread is full, however many threads are left out of it" {
+  var office = lobby_with([("ann", "create hr private"), ("ann", "invite hr bob")])
+  for line in ["post lobby @bob", "post lobby hi", "post hr @bob"] {
+    for _ in 0..55 { _ = office.after("ann", line) }
+  }
+
+  _ = office.after("ann", "remove hr bob")
+  expect numbers_in(office.send("bob", "unread")) == List.filled_by(50, i => 110 - i)
+  expect numbers_in(office.send("bob", "unread 61")) == List.filled_by(50, i => 60 - i)
+  expect numbers_in(office.send("bob", "unread mentions")) == List.filled_by(50, i => 55 - i)
+  expect numbers_in(office.send("bob", "unread mentions 6")) == [5, 4, 3, 2, 1]
+}
+
 // ## Refusals
 
 test "bad arguments are refused as by read and threads" {
   var office = lobby_with([("ann", "create hr private"), ("ann", "post hr @bob")])
   for (line, refusal) in [
+    ("unread 1 2", "bad_request"),
+    ("unread x", "bad_number"),
+    ("unread mentions x", "bad_number"),
     ("catchup", "bad_request"),
     ("catchup 1 2 3", "bad_request"),
     ("catchup x", "bad_number"),
