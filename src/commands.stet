@@ -122,7 +122,16 @@ pub fn run(edit state: State, sender: Name, command: Command, now: Moment) -> Re
       return Receipt { unreached: delivery.announce(edit state, sender, id, replaced) }
     }
     :follow(id) => record_event(edit state, sender, id, :chose_to_follow)
-    :unfollow(id) => record_event(edit state, sender, id, :chose_to_leave)
+    :unfollow(id) => {
+      record_event(edit state, sender, id, :chose_to_leave)
+      clear_thread(edit state, sender, id, Int.max_value())
+    }
+    :seen_thread(id, through) => clear_thread(edit state, sender, id, through)
+    :seen_room(room, through) => {
+      if state.rooms.get_for(sender, room) is none { fail Refusal.no_such_room }
+      state.unreads.clear(state.rooms, sender, :room(room), through)
+    }
+    :seen_all(through) => state.unreads.clear(state.rooms, sender, :everywhere, through)
   }
 
   Receipt {}
@@ -170,4 +179,9 @@ fn record_event(edit state: State, person: Name, id: MessageId, event: Event) {
   claim succeeds == promises.may_read(old state, person, id)
 
   state.follows.record(state.messages.thread_of(state.rooms, person, id), person, event)
+}
+
+fn clear_thread(edit state: State, person: Name, id: MessageId, through: Int) {
+  thread = state.messages.thread_of(state.rooms, person, id)
+  state.unreads.clear(state.rooms, person, :thread(thread), through)
 }

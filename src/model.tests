@@ -128,11 +128,16 @@ type Step =
   | rewrite(id: Int, names: List<Text>)
   | follow(id: Int)
   | unfollow(id: Int)
+  | seen(id: Int, number: Int?)
+  | seen_room(room: Text, number: Int?)
+  | seen_all(number: Int?)
   | join(room: Text)
   | invite(room: Text, person: Text)
   | remove(room: Text, person: Text)
   | team_add(team: Text, entry: Text)
   | team_remove(team: Text, entry: Text)
+
+fn or_blank(number: Int?) -> Text { number.map(given => "{given}") else "" }
 
 fn Step.line(self) -> Text {
   match self {
@@ -141,6 +146,9 @@ fn Step.line(self) -> Text {
     :rewrite(id, names) => "edit {id} {words_with(names)}"
     :follow(id) => "follow {id}"
     :unfollow(id) => "unfollow {id}"
+    :seen(id, number) => "seen {id} {or_blank(number)}"
+    :seen_room(room, number) => "seen room {room} {or_blank(number)}"
+    :seen_all(number) => "seen all {or_blank(number)}"
     :join(room) => "join {room}"
     :invite(room, person) => "invite {room} {person}"
     :remove(room, person) => "remove {room} {person}"
@@ -160,6 +168,16 @@ fn Model.write(edit self, post: Post) -> Outcome {
   @send_out(@posts.size, "new", post.names)
 }
 
+fn Model.clear(edit self, reader: Text, last: Int?, is_meant: fn(Post) -> Bool) {
+  var number = 0
+  for index in 0..@arrivals.size {
+    if @arrivals[index].person != reader { continue }
+    number += 1
+    post = @post_for(reader, @arrivals[index].id) else continue
+    if is_meant(post) and number <= (last else number) { @arrivals[index].is_unread = false }
+  }
+}
+
 // Returns none if the step is refused. Ann created all of the teams.
 fn Model.run(edit self, sender: Text, step: Step) -> Outcome? {
   match step {
@@ -176,7 +194,20 @@ fn Model.run(edit self, sender: Text, step: Step) -> Outcome? {
       return @send_out(id, "edit", names.filter(name => not before.names.has(name)))
     }
     :follow(id) => @history.push(((try @post_for(sender, id)).thread, sender, :followed))
-    :unfollow(id) => @history.push(((try @post_for(sender, id)).thread, sender, :unfollowed))
+    :unfollow(id) => {
+      thread = (try @post_for(sender, id)).thread
+      @history.push((thread, sender, :unfollowed))
+      @clear(sender, none, post => post.thread == thread)
+    }
+    :seen(id, number) => {
+      thread = (try @post_for(sender, id)).thread
+      @clear(sender, number, post => post.thread == thread)
+    }
+    :seen_room(room, number) => {
+      if not @may_read(sender, room) { return none }
+      @clear(sender, number, post => post.room == room)
+    }
+    :seen_all(number) => @clear(sender, number, _ => true)
     :join(room) => {
       if not @may_read(sender, room) { return none }
       @seats.add((room, sender))
@@ -276,11 +307,12 @@ fn Model.unread(self, reader: Text, only_mentions: Bool, before: Int = Int.max_v
 fn pick(edit rng: Rng, choices: [Text]) -> Text { choices[rng.below(choices.size)] }
 
 // Steps mostly name the latest few messages, so that they build on each other.
-fn random_step(edit rng: Rng, message_count: Int) -> Step {
+fn random_step(edit rng: Rng, message_count: Int, number: Int) -> Step {
   room = pick(edit rng, room_names)
   id = max(message_count - rng.below(3), 1)
   names = List.filled_by(rng.below(4), _ => pick(edit rng, people + team_names + ["zed"]))
-  match rng.below(16) {
+  last = if rng.below(3) == 0 { none } else { some(number) }
+  match rng.below(18) {
     0 => :post(room, names)
     1 | 2 => :reply(id, names)
     3..=6 => :rewrite(id, names)
@@ -290,6 +322,8 @@ fn random_step(edit rng: Rng, message_count: Int) -> Step {
     11 => :invite(room, pick(edit rng, people))
     12 => :remove(room, pick(edit rng, people))
     13 | 14 => :team_add(pick(edit rng, team_names), pick(edit rng, people + team_names))
+    15 => :seen(id, last)
+    16 => if rng.below(2) == 0 { :seen_room(room, last) } else { :seen_all(last) }
     else => :team_remove(pick(edit rng, team_names), pick(edit rng, people + team_names))
   }
 }
@@ -303,7 +337,7 @@ test "the server agrees with a plain model" (seed: u64) {
     ("ann", "team create ops"),
   ])
   var model = Model {}, rng = random.new(seed)
-  for _ in 0..150 {
+  for _ in 0..170 {
     // Now and then the server starts again, with everyone or with all but one.
     if rng.below(25) == 0 {
       absent = pick(edit rng, people + ["nobody", "nobody"])
@@ -312,7 +346,8 @@ test "the server agrees with a plain model" (seed: u64) {
     }
 
     sender = pick(edit rng, model.members)
-    step = random_step(edit rng, model.posts.size)
+    number = rng.below(model.arrivals.count(arrival => arrival.person == sender) + 3)
+    step = random_step(edit rng, model.posts.size, number)
     expected = model.run(sender, step)
     reply = office.send(Name(sender), step.line())
     if expected is some(outcome) {
@@ -324,7 +359,6 @@ test "the server agrees with a plain model" (seed: u64) {
     expect office.deliveries() == (expected?.deliveries else [])
 
     id = max(model.posts.size - rng.below(3), 1)
-    number = rng.below(12)
     expect office.send(Name(sender), "catchup {id} {number}") == model.catch_up(sender, id, number)
     expect office.send(Name(sender), "unread {number}") == model.unread(sender, false, number)
     expect office.send(Name(sender), "unread mentions") == model.unread(sender, true)

@@ -23,11 +23,12 @@ fn random_request(edit rng: Rng, rooms: [Text]) -> Request {
   id = max(rooms.size + 1 - rng.below(6), 1)
   person = pick(edit rng, people)
   team_entry = "{pick(edit rng, teams)} {pick(edit rng, people + teams)}"
-  match rng.below(8) {
+  match rng.below(9) {
     0 => Request { start: "post {room}", room }
     1 | 2 => Request { start: "reply {id}", room: rooms.get(id - 1) else "lobby" }
     3 | 4 => Request { start: "edit {id}", room: rooms.get(id - 1) else "lobby" }
     5 => Request { start: pick(edit rng, ["follow {id}", "unfollow {id}"]) }
+    6 => Request { start: "seen {pick(edit rng, ["{id}", "room {room}", "all"])} {rng.below(9)}" }
     else => Request {
       start: pick(edit rng, [
         "create {room} public",
@@ -64,7 +65,8 @@ fn lines_for_dee(edit office: Office) -> List<Text> {
 }
 
 // Dee is in hr for her first `steps_inside` steps, so she may follow its threads, have highlights
-// from it, and have lines from it still waiting when the words start to differ.
+// from it, and have lines from it still waiting when the words start to differ. She leaves unread
+// messages there in just one of the offices.
 test "nothing that an outsider receives depends on a private room's words" (seed: u64) {
   var rng = random.new(seed)
   steps_inside = 20 * rng.below(2)
@@ -80,9 +82,10 @@ test "nothing that an outsider receives depends on a private room's words" (seed
     ("ann", "post hr hello"),
   ])
   var second = copy first, rooms: List<Text> = ["lobby", "hr"]
-  for step in 0..70 {
+  for step in 0..80 {
     is_outside = step >= steps_inside
     if step == steps_inside {
+      _ = second.send("dee", "seen room hr")
       expect first.send("dee", "leave hr") == second.send("dee", "leave hr")
     }
 

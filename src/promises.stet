@@ -29,11 +29,12 @@ pub spec fn is_permitted(state: State, sender: Name, command: Command) -> Bool {
     :remove_from_team(team, entry) =>
       teams.may_change(sender, team) and (teams.lists(team, entry) or teams.nests(team, entry))
     :create_room(room, _) => rooms.rows.row(room) is none
-    :join_room(room) => rooms.is_open_to(sender, room)
+    :join_room(room) | :seen_room(room, _) => rooms.is_open_to(sender, room)
     :leave_room(room) | :post(room, _) => rooms.has_in(sender, room)
     :invite(room, guest) => rooms.has_in(sender, room) and members.has(guest)
     :remove_from_room(room, person) => rooms.has_in(sender, room) and rooms.has_in(person, room)
-    :reply(id, _) | :follow(id) | :unfollow(id) => may_read(state, sender, id)
+    :reply(id, _) | :follow(id) | :unfollow(id) | :seen_thread(id, _) => may_read(state, sender, id)
+    :seen_all(_) => true
     :edit_message(id, _) =>
       may_read(state, sender, id) and state.messages.row(id)?.author == some(sender)
   }
@@ -59,6 +60,8 @@ pub spec fn hides_closed_rooms(
   match command {
     :reply(id, _) | :edit_message(id, _) | :follow(id) | :unfollow(id) => refusal
       == if may_read(state, sender, id) { Refusal.not_yours } else { Refusal.no_such_message }
+    :seen_thread(_, _) => refusal is :no_such_message
+    :seen_room(_, _) => refusal is :no_such_room
     :post(room, _) => refusal
       == if state.rooms.is_open_to(sender, room) {
         Refusal.not_in_room

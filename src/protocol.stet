@@ -33,6 +33,9 @@ pub type Command =
   | edit_message(id: MessageId, words: Words)
   | follow(id: MessageId)
   | unfollow(id: MessageId)
+  | seen_thread(id: MessageId, through: Int)
+  | seen_room(room: Name, through: Int)
+  | seen_all(through: Int)
 
 // What the sender is told of a command that was accepted.
 pub data Receipt {
@@ -79,6 +82,13 @@ pub fn parse(line: [u8]) -> Request {
     ["edit", id, ..] => :command(:edit_message(parse_id(id), parse_words(text)))
     ["follow", id] => :command(:follow(parse_id(id)))
     ["unfollow", id] => :command(:unfollow(parse_id(id)))
+    ["seen", "all"] => :command(:seen_all(Int.max_value()))
+    ["seen", "all", through] => :command(:seen_all(parse_number(through)))
+    ["seen", "room"] => fail Refusal.bad_request
+    ["seen", "room", room] => :command(:seen_room(parse_name(room), Int.max_value()))
+    ["seen", "room", room, through] => :command(:seen_room(parse_name(room), parse_number(through)))
+    ["seen", id] => :command(:seen_thread(parse_id(id), Int.max_value()))
+    ["seen", id, through] => :command(:seen_thread(parse_id(id), parse_number(through)))
     else => fail Refusal.bad_request
   }
 }

@@ -7,7 +7,7 @@ pub type Refusal =
   | not_in_room      // The sender, or the person to remove, isn't in the room.
   | name_taken       // Something else already has that name.
   | too_many         // It would go over a quota.
-  | bad_number       // An id isn't a number.
+  | bad_number       // An ID or a NUMBER isn't a number.
   | bad_text         // A message is blank, is too long or has a control character.
   | no_such_message  // There's no such message, or the sender may not read it.
   | try_later        // The server can't save or read now, as when its disk is full.

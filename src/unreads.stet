@@ -49,6 +49,22 @@ pub fn Unreads.add(
   @rows.put((person, thread, id), unread)
 }
 
+pub type Scope = thread(MessageId) | room(Name) | everywhere
+
+// Clears what's numbered up to and including `through`, except in rooms that are closed to them.
+pub fn Unreads.clear(edit self, rooms: Rooms, person: Name, scope: Scope, through: Int) {
+  candidates = match scope {
+    :thread(thread) => @rows.all().under((person, thread)).to_list()
+    :room(_) | :everywhere => @rows.all().under(person).to_list()
+  }
+
+  var known = Map<Name, Bool>()
+  for (key, unread) in candidates {
+    if unread.number > through or (scope is :room(room) and room != unread.room) { continue }
+    if may_read(edit known, rooms, person, unread.room) { @rows.remove(key) }
+  }
+}
+
 // ## Listing
 
 // Lowest number first. The caller checks that the person may read the thread.

@@ -96,6 +96,77 @@ test "a page of unread is full, however many threads are left out of it" {
   expect numbers_in(office.send("bob", "unread mentions 6")) == [5, 4, 3, 2, 1]
 }
 
+// ## Clearing
+
+// For Bob and Cy, each message's NUMBER is its id.
+fn three_threads() -> Office {
+  lobby_with([
+    ("ann", "create all public"),
+    ("ann", "post lobby @bob @cy"),
+    ("ann", "post lobby @bob @cy"),
+    ("ann", "post all @bob @cy"),
+    ("ann", "reply 1 x"),
+    ("ann", "reply 2 x"),
+    ("ann", "reply 3 x"),
+  ])
+}
+
+fn numbers_left(edit office: Office, person: Name) -> List<Int> {
+  [1, 2, 3].flat_map(thread => numbers_in(office.send(person, "catchup {thread}"))).sorted()
+}
+
+fn left_after(line: Str) -> List<Int> {
+  var office = three_threads()
+  _ = office.after("bob", line)
+  expect numbers_left(edit office, "cy").first_items(6) == [1, 2, 3, 4, 5, 6]
+  numbers_left(edit office, "bob")
+}
+
+test "seen and unfollow clear just what they name, and just for their sender" {
+  expect left_after("seen 4") == [2, 3, 5, 6]
+  expect left_after("seen 4 3") == [2, 3, 4, 5, 6]
+  expect left_after("unfollow 4") == [2, 3, 5, 6]
+  expect left_after("seen room all") == [1, 2, 4, 5]
+  expect left_after("seen room lobby 4") == [3, 5, 6]
+  expect left_after("seen all 4") == [5, 6]
+  expect left_after("seen all").is_empty()
+}
+
+test "nothing else clears anything" {
+  line = each("seen all 0", "unread", "catchup 1", "read 1", "reply 1 x", "follow 1", "leave lobby")
+  expect left_after(line) == [1, 2, 3, 4, 5, 6]
+}
+
+test "however large its NUMBER, seen clears nothing that arrives later" {
+  var office = three_threads()
+  _ = office.after("bob", "seen {each("1", "room lobby", "all")} {Int.max_value()}")
+  _ = office.after("ann", "reply 1 later")
+  expect numbers_in(office.send("bob", "catchup 1")) == [7]
+}
+
+test "a highlight that was cleared comes back quietly if an edit mentions the person again" {
+  var office = three_threads()
+  _ = office.after("bob", each("seen 1", "unfollow 1"))
+  for words in ["hi", "@bob"] { _ = office.after("ann", "edit 1 {words}") }
+
+  expect office.send("bob", "catchup 1") == "ok 1\nunread 7 quiet mention lobby 1 1 ann @bob"
+  expect numbers_in(office.send("bob", "unread mentions")) == [6, 5]
+}
+
+test "a private room's unread messages wait, unseen and uncleared, while the person is outside" {
+  var office = lobby_with([
+    ("ann", "create hr private"),
+    ("ann", "invite hr bob"),
+    ("ann", "post hr @bob"),
+    ("bob", "leave hr"),
+    ("ann", "reply 1 meanwhile, @bob"),
+  ])
+  expect office.send("bob", "unread") == "ok 0"
+  expect office.send("bob", "seen all") == "ok"
+  _ = office.after("ann", "invite hr bob")
+  expect office.send("bob", "unread") == "ok 1\nthread 1 1 1 hr 1 1 ann @bob"
+}
+
 // ## Refusals
 
 test "bad arguments are refused as by read and threads" {
@@ -110,6 +181,17 @@ test "bad arguments are refused as by read and threads" {
     ("catchup 1 -1", "bad_number"),
     ("catchup 1", "no_such_message"),
     ("catchup 2", "no_such_message"),
+    ("seen", "bad_request"),
+    ("seen room", "bad_request"),
+    ("seen all 1 2", "bad_request"),
+    ("seen lobby", "bad_number"),
+    ("seen all x", "bad_number"),
+    ("seen all 9223372036854775808", "bad_number"),
+    ("seen room Lobby", "bad_name"),
+    ("seen 1", "no_such_message"),
+    ("seen 2", "no_such_message"),
+    ("seen room hr", "no_such_room"),
+    ("seen room attic", "no_such_room"),
   ] {
     expect office.send("bob", line) == "error {refusal}"
   }
