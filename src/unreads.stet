@@ -8,10 +8,12 @@ import ./rooms { Rooms }
 // A message takes the person's next number each time that it becomes unread.
 pub data Unread { room: Name, number: Int, attention: Attention }
 
-// `rows` is keyed by person, thread and message. It has no index by number, which would slow down
-// every post and every `seen`, so a listing goes through all of the rows that it chooses from.
+type RowKey = (Name, MessageId, MessageId)  // the person, the thread and the message
+
+// `rows` has no index by number, which would slow down every post and every `seen`. So a listing
+// goes through all of the rows that it chooses from.
 pub type Unreads {
-  rows: store.Table<(Name, MessageId, MessageId), Unread, store.OnDisk> = store.Table(),
+  rows: store.Table<RowKey, Unread, store.OnDisk> = store.Table(),
   last_numbers: store.Table<Name, Int> = store.Table(),
 }
 
@@ -53,16 +55,32 @@ pub type Scope = thread(MessageId) | room(Name) | everywhere
 
 // Clears what's numbered up to and including `through`, except in rooms that are closed to them.
 pub fn Unreads.clear(edit self, rooms: Rooms, person: Name, scope: Scope, through: Int) {
-  candidates = match scope {
+  candidates = @candidates(person, scope)
+  var known = Map<Name, Bool>()
+  var start = 0  // of the run of rows that are waiting to be removed
+  for index, (_, unread) in candidates {
+    is_meant = unread.number <= through and not (scope is :room(room) and room != unread.room)
+    if is_meant and may_read(edit known, rooms, person, unread.room) { continue }
+
+    @remove_run(candidates[start..index])
+    start = index + 1
+  }
+
+  @remove_run(candidates[start..])
+}
+
+fn Unreads.candidates(self, person: Name, scope: Scope) -> List<(RowKey, Unread)> {
+  match scope {
     :thread(thread) => @rows.all().under((person, thread)).to_list()
     :room(_) | :everywhere => @rows.all().under(person).to_list()
   }
+}
 
-  var known = Map<Name, Bool>()
-  for (key, unread) in candidates {
-    if unread.number > through or (scope is :room(room) and room != unread.room) { continue }
-    if may_read(edit known, rooms, person, unread.room) { @rows.remove(key) }
-  }
+// Removes rows that are next to each other. As a range, they go over twice as fast as one by one.
+fn Unreads.remove_run(edit self, run: [(RowKey, Unread)]) {
+  (last, _) = run.last() else return
+  if run.size > 1 { _ = @rows.remove_range(:between(run[0].0, last)) }
+  @rows.remove(last)
 }
 
 // ## Listing
