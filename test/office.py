@@ -1,10 +1,13 @@
 #!/usr/bin/env python3
-"""Runs the built server with the most members, the deepest teams and the longest messages."""
+"""Runs the built server with the most members, the deepest teams and the longest messages, and on
+an earlier build's data."""
+import contextlib
 import os
 import re
 import resource
 import socket
 import subprocess
+import tarfile
 import time
 
 MEMBERS = [f"m{i}" for i in range(1000)]
@@ -147,6 +150,32 @@ def bring_everyone_back():
     start_and_kill(former)
 
 
+@contextlib.contextmanager
+def running(members, data):
+    server = start_server(members=members, options=["--data", data])
+    try:
+        yield
+    finally:
+        server.kill()
+        server.wait()
+
+
+def open_older_data():
+    """The last build without `unread` saved this, after Ann invited Bob to lobby and sent `post
+    lobby Lunch?`, `post lobby Review this, @bob`, `reply 2 It is urgent` and `reply 1 Pizza`."""
+    with tarfile.open(os.path.join(os.path.dirname(__file__), "before-unread.tar.gz")) as archive:
+        archive.extractall("older")
+    with running(["ann", "bob", "cy"], "older/data"):
+        bob = Client("bob")
+        bob.expect("unread", "ok 0")
+        bob.expect("mentions", "ok 1")
+        bob.expect_notice("past 1 mention lobby 2 2 ", "Review this, @bob")
+        Client("ann").expect("reply 2 Hello", "ok 5")
+        bob.expect_notice("quiet participant new lobby 2 5 ", "Hello")
+        bob.expect("unread", "ok 1")
+        bob.expect_notice("thread 1 1 0 lobby 2 2 ", "Review this, @bob")
+
+
 def timed(step, *arguments):
     began = time.monotonic()
     step(*arguments)
@@ -169,6 +198,9 @@ def main():
         reader = Client("m499")
         reader.expect("mentions", "ok 1")
         reader.expect_notice("past 1 team:t0 board 1 1 ", "!")
+        reader.expect("unread 4", "ok 2")
+        reader.expect_notice("thread 3 1 0 lobby 2 2 ", "hello")
+        reader.expect_notice("thread 2 1 1 board 1 1 ", "!")
 
         server.terminate()
         assert reader.receive() == "bye shutdown"
@@ -181,6 +213,8 @@ def main():
 
     server.wait()
     timed(bring_everyone_back)
+    timed(open_older_data)
 
 
-main()
+if __name__ == "__main__":
+    main()
