@@ -55,7 +55,17 @@ pub fn run(edit state: State, sender: Name, command: Command, now: Moment) -> Re
     every person: Name { promises.queues_what_is_due(before, state, news, person) }
   }
 
-  // The rules in NOTES.md, from 1 to 6, and 10.
+  claim if succeeds {
+    every person: Name { promises.marks_what_is_due(before, state, news, person) }
+  }
+
+  claim if succeeds {
+    every person: Name, thread: MessageId, id: MessageId {
+      promises.clears_what_is_asked(before, state, sender, command, person, thread, id)
+    }
+  }
+
+  // The rules in NOTES.md, from 1 to 6, and from 10 to 12.
   claim if succeeds {
     every person: Name { promises.outsiders_get_nothing(before, state, news, person) }
   }
@@ -93,6 +103,24 @@ pub fn run(edit state: State, sender: Name, command: Command, now: Moment) -> Re
   claim if succeeds {
     every name: Name {
       promises.lost_mentions_are_reported(before, news, result, name)
+    }
+  }
+
+  claim if succeeds {
+    every person: Name, thread: MessageId, id: MessageId {
+      promises.unread_matches_lines(before, state, person, thread, id)
+    }
+  }
+
+  claim if succeeds {
+    every person: Name, thread: MessageId, id: MessageId {
+      promises.unread_lasts(before, state, sender, command, person, thread, id)
+    }
+  }
+
+  claim if succeeds {
+    every person: Name, thread: MessageId, id: MessageId {
+      promises.cleared_highlights_stay_cleared(before, state, person, thread, id)
     }
   }
 

@@ -114,6 +114,17 @@ pub fn announce(
         }
     }
 
+    invariant news.marks_no_other(before, state)
+    invariant every other: Name {
+      if people[..done].has(other) {
+        news.is_marked(before, state, other)
+      } else {
+        state.unreads.last_number(other) == before.unreads.last_number(other)
+          and state.unreads.row(other, news.thread, id)
+            == before.unreads.row(other, news.thread, id)
+      }
+    }
+
     prove not people[..done].has(person) and before.members.has(person)
     attention = occasion.attention_for(person) else continue
 

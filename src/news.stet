@@ -117,9 +117,42 @@ pub spec fn News.follow_after(self, before: State, person: Name, thread: Message
   if is_brought_in and follow is not some(:chosen) { some(:automatic) } else { follow }
 }
 
+// A new message becomes unread for everyone to whom it's due, and an edit for those it mentions.
+pub spec fn News.becomes_unread(self, state: State, person: Name) -> Bool {
+  @is_due_to(state, person) and (@replaced is none or @mentions(state.teams, person))
+}
+
+// If it becomes unread, it has the person's next number, and its line's level and reason unless it
+// was an unread highlight. Otherwise it's as it was.
+pub spec fn News.is_marked(self, before: State, after: State, person: Name) -> Bool {
+  was = before.unreads.row(person, @thread, @id)
+  now = after.unreads.row(person, @thread, @id)
+  taken = after.unreads.last_number(person) - before.unreads.last_number(person)
+  if not @becomes_unread(before, person) { return taken == 0 and now == was }
+
+  unread = now else return false
+  taken == 1
+    and unread.number == after.unreads.last_number(person)
+    and unread.room == @room
+    and if was is some(earlier) and earlier.attention is :highlight(_) {
+      unread.attention == earlier.attention
+    } else {
+      @calls_for(before, person, unread.attention)
+    }
+}
+
+pub spec fn News.marks_no_other(self, before: State, after: State) -> Bool {
+  every person: Name, thread: MessageId, id: MessageId {
+    (thread == @thread and id == @id)
+      or after.unreads.row(person, thread, id) == before.unreads.row(person, thread, id)
+  }
+}
+
 pub spec fn News.is_announced(self, before: State, after: State) -> Bool {
   (every person: Name { @is_queued(before, after, person) })
     and (every person: Name, id: MessageId { @is_recorded(before, after, person, id) })
+    and (every person: Name { @is_marked(before, after, person) })
+    and @marks_no_other(before, after)
     and (every person: Name, thread: MessageId {
       person == @author
         or after.follows.state_of(thread, person) == @follow_after(before, person, thread)

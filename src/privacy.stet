@@ -8,7 +8,7 @@ import ./refusal { Refusal }
 import ./state { State }
 
 // Whether the two states have the same members, teams, rooms and messages, apart from the words in
-// rooms that are closed to this person. Follows, highlights and inboxes may differ in any way.
+// rooms that are closed to this person. The rest, such as what's unread, may differ in any way.
 spec fn look_alike(first: State, second: State, person: Name) -> Bool {
   identical(first.members, second.members)
     and identical(first.teams, second.teams)
@@ -56,7 +56,8 @@ pub fn hidden_words_change_no_reply(
 ) -> ProofOnly<Bool> fails nothing {
   claim result
 
-  if command is not :post(_, _) | :reply(_, _) | :edit_message(_, _) | :follow(_) | :unfollow(_) {
+  if command is not :post(_, _) | :reply(_, _) | :edit_message(_, _) | :follow(_) | :unfollow(_)
+      and command is not :seen_thread(_, _) | :seen_room(_, _) | :seen_all(_) {
     return proof_only(true)
   }
 

@@ -7,6 +7,7 @@ import ./news { News }
 import ./protocol { Command, Receipt }
 import ./refusal { Refusal }
 import ./state { State }
+import ./unreads { Unread }
 
 // ## Who may ask for what
 
@@ -216,6 +217,50 @@ pub spec fn queues_what_is_due(before: State, after: State, news: News?, person:
   }
 }
 
+// ## Unread messages
+
+// Whether the request asks to clear this one of its sender's unread messages.
+spec fn asks_to_clear(before: State, command: Command, thread: MessageId, unread: Unread) -> Bool {
+  match command {
+    :unfollow(id) => is_in_thread(before, id, thread)
+    :seen_thread(id, through) => is_in_thread(before, id, thread) and unread.number <= through
+    :seen_room(room, through) => room == unread.room and unread.number <= through
+    :seen_all(through) => unread.number <= through
+    else => false
+  }
+}
+
+// A message is marked as news.stet says, and nothing else uses up a number or gives one back.
+pub spec fn marks_what_is_due(before: State, after: State, news: News?, person: Name) -> Bool {
+  match news {
+    some(sent) => sent.is_marked(before, after, person)
+    none => after.unreads.last_number(person) == before.unreads.last_number(person)
+  }
+}
+
+// Apart from the message that it writes, a request changes only the unread messages that it asks to
+// clear. It clears all of those, in the rooms that are open to its sender.
+pub spec fn clears_what_is_asked(
+  before: State,
+  after: State,
+  sender: Name,
+  command: Command,
+  person: Name,
+  thread: MessageId,
+  id: MessageId,
+) -> Bool {
+  if news_in(before, sender, command) is some(sent) and sent.thread == thread and sent.id == id {
+    return true
+  }
+
+  was = before.unreads.row(person, thread, id)
+  is_cleared = person == sender
+    and was is some(unread)
+    and asks_to_clear(before, command, thread, unread)
+    and before.rooms.is_open_to(person, unread.room)
+  after.unreads.row(person, thread, id) == if is_cleared { none } else { was }
+}
+
 // ## The numbered rules
 //
 // These don't go through the table in news.stet, so a mistake in that table would break one.
@@ -235,6 +280,10 @@ pub spec fn outsiders_get_nothing(before: State, after: State, news: News?, pers
     })
     and (every thread: MessageId {
       after.follows.state_of(thread, person) == before.follows.state_of(thread, person)
+    })
+    and after.unreads.last_number(person) == before.unreads.last_number(person)
+    and (every thread: MessageId, id: MessageId {
+      after.unreads.row(person, thread, id) == before.unreads.row(person, thread, id)
     })
 }
 
@@ -400,4 +449,58 @@ pub spec fn lost_mentions_are_reported(
     and any person: Name {
       before.members.has(person) and (name == person or before.teams.has_in(person, name))
     }
+}
+
+// **Rule 11.** If I've signed in, a request that queues me a new message or a mention leaves it
+// unread, and makes nothing else unread.
+pub spec fn unread_matches_lines(
+  before: State,
+  after: State,
+  person: Name,
+  thread: MessageId,
+  id: MessageId,
+) -> Bool {
+  if not before.inboxes.has(person) { return true }
+
+  is_sent = queued_for(before, after, person) is some(notice)
+    and notice.message == id
+    and is_in_thread(after, id, thread)
+    and (not notice.is_edit or notice.attention.mention() is not none)
+  now = after.unreads.row(person, thread, id)
+  if is_sent {
+    now is not none
+  } else {
+    now is none or now == before.unreads.row(person, thread, id)
+  }
+}
+
+// **Rule 11.** A message stays unread until I myself mark it seen or leave its thread.
+pub spec fn unread_lasts(
+  before: State,
+  after: State,
+  sender: Name,
+  command: Command,
+  person: Name,
+  thread: MessageId,
+  id: MessageId,
+) -> Bool {
+  was = before.unreads.row(person, thread, id) else return true
+  after.unreads.row(person, thread, id) is not none
+    or (person == sender and asks_to_clear(before, command, thread, was))
+}
+
+// **Rule 12.** A message only becomes an unread highlight as it goes on my record of highlights.
+// By rule 2 that happens once, so it can't happen again after I've cleared it.
+pub spec fn cleared_highlights_stay_cleared(
+  before: State,
+  after: State,
+  person: Name,
+  thread: MessageId,
+  id: MessageId,
+) -> Bool {
+  was = before.unreads.row(person, thread, id)?.attention
+  now = after.unreads.row(person, thread, id)?.attention
+  if now is not some(:highlight(_)) or was is some(:highlight(_)) { return true }
+
+  not before.highlights.has(id, person) and after.highlights.has(id, person)
 }

@@ -21,8 +21,23 @@ pub Unreads is store.Tables
 
 pub fn Unreads.new() -> Unreads { Unreads {} }
 
+pub spec fn Unreads.row(self, person: Name, thread: MessageId, id: MessageId) -> Unread? {
+  @rows.row((person, thread, id))
+}
+
+pub spec fn Unreads.last_number(self, person: Name) -> Int { @last_numbers.row(person) else 0 }
+
+spec fn is_right(known: Map<Name, Bool>, rooms: Rooms, person: Name) -> Bool {
+  every room: Name {
+    if known.get(room) is some(is_open) { is_open == rooms.is_open_to(person, room) }
+  }
+}
+
 // `known` has the answers so far for this person, since looking a room up copies its members.
 fn may_read(edit known: Map<Name, Bool>, rooms: Rooms, person: Name, room: Name) -> Bool {
+  proved require is_right(known, rooms, person)
+  claim is_right(known, rooms, person) and result == rooms.is_open_to(person, room)
+
   if known.get(room) is some(is_open) { return is_open }
 
   is_open = rooms.get_for(person, room) is not none
@@ -40,6 +55,21 @@ pub fn Unreads.add(
   id: MessageId,
   attention: Attention,
 ) {
+  spec before = old self
+  spec kept = if before.row(person, thread, id) is some(was) and was.attention is :highlight(_) {
+    was.attention
+  } else {
+    attention
+  }
+
+  claim @rows.differs_only_at(before.rows, (person, thread, id))
+  claim @last_numbers.differs_only_at(before.last_numbers, person)
+  claim @last_number(person) == before.last_number(person) + 1
+  claim @row(person, thread, id) is some(now)
+    and now.room == room
+    and now.number == @last_number(person)
+    and now.attention == kept
+
   number = (@last_numbers.get(person) else 0) + 1
   @last_numbers.put(person, number)
 
@@ -53,34 +83,88 @@ pub fn Unreads.add(
 
 pub type Scope = thread(MessageId) | room(Name) | everywhere
 
-// Clears what's numbered up to and including `through`, except in rooms that are closed to them.
-pub fn Unreads.clear(edit self, rooms: Rooms, person: Name, scope: Scope, through: Int) {
-  candidates = @candidates(person, scope)
-  var known = Map<Name, Bool>()
-  var start = 0  // of the run of rows that are waiting to be removed
-  for index, (_, unread) in candidates {
-    is_meant = unread.number <= through and not (scope is :room(room) and room != unread.room)
-    if is_meant and may_read(edit known, rooms, person, unread.room) { continue }
-
-    @remove_run(candidates[start..index])
-    start = index + 1
+pub spec fn Scope.has(self, thread: MessageId, room: Name) -> Bool {
+  match self {
+    :thread(id) => id == thread
+    :room(name) => name == room
+    :everywhere => true
   }
-
-  @remove_run(candidates[start..])
 }
 
-fn Unreads.candidates(self, person: Name, scope: Scope) -> List<(RowKey, Unread)> {
-  match scope {
+spec fn is_cleared(
+  rooms: Rooms,
+  person: Name,
+  scope: Scope,
+  through: Int,
+  key: RowKey,
+  unread: Unread,
+) -> Bool {
+  key.0 == person
+    and scope.has(key.1, unread.room)
+    and unread.number <= through
+    and rooms.is_open_to(person, unread.room)
+}
+
+spec fn Unreads.row_after(
+  self,
+  rooms: Rooms,
+  person: Name,
+  scope: Scope,
+  through: Int,
+  key: RowKey,
+) -> Unread? {
+  unread = @rows.row(key) else return none
+  if is_cleared(rooms, person, scope, through, key, unread) { none } else { unread }
+}
+
+// Clears what's numbered up to and including `through`, except in rooms that are closed to them.
+pub fn Unreads.clear(edit self, rooms: Rooms, person: Name, scope: Scope, through: Int) {
+  spec before = old self
+
+  claim identical(@last_numbers, before.last_numbers)
+  claim every key: RowKey {
+    @rows.row(key) == before.row_after(rooms, person, scope, through, key)
+  }
+
+  candidates = match scope {
     :thread(thread) => @rows.all().under((person, thread)).to_list()
     :room(_) | :everywhere => @rows.all().under(person).to_list()
   }
-}
 
-// Removes rows that are next to each other. As a range, they go over twice as fast as one by one.
-fn Unreads.remove_run(edit self, run: [(RowKey, Unread)]) {
-  (last, _) = run.last() else return
-  if run.size > 1 { _ = @rows.remove_range(:between(run[0].0, last)) }
-  @rows.remove(last)
+  var known = Map<Name, Bool>(), goes = List<Bool>()
+  for done, (_, unread) in candidates {
+    invariant is_right(known, rooms, person) and goes.size == done
+    invariant every i in 0..done {
+      goes[i] == is_cleared(rooms, person, scope, through, candidates[i].0, candidates[i].1)
+    }
+
+    is_meant = unread.number <= through and not (scope is :room(room) and room != unread.room)
+    goes.push(is_meant and may_read(edit known, rooms, person, unread.room))
+  }
+
+  // As a range, rows go over twice as fast as one by one. So if few stay, those are put back.
+  removes_all = 3 * goes.count(is_going => not is_going) < goes.size
+  if removes_all {
+    _ = match scope {
+      :thread(thread) => @rows.remove_range(:under((person, thread)))
+      :room(_) | :everywhere => @rows.remove_range(:under(person))
+    }
+  }
+
+  spec start = @rows
+  for index, (key, unread) in candidates {
+    invariant every other: RowKey {
+      @rows.row(other) == start.row(other)
+        or @rows.row(other) == before.row_after(rooms, person, scope, through, other)
+    }
+
+    invariant every i in 0..index {
+      @rows.row(candidates[i].0) == before.row_after(rooms, person, scope, through, candidates[i].0)
+    }
+
+    if goes[index] and not removes_all { @rows.remove(key) }
+    if removes_all and not goes[index] { @rows.put(key, unread) }
+  }
 }
 
 // ## Listing
@@ -131,6 +215,9 @@ pub fn Unreads.threads(
 
 // A thread's rows are next to each other, so its summary is complete when the next thread starts.
 fn Unreads.each_summary(self, rooms: Rooms, person: Name, visit: fn(Summary)) {
+  // **Privacy.** Nothing is counted from a room that's closed to the person.
+  claim before Summary.add(_, counted) { rooms.is_open_to(person, counted.room) }
+
   var known = Map<Name, Bool>()
   var current: Summary? = none
   for row in @rows.all().under(person) {
