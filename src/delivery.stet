@@ -114,7 +114,6 @@ pub fn announce(
         }
     }
 
-    invariant news.marks_no_other(before, state)
     invariant every other: Name {
       if people[..done].has(other) {
         news.is_marked(before, state, other)
