@@ -90,7 +90,10 @@ fn main() {
   names = member_names(tokens)
   returning = options.returning.flat_map(list => list.split(',').map(name => copy name))
   data: Path = options.data?.path() else "data"
-  with saved_state.Store = saved_state_disk.open_in(database, data) {
+
+  // `seen` and `unfollow` are each one change, however many unread messages they clear.
+  store_options = saved_state.Options { max_change_bytes: system.no_limit }
+  with saved_state.Store = saved_state_disk.open_in(database, data, store_options) {
     database.upkeep().run(() => {
       check_members(names, returning)
       run_listener(options.listen, tokens, names, returning)
