@@ -28,6 +28,8 @@ That check has a limit. A new token for a current member needs no option, so the
 
 There's no encryption, so beyond one machine, run it over a VPN or a TLS tunnel. Members are trusted not to flood it: nothing limits their pace, and messages are kept forever.
 
+Data from before there was `unread` opens with nothing unread. The older build refuses it after that, so keep a copy if you may go back.
+
 ## Who gets a message
 A live message is one line, `LEVEL REASON new|edit ROOM THREAD ID TIME AUTHOR TEXT`. The first row that applies decides.
 
@@ -52,7 +54,29 @@ The reply to `post`, `reply` or `edit` ends with ` unreached` and the names that
 
 Being signed out, having left the thread or having been highlighted already doesn't make a name unreached. The message is still saved, and delivered as in the table. Inviting someone afterwards doesn't highlight them, and it takes a new mention.
 
-Nothing is replayed when you sign in, so catch up with `mentions`, `threads` and `read`. A client that falls over 1,000 messages behind is sent `missed N` in place of the oldest. One that reads nothing for 60 s while lines are waiting is cut off with no `bye`. Lines that were waiting when a connection ended or was replaced are dropped, and aren't counted in `missed`.
+Nothing is replayed when you sign in, so catch up with `unread`, as below. A client that falls over 1,000 messages behind is sent `missed N` in place of the oldest. One that reads nothing for 60 s while lines are waiting is cut off with no `bye`. Lines that were waiting when a connection ended or was replaced are dropped, and aren't counted in `missed`.
+
+## Catching up
+Bob asked a question and went away. Now he's back, and `>` marks what he types:
+
+    > unread
+    ok 2
+    thread 3 1 1 lobby 4 4 2027-01-06T11:00:00.250Z ann Review this, @bob
+    thread 2 2 0 lobby 1 1 2027-01-04T09:30:00.250Z bob Where's the build log?
+    > catchup 1
+    ok 2
+    unread 1 quiet participant lobby 1 2 2027-01-05T10:00:00.250Z ann On the wiki
+    unread 2 quiet participant lobby 1 3 2027-01-05T10:05:00.250Z cy Under Releases
+    > seen 1 2
+    ok
+
+`seen 1 2` clears thread 1 up to NUMBER 2, so a reply that came after he looked stays unread. So does Ann's mention, in the other thread.
+
+A new message becomes unread for every current member whom the table above gives a line, signed in or not. An edit does so only where the reason is `mention` or `team:NAME`. Each time, the message takes your next NUMBER, which counts from 1, is never reused and is separate from those in `mentions`. It also takes that line's level and reason, except that a highlight that's still unread keeps its own. It's never listed or counted twice.
+
+Only your own `seen` and `unfollow` clear anything. Live lines, listings, replying and leaving a room don't. While you're outside a private room, your unread messages there aren't listed, counted or cleared, and they're back if you're invited again.
+
+There's no limit on unread messages, but a request's time grows with them. With 100,000, a listing took under 0.1 s, and clearing took 0.4 to 0.7 s and about 50 MB. Other people's writes wait while it clears, so clear millions in parts, by NUMBER.
 
 ## Requests
 A request is a line of UTF-8. The reply is `ok …` or `error WORD`, and src/refusal.stet explains each word. A listing is `ok N` and then N lines. Live messages can arrive before any reply, but never inside a listing.
@@ -66,7 +90,7 @@ A request is a line of UTF-8. The reply is `ok …` or `error WORD`, and src/ref
 | `post ROOM TEXT` | Starts a thread in a room that you're in. The reply starts with `ok ID`. |
 | `reply ID TEXT` | Replies in that message's thread, if you may read it. The reply starts with `ok ID`. |
 | `edit ID TEXT` | Replaces the text of your own message. |
-| `follow ID`, `unfollow ID` | Follows or leaves that message's thread. Replying doesn't change either choice. |
+| `follow ID`, `unfollow ID` | Follows or leaves that message's thread. Replying doesn't change either choice. Leaving clears the thread's unread messages. |
 | `team create TEAM`, `team delete TEAM` | A team can be changed by its creator and by anyone in it. It gives no access to rooms. |
 | `team add TEAM NAME`, `team remove TEAM NAME` | NAME is a person or another team. A team can't contain itself. |
 | `people`, `who ROOM`, `teams`, `team show TEAM` | Lists `person NAME` and `team NAME`. |
@@ -74,8 +98,12 @@ A request is a line of UTF-8. The reply is `ok …` or `error WORD`, and src/ref
 | `threads ROOM [BEFORE]` | Lists the threads' first messages, newest first. |
 | `read ID [AFTER]` | Lists a thread's messages, oldest first. |
 | `mentions [BEFORE]` | Lists your highlights, newest first, as `past NUMBER REASON ROOM THREAD ID TIME AUTHOR TEXT`. |
+| `unread [BEFORE]` | Lists the threads where you have unread messages, highest NUMBER first, as `thread NUMBER COUNT HIGHLIGHTS ROOM THREAD ID TIME AUTHOR TEXT`. That's their highest NUMBER, how many there are, how many are highlights, and the thread's first message. |
+| `unread mentions [BEFORE]` | Lists only the rows whose HIGHLIGHTS isn't 0. |
+| `catchup ID [AFTER]` | Lists your unread messages in that message's thread, lowest NUMBER first, as `unread NUMBER LEVEL REASON ROOM THREAD ID TIME AUTHOR TEXT`. |
+| `seen ID [NUMBER]`, `seen room ROOM [NUMBER]`, `seen all [NUMBER]` | Clears your unread messages in that message's thread, in that room or everywhere, or just those up to and including NUMBER. It never clears what arrives later. |
 
-`threads` and `read` list `message|edited ROOM THREAD ID TIME AUTHOR TEXT`. The last three requests list 50 at a time. For the next page, pass the last ID, or for `mentions` the last NUMBER.
+`threads` and `read` list `message|edited ROOM THREAD ID TIME AUTHOR TEXT`. They list 50 at a time, and for the next page you pass the last ID. So do `mentions`, `unread` and `catchup`, where you pass the last NUMBER.
 
 The server ends a connection with `bye WORD`: `login_first`, `bad_token`, `try_later`, `replaced`, `idle` (30 s without signing in or finishing a line), `too_long` (a line of over 4,096 bytes), `full`, `shutdown` or `down`. After `down` or no reply, a write may or may not have been saved.
 
@@ -85,24 +113,28 @@ A name has up to 32 of `a-z`, `0-9`, `-` and `_`, starts with a letter and ends 
 Its words stay inside, but some things about it show:
 - **How busy it is.** Messages are numbered across all rooms, so anyone can count the private ones by the gaps in the ids, and tell roughly when they were written. The gaps don't say in which room, or by whom.
 - **Its name,** since `create` says that it's taken. Private rooms also count toward the limit of 10,000.
-- **How often it highlighted you while you were in it,** by the gaps in the numbers that `mentions` lists.
+- **How much it sent you while you were in it,** by the gaps in the numbers that `mentions`, `unread` and `catchup` list.
 - **The load on the server.** Nothing hides how long a reply takes, or that the disk has filled.
 
 ## How we know that it works
 **Proved of every request that writes,** from any stored data, assuming that the store's tables work as documented. src/promises.stet states these, and src/news.stet states the table above. A message *names* you if it adds `@name`, as found by code that's only tested. *Queued* means put in the inbox of a member who has signed in since the server started.
-- A message in a private room queues nothing for an outsider, and changes none of their highlights or follows.
+- A message in a private room queues nothing for an outsider, and changes none of their highlights, follows, unread messages or NUMBERs.
 - A highlight is only queued if it wasn't on record. It's then recorded, and the record is never forgotten, so no message queues you two.
 - Once you've left a thread, you stay out and nothing from it is queued for you, until you ask to follow it or someone else names you in it.
 - If you may read someone else's message and it names you, it's queued for you and you're on record as highlighted for it. So it is if it names a team that has you at any depth, unless you've left the thread. Nothing else highlights you.
 - The reply lists exactly those names that the message adds and that are unreached, in the words given above. So if it names a current member who can't read it, or a team that has one at any depth, the reply has that name.
 - Writing in a thread follows it unless you've made a choice, and a choice always takes effect. A follower is queued each reply by someone else that they may read.
 - Each person is queued one line or none, with the level and the reason in the table above. A team that's given as the reason was named and has them. That it's the first such team is only tested.
+- A message becomes unread for just the people that Catching up says, with their next NUMBER and that level and reason. Nothing else changes what your next NUMBER is.
+- It stays unread until you send `seen` or `unfollow`. Those clear all that they ask to in the rooms that are open to you, and nothing else.
+- A message only becomes an unread highlight as it first goes on your record of highlights, so one that you've cleared never does again.
 - Of the messages, the teams and everyone's places in rooms, a request changes just what it asks to. A deleted team is also taken out of the others, and a reply or an edit stays in its room and thread. Nobody outside a room can change who is in it, except by joining a public one. A room stays as public or private as it was created.
 - A request is accepted exactly when its sender may make it, so only its author edits a message. The exceptions are that creating a room or a team may be refused as `too_many`, and that the store may refuse any write as `try_later`. A private room and its messages are refused to an outsider as if they didn't exist, except by `create`.
 
 **Proved of what's read and sent:**
 - Looking up a message for someone succeeds exactly when its room is public or they're in it. Listings and live lines only describe a message that their own reader may read at that moment.
-- A private room's words make no difference to what an outsider's lookup finds, or to the reply or refusal that they get from `post`, `reply`, `edit`, `follow` or `unfollow` (src/privacy.stet).
+- A private room's words make no difference to what an outsider's lookup finds, or to the reply or refusal that they get from `post`, `reply`, `edit`, `follow`, `unfollow` or `seen` (src/privacy.stet).
+- `unread` counts no message from a room that's closed to the person whose messages it counts.
 - A connection writes, lists and listens as the member whose token it gave. The compiler checks that it puts, updates or removes rows only by signing in or by one of the requests above.
 - Only a member's latest connection reads their inbox, and it gets no notice from before its place there.
 - Finding the names in a text never panics, and always ends.
@@ -113,16 +145,16 @@ Its words stay inside, but some things about it show:
 
 **Only tested:** everything else. These are the places where the proofs stop:
 - **Reading a line.** Parsing a request, and finding the names in a text, in order and once each, which is compared with a plain search on all the short texts of a small alphabet, and tried beside every emoji and in many links and addresses.
-- **The rest of privacy.** That all that an outsider receives (replies, refusals, listings and live lines) is the same whatever a private room's words are. Random requests are played in two offices that differ only in those words.
-- **Listings.** Which rows they have, in what order, and the reason and the number of a past highlight. Random requests are compared with a plain model of the rules.
+- **The rest of privacy.** That all that an outsider receives (replies, refusals, listings and live lines) is the same whatever a private room's words are. Random requests are played in two offices that differ only in those words, and in what the outsider left unread there.
+- **Listings.** Which rows they have, in what order, the reason and the number of a past highlight, and the numbers, counts, levels and reasons that `unread` and `catchup` show. Random requests are compared with a plain model of the rules.
 - **Sending.** That later requests leave a queued line alone, and that it's sent once, in order and worded as above, or else counted in `missed`. It's dropped if the connection ends first, or if its reader may no longer read the room.
 - **Saving.** That a refused request saves nothing, and that a confirmed one survives. Races, crashes, power failures and a full disk are simulated.
-- **Limits and starting up.** The quotas, and taking the members from TOKENS without logging a token. That a start saves the list from TOKENS and `--returning`, only once its port is open and before anyone is served, and that a refusal exits with 2 and gives the names. Random runs of starts are compared with their history. test/office.py runs the built server with 1,000 members and 1,000 teams, with too few files for them all, and with 1,000 former members.
+- **Limits and starting up.** The quotas, and taking the members from TOKENS without logging a token. That a start saves the list from TOKENS and `--returning`, only once its port is open and before anyone is served, and that a refusal exits with 2 and gives the names. Random runs of starts are compared with their history. test/office.py runs the built server with 1,000 members and 1,000 teams, with too few files for them all, with 1,000 former members, and on data from before `unread`. slow/backlog.py, which is run by hand, times it with 100,000 unread messages.
 
 No test reaches `bye try_later`, which only a public address gets, after 30 wrong tokens.
 
 ## The code
-- **attention** decides what one person gets, from **mentions**, **teams**, **follows** and **highlights**. **delivery** applies that to everyone, and fills their **inboxes**.
+- **attention** decides what one person gets, from **mentions**, **teams**, **follows** and **highlights**. **delivery** applies that to everyone, and fills their **inboxes** and their **unreads**.
 - **rooms** and **messages** decide who may read what.
 - **talk** handles a connection, **protocol** parses its lines, and **commands** and **queries** carry them out on the **state**.
 - **promises**, **news** and **privacy** never run. They state what's proved, and a new request has to keep it.
