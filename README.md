@@ -103,7 +103,7 @@ A request is a line of UTF-8. The reply is `ok …` or `error WORD`, and src/ref
 | `catchup ID [AFTER]` | Lists your unread messages in that message's thread, lowest NUMBER first, as `unread NUMBER LEVEL REASON ROOM THREAD ID TIME AUTHOR TEXT`. |
 | `seen ID [NUMBER]`, `seen room ROOM [NUMBER]`, `seen all [NUMBER]` | Clears your unread messages in that message's thread, in that room or everywhere, or just those up to and including NUMBER. It never clears what arrives later. |
 
-`threads` and `read` list `message|edited ROOM THREAD ID TIME AUTHOR TEXT`. They list 50 at a time, and for the next page you pass the last ID. So do `mentions`, `unread` and `catchup`, where you pass the last NUMBER.
+`threads` and `read` list `message|edited ROOM THREAD ID TIME AUTHOR TEXT`. A request that takes BEFORE or AFTER lists 50 rows at a time. For the next page, pass the last ID, or for `mentions`, `unread` and `catchup` the last NUMBER.
 
 The server ends a connection with `bye WORD`: `login_first`, `bad_token`, `try_later`, `replaced`, `idle` (30 s without signing in or finishing a line), `too_long` (a line of over 4,096 bytes), `full`, `shutdown` or `down`. After `down` or no reply, a write may or may not have been saved.
 
