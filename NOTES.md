@@ -1,7 +1,7 @@
 # Notes
 
 ## Open questions about the spec
-None.
+- **Should a mute also silence mentions, and replies in the threads that I follow?** The ticket for `mute` says that I get no line from a muted room, but it doesn't name rules 4 and 6, which promise me those two. So they still arrive, and become unread by rule 11. A mute stops all the rest, including an edit in a thread that I follow, unless it adds a mention of me or my team. For total silence, rules 4 and 6 would need an exception.
 
 ## What must always hold
 1. Nobody outside a private room gets its words, whoever mentions them, and nothing that they receive depends on those words.
@@ -17,6 +17,8 @@ None.
 11. A new message or a mention that's due to me stays unread until I mark it seen or leave its thread, and nothing else is ever unread.
 12. Once I've cleared a highlight, that message never counts as a highlight for me again.
 13. Catching up shows me nothing of a private room that I'm outside, neither its words nor how many unread messages it has. Gaps in my own NUMBERs may show what it sent me while I was in it.
+14. My mute changes nothing that anyone else gets or sees, and nothing that I get from other rooms.
+15. Only I can mute a room for me, and it stays muted until I unmute it or am out of it.
 
 ## Other rules
 - There are no administrators. The operator lists the members, and the people in a room or a team manage it.
@@ -24,6 +26,7 @@ None.
 - `join` and `invite` succeed, and change nothing, for someone who is already in the room.
 - A room is never deleted, and never changes between public and private. Once everyone has left a private room, nobody can read it again.
 - Leaving a room doesn't change which of its threads you follow. A private room's threads are silent while you're out of it.
+- Writing or being named in a muted room follows the thread as it does anywhere, so its replies get past the mute until you `unfollow` it.
 - A member is never sent their own message.
 - Anything that was due before a request took effect is sent before its reply.
 - Mentioning yourself does nothing. A name that's nobody's is sent as it was written. What couldn't be a name, such as `@2nd` or `@josé`, isn't listed as unreached.
