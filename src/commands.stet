@@ -132,6 +132,8 @@ pub fn run(edit state: State, sender: Name, command: Command, now: Moment) -> Re
     :create_room(room, visibility) => state.rooms.create(sender, room, visibility)
     :join_room(room) => state.rooms.join(sender, room)
     :leave_room(room) => state.rooms.remove(sender, room, sender)
+    :mute(room) => state.rooms.set_muted(sender, room, true)
+    :unmute(room) => state.rooms.set_muted(sender, room, false)
     :invite(room, guest) => {
       state.rooms.invite(sender, room, guest)
       if not state.members.is_current(guest) { fail Refusal.no_such_person }

@@ -427,3 +427,51 @@ test "a name isn't unreached for having been highlighted already, or for meaning
 
   expect office.send("ann", "edit 2 @bob @me look") == "ok"
 }
+
+// ## Muting
+
+test "only my own list of rooms shows my mute, and asking twice changes nothing" {
+  var office = office_with_thread()
+  _ = office.after("bob", "create hr private")
+  for (line, place) in [("mute lobby", "muted"), ("unmute lobby", "in")] {
+    for _ in 0..2 {
+      expect office.send("bob", line) == "ok"
+      expect office.send("bob", "rooms") == "ok 2\nroom hr private in\nroom lobby public {place}"
+      expect office.send("cy", "rooms") == "ok 1\nroom lobby public in"
+      expect office.send("cy", "who lobby") == "ok 3\nperson ann\nperson bob\nperson cy"
+    }
+  }
+}
+
+test "mute and unmute are refused as leave is" {
+  var office = Office([("ann", "create lobby public"), ("ann", "create hr private")])
+  verb = each("mute", "unmute", "leave")
+  for (room, refusal) in [
+    ("lobby", "not_in_room"),
+    ("hr", "no_such_room"),
+    ("nowhere", "no_such_room"),
+    ("Lobby", "bad_name"),
+    ("", "bad_request"),
+    ("lobby ann", "bad_request"),
+  ] {
+    expect office.send("bob", "{verb} {room}") == "error {refusal}"
+  }
+}
+
+test "a mute lasts while I'm in the room, and I come back unmuted" {
+  var office = office_with_thread()
+  for line in ["mute lobby", "post lobby hi", "reply 1 hi", "edit 2 ho", "join lobby"] {
+    _ = office.after("bob", line)
+  }
+
+  for line in ["invite lobby dee", "remove lobby dee"] { _ = office.after("bob", line) }
+  for line in ["invite lobby bob", "unmute lobby", "leave lobby"] { _ = office.after("cy", line) }
+
+  expect office.send("bob", "rooms") == "ok 1\nroom lobby public muted"
+
+  (sender, line) = each(("bob", "leave lobby"), ("ann", "remove lobby bob"))
+  _ = office.after(Name(sender), line)
+  expect office.send("bob", "rooms") == "ok 1\nroom lobby public out"
+  _ = office.after("bob", "join lobby")
+  expect office.send("bob", "rooms") == "ok 1\nroom lobby public in"
+}

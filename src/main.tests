@@ -742,6 +742,8 @@ test "every kind of write survives a power failure just after its reply" {
       ("ann", "unfollow 1"),
       ("ann", "team remove ops ann"),
       ("ann", "team delete ops"),
+      ("ann", "mute hr"),
+      ("ann", "unmute hr"),
       ("bob", "leave lobby"),
     ] {
       earlier = send("ann", everything)

@@ -34,6 +34,8 @@ fn random_request(edit rng: Rng, rooms: [Text]) -> Request {
         "create {room} public",
         "join {room}",
         "leave {room}",
+        "mute {room}",
+        "unmute {room}",
         "invite {room} {person}",
         "invite {room} {person}",
         "remove {room} {person}",

@@ -31,7 +31,7 @@ pub spec fn is_permitted(state: State, sender: Name, command: Command) -> Bool {
       teams.may_change(sender, team) and (teams.lists(team, entry) or teams.nests(team, entry))
     :create_room(room, _) => rooms.rows.row(room) is none
     :join_room(room) | :seen_room(room, _) => rooms.is_open_to(sender, room)
-    :leave_room(room) | :post(room, _) => rooms.has_in(sender, room)
+    :leave_room(room) | :mute(room) | :unmute(room) | :post(room, _) => rooms.has_in(sender, room)
     :invite(room, guest) => rooms.has_in(sender, room) and members.has(guest)
     :remove_from_room(room, person) => rooms.has_in(sender, room) and rooms.has_in(person, room)
     :reply(id, _) | :follow(id) | :unfollow(id) | :seen_thread(id, _) => may_read(state, sender, id)
@@ -63,7 +63,7 @@ pub spec fn hides_closed_rooms(
       == if may_read(state, sender, id) { Refusal.not_yours } else { Refusal.no_such_message }
     :seen_thread(_, _) => refusal is :no_such_message
     :seen_room(_, _) => refusal is :no_such_room
-    :post(room, _) => refusal
+    :post(room, _) | :mute(room) | :unmute(room) => refusal
       == if state.rooms.is_open_to(sender, room) {
         Refusal.not_in_room
       } else {

@@ -26,6 +26,8 @@ pub type Command =
   | create_room(room: Name, visibility: Visibility)
   | join_room(room: Name)
   | leave_room(room: Name)
+  | mute(room: Name)
+  | unmute(room: Name)
   | invite(room: Name, guest: Name)
   | remove_from_room(room: Name, person: Name)
   | post(room: Name, words: Words)
@@ -63,6 +65,8 @@ pub fn parse(line: [u8]) -> Request {
     ["create", room, "private"] => :command(:create_room(parse_name(room), :private))
     ["join", room] => :command(:join_room(parse_name(room)))
     ["leave", room] => :command(:leave_room(parse_name(room)))
+    ["mute", room] => :command(:mute(parse_name(room)))
+    ["unmute", room] => :command(:unmute(parse_name(room)))
     ["invite", room, guest] => :command(:invite(parse_name(room), parse_name(guest)))
     ["remove", room, person] => :command(:remove_from_room(parse_name(room), parse_name(person)))
     ["threads", room] => :query(:threads(parse_name(room), none))

@@ -27,9 +27,10 @@ pub fn run(state: State, reader: Name, query: Query) -> Text {
       team = state.teams.get(name)
       name_lines("person", team.people.keys()) + name_lines("team", team.teams.keys())
     }
-    :rooms => state.rooms.all_for(reader).map(
-      room => "room {room.name} {room.visibility.name} {if room.has_joined { "in" } else { "out" }}"
-    )
+    :rooms => state.rooms.all_for(reader).map(room => {
+      place = if room.is_muted { "muted" } else if room.has_joined { "in" } else { "out" }
+      "room {room.name} {room.visibility.name} {place}"
+    })
     :who(name) => {
       room = state.rooms.get_for(reader, name) else fail Refusal.no_such_room
       name_lines("person", room.members.keys())

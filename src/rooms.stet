@@ -1,4 +1,5 @@
-// The rooms, and who may read each one. Other modules can only change them through these methods.
+// The rooms, who may read each one and who has muted it. Other modules can only change them through
+// these methods.
 import server/store
 import ./names { Name }
 import ./refusal { Refusal }
@@ -15,7 +16,14 @@ RoomIndexes is store.Indexes<Name, Room> {
   fn add_keys(edit self, _name: Name, room: Room) { @creator.add(room.creator) }
 }
 
-pub type Rooms { pub readonly rows: store.Table<Name, Room, store.InMemory, RoomIndexes> }
+data Mute {}
+
+// The mutes aren't part of a Room, which is copied for each line that's sent from it.
+pub type Rooms {
+  pub readonly rows: store.Table<Name, Room, store.InMemory, RoomIndexes>,
+  mutes: store.Table<(Name, Name), Mute> = store.Table(),  // by the room and the person
+}
+
 pub Rooms is store.Tables
 
 pub fn Rooms.new() -> Rooms { Rooms { rows: store.Table() } }
@@ -37,6 +45,10 @@ pub spec fn Rooms.has_in(self, person: Name, name: Name) -> Bool {
   @rows.row(name) is some(room) and room.members.has(person)
 }
 
+pub spec fn Rooms.is_muted_by(self, person: Name, name: Name) -> Bool {
+  @mutes.row((name, person)) is not none
+}
+
 // To an outsider, a private room looks like one that doesn't exist.
 pub fn Rooms.get_for(self, reader: Name, name: Name) -> Room? {
   claim (result is not none) == @is_open_to(reader, name)
@@ -46,7 +58,7 @@ pub fn Rooms.get_for(self, reader: Name, name: Name) -> Room? {
   if room.may_read(reader) { room } else { none }
 }
 
-pub data Summary { name: Name, visibility: Visibility, has_joined: Bool }
+pub data Summary { name: Name, visibility: Visibility, has_joined: Bool, is_muted: Bool }
 
 pub fn Rooms.all_for(self, reader: Name) -> List<Summary> {
   var found = List<Summary>()
@@ -54,7 +66,8 @@ pub fn Rooms.all_for(self, reader: Name) -> List<Summary> {
     room = row.value()
     if not room.may_read(reader) { continue }
     has_joined = room.members.has(reader)
-    found.push(Summary { name: row.key(), visibility: room.visibility, has_joined })
+    is_muted = @mutes.has((row.key(), reader))
+    found.push(Summary { name: row.key(), visibility: room.visibility, has_joined, is_muted })
   }
 
   found
@@ -135,4 +148,10 @@ pub fn Rooms.remove(edit self, remover: Name, name: Name, person: Name) {
   var room = @get_for_member(remover, name)
   if not room.members.swap_remove(person) { fail Refusal.not_in_room }
   @rows.put(name, room)
+  @mutes.remove((name, person))
+}
+
+pub fn Rooms.set_muted(edit self, person: Name, name: Name, is_muted: Bool) {
+  _ = @get_for_member(person, name)
+  if is_muted { @mutes.put((name, person), Mute {}) } else { @mutes.remove((name, person)) }
 }
