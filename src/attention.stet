@@ -30,9 +30,11 @@ pub data Occasion {
   author: Name,
   room: Room,
   starts_thread: Bool,
+  is_edit: Bool,
   mentions: Map<Name, Mention>,  // by the person reached, and for an edit just those that it adds
   highlighted: Set<Name>,        // by the message's earlier versions
   follows: Map<Name, Follow>,
+  muted_by: Set<Name>,
 }
 
 // Returns none if the person is to be left out.
@@ -84,6 +86,9 @@ pub fn Occasion.attention_for(self, person: Name) -> Attention? {
   if mention is some(how) {
     return if @highlighted.has(person) { :quiet(:mentioned_again(how)) } else { :highlight(how) }
   }
+
+  // Only mentions and new replies get past a mute, since rules 4 and 6 in NOTES.md promise those.
+  if @muted_by.has(person) and (@is_edit or follow is none) { return none }
 
   if follow is some(:chosen) { return :quiet(:following) }
   if follow is some(:automatic) { return :quiet(:participant) }

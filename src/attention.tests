@@ -5,9 +5,11 @@ fn for_bob(mention: Mention?, follow: Follow?, starts_thread: Bool = false) -> A
     author: "ann",
     room,
     starts_thread,
+    is_edit: false,
     mentions: Map(),
     highlighted: Set(),
     follows: Map(),
+    muted_by: Set(),
   }
 
   if mention is some(how) { occasion.mentions["bob"] = how }

@@ -475,3 +475,44 @@ test "a mute lasts while I'm in the room, and I come back unmuted" {
   _ = office.after("bob", "join lobby")
   expect office.send("bob", "rooms") == "ok 1\nroom lobby public in"
 }
+
+test "a muted room's new threads send me nothing and take no NUMBER, even once I unmute it" {
+  var office = office_with_thread()
+  _ = office.after("bob", "mute lobby")
+  expect office.after("ann", "post lobby cake") == ["cy: quiet room new lobby 2 2 ann cake"]
+  expect office.after("ann", "edit 2 pie") == ["cy: quiet room edit lobby 2 2 ann pie"]
+  expect office.after("bob", "unmute lobby").is_empty()
+  expect office.after("ann", "edit 2 tart").has("bob: quiet room edit lobby 2 2 ann tart")
+  expect office.after("ann", "post lobby tea").has("bob: quiet room new lobby 3 3 ann tea")
+  expect office.send("bob", "unread").lines()
+    == ["ok 2", "thread 2 1 0 lobby 3 3 ann tea", "thread 1 1 0 lobby 1 1 ann lunch?"]
+}
+
+test "a mention gets past a mute, even through nested teams or in an edit" {
+  var office = office_with_teams()
+  _ = office.after("bob", "mute lobby")
+  (name, reason) = each(("bob", "mention"), ("eng", "team:eng"))
+  (start, kind, id) = each(("post lobby", "new", 2), ("edit 1", "edit", 1))
+  message = "lobby {id} {id} ann @{name}"
+  expect office.after("ann", "{start} @{name}").has("bob: highlight {reason} {kind} {message}")
+  expect office.send("bob", "catchup {id}") == "ok 1\nunread 2 highlight {reason} {message}"
+
+  for words in ["@{name} please", "never mind"] {
+    expect not office.after("ann", "edit {id} {words}").any(line => line.starts_with("bob"))
+  }
+
+  expect office.after("ann", "edit {id} @{name}").has("bob: quiet {reason} edit {message}")
+}
+
+test "a reply in a thread that I follow gets past a mute, and an edit of it doesn't" {
+  var office = office_with_thread()
+  (line, reason) = each(("follow 1", "following"), ("reply 1 yes", "participant"))
+  for request in ["mute lobby", "seen all", line] { _ = office.after("bob", request) }
+
+  id = if reason == "following" { 2 } else { 3 }
+  expect office.after("ann", "reply 1 noon") == ["bob: quiet {reason} new lobby 1 {id} ann noon"]
+  expect office.after("ann", "edit {id} one").is_empty()
+  expect office.send("bob", "catchup 1") == "ok 1\nunread 2 quiet {reason} lobby 1 {id} ann one"
+  _ = office.after("bob", "unfollow 1")
+  expect office.after("ann", "reply 1 two").is_empty()
+}

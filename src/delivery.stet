@@ -60,9 +60,11 @@ pub fn announce(
     author,
     room,
     starts_thread: id == message.thread,
+    is_edit: replaced is not none,
     mentions: mentions.resolve(names, state.members, state.teams),
     highlighted: state.highlights.people_for(id),
     follows: state.follows.of_thread(message.thread),
+    muted_by: state.rooms.who_muted(message.room),
   }
 
   spec news = News {

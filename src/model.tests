@@ -22,6 +22,7 @@ type Happening = wrote | named | followed | unfollowed
 type Model {
   members: List<Text> = people,
   seats: Set<(Text, Text)> = Set.of([("lobby", "ann"), ("hr", "ann")]),
+  muted_seats: Set<(Text, Text)> = Set(),
   entries: Set<(Text, Text)> = Set(),  // a team, and a person or team that's directly in it
   posts: List<Post> = [],
   history: List<(Int, Text, Happening)> = [],
@@ -67,6 +68,13 @@ fn Model.attention(self, id: Int, added: [Text], person: Text) -> Text? {
   if id == post.thread and @seats.has((post.room, person)) { "quiet room" } else { none }
 }
 
+fn Model.passes_by(self, id: Int, kind: Str, added: [Text], person: Text) -> Bool {
+  post = @posts[id - 1]
+  is_mention = added.any(name => name == person or @contains(name, person))
+  is_reply = kind == "new" and id != post.thread
+  @muted_seats.has((post.room, person)) and not is_mention and not is_reply
+}
+
 fn words_with(names: [Text]) -> Text { "hi" + names.map(name => " @{name}").join("") }
 
 fn Model.describe(self, id: Int) -> Text {
@@ -99,6 +107,7 @@ fn Model.send_out(edit self, id: Int, kind: Str, added: [Text]) -> Outcome {
   post = @posts[id - 1]
   var lines = List<Text>()
   for person in people {
+    if @passes_by(id, kind, added, person) { continue }
     attention = @attention(id, added, person) else continue
     if attention.strip_prefix("highlight ") is some(reason) {
       @highlights.push(Highlight { id, person, reason })
@@ -132,6 +141,9 @@ type Step =
   | seen_room(room: Text, number: Int?)
   | seen_all(number: Int?)
   | join(room: Text)
+  | leave(room: Text)
+  | mute(room: Text)
+  | unmute(room: Text)
   | invite(room: Text, person: Text)
   | remove(room: Text, person: Text)
   | team_add(team: Text, entry: Text)
@@ -150,6 +162,9 @@ fn Step.line(self) -> Text {
     :seen_room(room, number) => "seen room {room} {or_blank(number)}"
     :seen_all(number) => "seen all {or_blank(number)}"
     :join(room) => "join {room}"
+    :leave(room) => "leave {room}"
+    :mute(room) => "mute {room}"
+    :unmute(room) => "unmute {room}"
     :invite(room, person) => "invite {room} {person}"
     :remove(room, person) => "remove {room} {person}"
     :team_add(team, entry) => "team add {team} {entry}"
@@ -212,12 +227,22 @@ fn Model.run(edit self, sender: Text, step: Step) -> Outcome? {
       if not @may_read(sender, room) { return none }
       @seats.add((room, sender))
     }
+    :leave(room) => return @run(sender, :remove(room, sender))
+    :mute(room) => {
+      if not @seats.has((room, sender)) { return none }
+      @muted_seats.add((room, sender))
+    }
+    :unmute(room) => {
+      if not @seats.has((room, sender)) { return none }
+      @muted_seats.swap_remove((room, sender))
+    }
     :invite(room, person) => {
       if not @seats.has((room, sender)) or not @members.has(person) { return none }
       @seats.add((room, person))
     }
     :remove(room, person) => {
       if not @seats.has((room, sender)) or not @seats.swap_remove((room, person)) { return none }
+      @muted_seats.swap_remove((room, person))
     }
     :team_add(team, entry) => {
       if sender != "ann" and not @contains(team, sender) { return none }
@@ -237,6 +262,21 @@ fn Model.run(edit self, sender: Text, step: Step) -> Outcome? {
 fn first_page(lines: [Text]) -> Text {
   page = lines.first_items(50)
   "ok {page.size}" + page.map(line => "\n{line}").join("")
+}
+
+fn Model.rooms(self, reader: Text) -> Text {
+  first_page(room_names.sorted().filter(room => @may_read(reader, room)).map(room => {
+    seat = (room, reader)
+    place = if not @seats.has(seat) {
+      "out"
+    } else if @muted_seats.has(seat) {
+      "muted"
+    } else {
+      "in"
+    }
+
+    "room {room} {if room == "hr" { "private" } else { "public" }} {place}"
+  }))
 }
 
 fn Model.mentions(self, reader: Text) -> Text {
@@ -312,7 +352,7 @@ fn random_step(edit rng: Rng, message_count: Int, number: Int) -> Step {
   id = max(message_count - rng.below(3), 1)
   names = List.filled_by(rng.below(4), _ => pick(edit rng, people + team_names + ["zed"]))
   last = if rng.below(3) == 0 { none } else { some(number) }
-  match rng.below(18) {
+  match rng.below(21) {
     0 => :post(room, names)
     1 | 2 => :reply(id, names)
     3..=6 => :rewrite(id, names)
@@ -324,6 +364,8 @@ fn random_step(edit rng: Rng, message_count: Int, number: Int) -> Step {
     13 | 14 => :team_add(pick(edit rng, team_names), pick(edit rng, people + team_names))
     15 => :seen(id, last)
     16 => if rng.below(2) == 0 { :seen_room(room, last) } else { :seen_all(last) }
+    17 | 18 => :mute(room)
+    19 => if rng.below(3) == 0 { :leave(room) } else { :unmute(room) }
     else => :team_remove(pick(edit rng, team_names), pick(edit rng, people + team_names))
   }
 }
@@ -337,7 +379,7 @@ test "the server agrees with a plain model" (seed: u64) {
     ("ann", "team create ops"),
   ])
   var model = Model {}, rng = random.new(seed)
-  for _ in 0..170 {
+  for _ in 0..200 {
     // Now and then the server starts again, with everyone or with all but one.
     if rng.below(25) == 0 {
       absent = pick(edit rng, people + ["nobody", "nobody"])
@@ -362,6 +404,7 @@ test "the server agrees with a plain model" (seed: u64) {
     expect office.send(Name(sender), "catchup {id} {number}") == model.catch_up(sender, id, number)
     expect office.send(Name(sender), "unread {number}") == model.unread(sender, false, number)
     expect office.send(Name(sender), "unread mentions") == model.unread(sender, true)
+    expect office.send(Name(sender), "rooms") == model.rooms(sender)
   }
 
   for person in people {

@@ -1,5 +1,5 @@
 // Plays the same requests in two offices that differ only in a private room's words, and checks
-// that someone outside the room receives exactly the same in both.
+// that someone outside the room receives exactly the same in both. It does the same for a mute.
 import random { Rng }
 import ./helpers { Office }
 import ./names { Name }
@@ -114,6 +114,43 @@ test "nothing that an outsider receives depends on a private room's words" (seed
 
   expect lines_for_dee(edit first) == lines_for_dee(edit second)
   for line in listings(rooms.size) { expect first.send("dee", line) == second.send("dee", line) }
+}
+
+test "my mute changes nothing for anyone else, and none of my lines from another room" (seed: u64) {
+  var rng = random.new(seed)
+  var first = Office([
+    ("ann", "create lobby public"),
+    ("dee", "join lobby"),
+    ("ann", "create hr private"),
+    ("ann", "invite hr bob"),
+    ("ann", "invite hr dee"),
+    ("ann", "team create eng"),
+    ("ann", "team add eng dee"),
+  ])
+  var second = copy first, rooms = List<Text>()
+  muted = pick(edit rng, ["hr", "lobby"])
+  for _ in 0..60 {
+    _ = second.send("dee", "mute {muted}")
+
+    sender = Name(pick(edit rng, people))
+    request = random_request(edit rng, rooms)
+    line = "{request.start} {if request.room is none { "" } else { random_words(edit rng) }}"
+    reply = first.send(sender, line)
+    expect second.send(sender, line) == reply
+    if reply.starts_with("ok ") and not request.start.starts_with("edit") {
+      rooms.push(request.room else panic("only a message gets an id"))
+    }
+
+    expect lines_except_dees_from(edit first, muted) == lines_except_dees_from(edit second, muted)
+  }
+
+  expect first.send("dee", "mentions") == second.send("dee", "mentions")
+  other = Name(pick(edit rng, ["ann", "bob", "cy"]))
+  for line in listings(rooms.size) { expect first.send(other, line) == second.send(other, line) }
+}
+
+fn lines_except_dees_from(edit office: Office, room: Str) -> List<Text> {
+  office.deliveries().filter(line => not (line.starts_with("dee: ") and line.contains(" {room} ")))
 }
 
 // README.md owns up to these two.

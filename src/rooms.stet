@@ -58,6 +58,10 @@ pub fn Rooms.get_for(self, reader: Name, name: Name) -> Room? {
   if room.may_read(reader) { room } else { none }
 }
 
+pub fn Rooms.who_muted(self, name: Name) -> Set<Name> {
+  Set.of(@mutes.all().under(name).keys().map(((_, person)) => person))
+}
+
 pub data Summary { name: Name, visibility: Visibility, has_joined: Bool, is_muted: Bool }
 
 pub fn Rooms.all_for(self, reader: Name) -> List<Summary> {
