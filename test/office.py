@@ -1,6 +1,6 @@
 #!/usr/bin/env python3
 """Runs the built server with the most members, the deepest teams and the longest messages, and on
-an earlier build's data."""
+earlier builds' data."""
 import contextlib
 import os
 import re
@@ -51,6 +51,12 @@ class Client:
         self.send(line)
         received = self.receive()
         assert received == reply, (line[:80], received[:80])
+
+    def expect_rows(self, line, *rows):
+        """In a row, T stands for the time."""
+        self.expect(line, f"ok {len(rows)}")
+        received = tuple(re.sub(r"[\d-]+T[\d:.]+Z", "T", self.receive()) for _ in rows)
+        assert received == rows, (line, received)
 
     def expect_notice(self, start, words):
         received = self.receive()
@@ -104,6 +110,20 @@ def post_at_once(clients, writer_count):
         assert heard == [id for id in all_ids if id not in own]
 
 
+def mute_all_but_one(clients):
+    """A listing comes after any line that's due, so it shows that those who muted got none."""
+    author, listener, muters = clients[0], clients[1], clients[2:]
+    for client in muters:
+        client.expect("mute lobby", "ok")
+    author.expect("post lobby chatter", "ok 102")
+    listener.expect_notice("quiet room new lobby 102 102 ", "chatter")
+    for client in muters:
+        client.expect_rows("catchup 102")
+    author.expect("edit 102 @t0", "ok")
+    for client in clients[1:]:
+        client.expect_notice("highlight team:t0 edit lobby 102 102 ", "@t0")
+
+
 def fill_up():
     """On a server that may open 100 files, a newcomer is sent away and those inside carry on."""
     inside = []
@@ -116,8 +136,8 @@ def fill_up():
         inside.append(client)
     assert reply == "bye full", reply
 
-    inside[0].expect("post lobby @m1", "ok 102")
-    inside[1].expect_notice("highlight mention new lobby 102 102 ", "@m1")
+    inside[0].expect("post lobby @m1", "ok 103")
+    inside[1].expect_notice("highlight mention new lobby 103 103 ", "@m1")
 
 
 def start_and_kill(members, *options):
@@ -160,12 +180,17 @@ def running(members, data):
         server.wait()
 
 
-def open_older_data():
+def unpack(name):
+    """Returns the data folder."""
+    with tarfile.open(os.path.join(os.path.dirname(__file__), f"{name}.tar.gz")) as archive:
+        archive.extractall(name)
+    return f"{name}/data"
+
+
+def open_data_from_before_unread():
     """The last build without `unread` saved this, after Ann invited Bob to lobby and sent `post
     lobby Lunch?`, `post lobby Review this, @bob`, `reply 2 It is urgent` and `reply 1 Pizza`."""
-    with tarfile.open(os.path.join(os.path.dirname(__file__), "before-unread.tar.gz")) as archive:
-        archive.extractall("older")
-    with running(["ann", "bob", "cy"], "older/data"):
+    with running(["ann", "bob", "cy"], unpack("before-unread")):
         bob = Client("bob")
         bob.expect("unread", "ok 0")
         bob.expect("mentions", "ok 1")
@@ -174,6 +199,30 @@ def open_older_data():
         bob.expect_notice("quiet participant new lobby 2 5 ", "Hello")
         bob.expect("unread", "ok 1")
         bob.expect_notice("thread 1 1 0 lobby 2 2 ", "Review this, @bob")
+
+
+def open_data_from_before_mute():
+    """The last build without `mute` saved this, after Ann invited Bob and Cy to lobby and sent
+    `post lobby Lunch?`."""
+    members = ["ann", "bob", "cy"]
+    with running(members, unpack("before-mute")):
+        ann, bob, cy = map(Client, members)
+        unread = "thread 1 1 0 lobby 1 1 T ann Lunch?"
+        bob.expect_rows("rooms", "room lobby public in")
+        bob.expect_rows("unread", unread)
+        for _ in range(2):
+            bob.expect("mute lobby", "ok")
+        bob.expect_rows("rooms", "room lobby public muted")
+        cy.expect_rows("rooms", "room lobby public in")
+        cy.expect_rows("who lobby", "person ann", "person bob", "person cy")
+        ann.expect("post lobby Cake", "ok 2")
+        cy.expect_notice("quiet room new lobby 2 2 ", "Cake")
+        ann.expect("edit 2 Pie", "ok")
+        cy.expect_notice("quiet room edit lobby 2 2 ", "Pie")
+        bob.expect_rows("unread", unread)
+        bob.expect_rows(
+            "threads lobby", "edited lobby 2 2 T ann Pie", "message lobby 1 1 T ann Lunch?"
+        )
 
 
 def timed(step, *arguments):
@@ -191,12 +240,15 @@ def main():
         timed(nest_teams, clients)
         timed(mention_everyone, clients)
         timed(post_at_once, clients, 100)
+        timed(mute_all_but_one, clients)
 
         server.kill()
         server.wait()
         server = start_server()
         reader = Client("m499")
-        reader.expect("mentions", "ok 1")
+        reader.expect_rows("rooms", "room board private in", "room lobby public muted")
+        reader.expect("mentions", "ok 2")
+        reader.expect_notice("past 2 team:t0 lobby 102 102 ", "@t0")
         reader.expect_notice("past 1 team:t0 board 1 1 ", "!")
         reader.expect("unread 4", "ok 2")
         reader.expect_notice("thread 3 1 0 lobby 2 2 ", "hello")
@@ -213,7 +265,8 @@ def main():
 
     server.wait()
     timed(bring_everyone_back)
-    timed(open_older_data)
+    timed(open_data_from_before_unread)
+    timed(open_data_from_before_mute)
 
 
 if __name__ == "__main__":
