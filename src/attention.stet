@@ -57,13 +57,17 @@ pub fn Occasion.attention_for(self, person: Name) -> Attention? {
   claim (result is some(:highlight(_)))
     == (is_reachable and @mentions.has(person) and not @highlighted.has(person))
 
-  // A message goes to all of the people concerned, and to nobody else.
+  // A message goes to all of the people concerned, unless their mute stops it, and to nobody else.
   spec is_concerned = @mentions.has(person)
     or @highlighted.has(person)
     or @follows.has(person)
     or (@starts_thread and @room.members.has(person))
 
-  claim (result is not none) == (is_reachable and is_concerned)
+  spec passes_by = @muted_by.has(person)
+    and not @mentions.has(person)
+    and not (@follows.has(person) and not @is_edit)
+
+  claim (result is not none) == (is_reachable and is_concerned and not passes_by)
 
   // The reason that's given is true, and it's the mention if there is one.
   claim if result is some(attention) { attention.mention() == @mentions.get(person) }

@@ -65,7 +65,7 @@ pub fn run(edit state: State, sender: Name, command: Command, now: Moment) -> Re
     }
   }
 
-  // The rules in NOTES.md, from 1 to 6, and from 10 to 12.
+  // The rules in NOTES.md, from 1 to 6, from 10 to 12, and 15.
   claim if succeeds {
     every person: Name { promises.outsiders_get_nothing(before, state, news, person) }
   }
@@ -124,6 +124,12 @@ pub fn run(edit state: State, sender: Name, command: Command, now: Moment) -> Re
     }
   }
 
+  claim if succeeds {
+    every person: Name, room: Name {
+      promises.mutes_follow_requests(before, state, sender, command, person, room)
+    }
+  }
+
   match command {
     :create_team(team) => state.teams.create(state.members, sender, team)
     :delete_team(team) => state.teams.delete(sender, team)
@@ -141,14 +147,17 @@ pub fn run(edit state: State, sender: Name, command: Command, now: Moment) -> Re
     :remove_from_room(room, person) => state.rooms.remove(sender, room, person)
     :post(room, words) => {
       id = state.messages.post(state.rooms, sender, room, words, now)
+      prove delivery.news_of(state, sender, id, none) == news
       return publish(edit state, sender, id)
     }
     :reply(to, words) => {
       id = state.messages.reply(state.rooms, sender, to, words, now)
+      prove delivery.news_of(state, sender, id, none) == news
       return publish(edit state, sender, id)
     }
     :edit_message(id, words) => {
       replaced = state.messages.rewrite(state.rooms, sender, id, words)
+      prove delivery.news_of(state, sender, id, replaced) == news
       return Receipt { unreached: delivery.announce(edit state, sender, id, replaced) }
     }
     :follow(id) => record_event(edit state, sender, id, :chose_to_follow)

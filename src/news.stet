@@ -23,6 +23,7 @@ pub data News {
 pub spec fn News.names(self, name: Name) -> Bool { mentions.adds(@replaced, @words, name) }
 
 pub spec fn News.mentions(self, teams: Teams, person: Name) -> Bool {
+  opaque
   @names(person) or any team: Name { @names(team) and teams.has_in(person, team) }
 }
 
@@ -41,8 +42,17 @@ pub spec fn News.may_reach(self, state: State, person: Name) -> Bool {
     and (@names(person) or state.follows.state_of(@thread, person) is not some(:left))
 }
 
+// A mute stops everything but a mention, or a new message in a thread that the person follows.
+spec fn News.passes_by(self, state: State, person: Name) -> Bool {
+  is_following = state.follows.state_of(@thread, person) is some(:automatic | :chosen)
+  state.rooms.is_muted_by(person, @room)
+    and not @mentions(state.teams, person)
+    and not (is_following and @replaced is none)
+}
+
 pub spec fn News.is_due_to(self, state: State, person: Name) -> Bool {
   @may_reach(state, person)
+    and not @passes_by(state, person)
     and (@mentions(state.teams, person)
       or state.follows.state_of(@thread, person) is not none
       or state.highlights.has(@id, person)

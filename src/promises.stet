@@ -168,6 +168,44 @@ pub spec fn outsiders_move_nobody(
     or after.rooms.has_in(person, room) == before.rooms.has_in(person, room)
 }
 
+// ## Mutes
+
+// **Rule 15.** Only I mute a room for me, and it stays muted until I unmute it or am out of it.
+pub spec fn mutes_follow_requests(
+  before: State,
+  after: State,
+  sender: Name,
+  command: Command,
+  person: Name,
+  room: Name,
+) -> Bool {
+  goes_out = before.rooms.has_in(person, room) and not after.rooms.has_in(person, room)
+  after.rooms.is_muted_by(person, room) == match command {
+    :mute(name) if name == room and person == sender => true
+    :unmute(name) if name == room and person == sender => false
+    else => before.rooms.is_muted_by(person, room) and not goes_out
+  }
+}
+
+// A message in a room that I've muted queues me nothing, doesn't become unread and takes none of my
+// numbers, unless rule 4 or 6 promises it to me. `commands.run` claims what this requires.
+pub proof fn muted_rooms_are_silent(before: State, after: State, sent: News, person: Name) {
+  require queues_what_is_due(before, after, sent, person)
+  require marks_what_is_due(before, after, sent, person)
+
+  claim if before.rooms.is_muted_by(person, sent.room) and not is_promised(before, sent, person) {
+    after.inboxes.count_for(person) == before.inboxes.count_for(person)
+      and after.unreads.last_number(person) == before.unreads.last_number(person)
+      and after.unreads.row(person, sent.thread, sent.id)
+        == before.unreads.row(person, sent.thread, sent.id)
+  }
+}
+
+spec fn is_promised(before: State, sent: News, person: Name) -> Bool {
+  is_following = before.follows.state_of(sent.thread, person) is some(:automatic | :chosen)
+  sent.mentions(before.teams, person) or (is_following and sent.replaced is none)
+}
+
 // ## Messages
 
 // The message that a request writes or edits, going by the request itself.
@@ -419,7 +457,8 @@ pub spec fn follows_follow_requests(
   }
 }
 
-// **Rule 6.** If I follow a thread and have signed in, I'm queued each reply that I may read.
+// **Rule 6.** If I follow a thread and have signed in, I'm queued each reply that I may read. I'm
+// queued each edit too, unless I've muted the room.
 pub spec fn followers_get_replies(before: State, after: State, news: News?, person: Name) -> Bool {
   sent = news else return true
   is_following = before.follows.state_of(sent.thread, person) is some(:automatic | :chosen)
@@ -428,6 +467,7 @@ pub spec fn followers_get_replies(before: State, after: State, news: News?, pers
   }
 
   queued_for(before, after, person)?.message == some(sent.id)
+    or (sent.replaced is not none and before.rooms.is_muted_by(person, sent.room))
 }
 
 // **Rule 10.** If I mention a member who can't read my message, in person or through a team, the

@@ -59,6 +59,8 @@ pub fn Rooms.get_for(self, reader: Name, name: Name) -> Room? {
 }
 
 pub fn Rooms.who_muted(self, name: Name) -> Set<Name> {
+  claim every person: Name { result.has(person) == @is_muted_by(person, name) }
+
   Set.of(@mutes.all().under(name).keys().map(((_, person)) => person))
 }
 
@@ -149,6 +151,10 @@ pub fn Rooms.remove(edit self, remover: Name, name: Name, person: Name) {
     @rows.row(name) is some(room) and not room.members.has(person)
   }
 
+  // That ends their mute, and no other.
+  claim @mutes.differs_only_at(old @mutes, (name, person))
+  claim if succeeds { not @is_muted_by(person, name) }
+
   var room = @get_for_member(remover, name)
   if not room.members.swap_remove(person) { fail Refusal.not_in_room }
   @rows.put(name, room)
@@ -156,6 +162,10 @@ pub fn Rooms.remove(edit self, remover: Name, name: Name, person: Name) {
 }
 
 pub fn Rooms.set_muted(edit self, person: Name, name: Name, is_muted: Bool) {
+  claim succeeds == (old self).has_in(person, name)
+  claim identical(@rows, old @rows) and @mutes.differs_only_at(old @mutes, (name, person))
+  claim if succeeds { @is_muted_by(person, name) == is_muted }
+
   _ = @get_for_member(person, name)
   if is_muted { @mutes.put((name, person), Mute {}) } else { @mutes.remove((name, person)) }
 }
