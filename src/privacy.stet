@@ -1,8 +1,10 @@
-// Proves that a private room's words make no difference to what an outsider is told. Nothing calls
-// this code.
+// Proves that a private room's words make no difference to what an outsider is told, and a mute
+// none to what anyone else is due. Nothing calls this code.
+import ./attention { Attention }
 import ./commands
 import ./messages { Message, MessageId }
 import ./names { Name }
+import ./news { News }
 import ./protocol { Command, Receipt }
 import ./refusal { Refusal }
 import ./state { State }
@@ -65,4 +67,18 @@ pub fn hidden_words_change_no_reply(
   one = outcome_of(edit first, sender, command, now)
   other = outcome_of(edit second, sender, command, now)
   proof_only(not is_alike or one == other)
+}
+
+// **Rule 14.** Whatever else is muted, I'm due the same from a message, so long as my own mute of
+// its room is the same. `commands.run` claims that I get just what I'm due.
+pub proof fn other_mutes_change_nothing(first: State, second: State, sent: News, person: Name) {
+  require identical(second, State { ..first, rooms: second.rooms })
+  require identical(first.rooms.rows, second.rooms.rows)
+  require first.rooms.is_muted_by(person, sent.room) == second.rooms.is_muted_by(person, sent.room)
+
+  claim sent.is_due_to(first, person) == sent.is_due_to(second, person)
+  claim sent.becomes_unread(first, person) == sent.becomes_unread(second, person)
+  claim every attention: Attention {
+    sent.calls_for(first, person, attention) == sent.calls_for(second, person, attention)
+  }
 }
