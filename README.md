@@ -28,7 +28,7 @@ That check has a limit. A new token for a current member needs no option, so the
 
 There's no encryption, so beyond one machine, run it over a VPN or a TLS tunnel. Members are trusted not to flood it: nothing limits their pace, and messages are kept forever.
 
-Data from before there was `unread` opens with nothing unread. The older build refuses it after that, so keep a copy if you may go back.
+Data from before there was `unread` opens with nothing unread. The older build refuses it after that, so keep a copy if you may go back. Data from before `mute` opens with nothing muted, and a build without `mute` refuses data that has a mute in it.
 
 ## Who gets a message
 A live message is one line, `LEVEL REASON new|edit ROOM THREAD ID TIME AUTHOR TEXT`. The first row that applies decides.
@@ -39,6 +39,7 @@ A live message is one line, `LEVEL REASON new|edit ROOM THREAD ID TIME AUTHOR TE
 | is mentioned by name | `highlight` | `mention` |
 | has left the thread | left out | |
 | is in a mentioned team, at any depth | `highlight` | `team:NAME` |
+| has muted the room, unless it's a new reply in a thread that they follow | left out | |
 | chose to follow the thread | `quiet` | `following` |
 | wrote in the thread, or was named in it | `quiet` | `participant` |
 | was highlighted by an earlier version of it | `quiet` | `earlier` |
@@ -74,9 +75,20 @@ Bob asked a question and went away. Now he's back, and `>` marks what he types:
 
 A new message becomes unread for every current member whom the table above gives a line, signed in or not. An edit does so only where the reason is `mention` or `team:NAME`. Each time, the message takes your next NUMBER, which counts from 1, is never reused and is separate from those in `mentions`. It also takes that line's level and reason, except that a highlight that's still unread keeps its own. It's never listed or counted twice.
 
-Only your own `seen` and `unfollow` clear anything. Live lines, listings, replying and leaving a room don't. While you're outside a private room, your unread messages there aren't listed, counted or cleared, and they're back if you're invited again.
+Only your own `seen` and `unfollow` clear anything. Live lines, listings, replying, and muting or leaving a room don't. While you're outside a private room, your unread messages there aren't listed, counted or cleared, and they're back if you're invited again.
 
 There's no limit on unread messages, but a request's time grows with them. With 100,000, a listing took under 0.1 s, and clearing took 0.4 to 0.7 s and about 50 MB. Other people's writes wait while it clears, so clear millions in parts, by NUMBER.
+
+## Muting a room
+After `mute ROOM`, that room's traffic passes you by. A new message or an edit there sends you no line, doesn't become unread and takes none of your NUMBERs.
+
+**Two things still get through,** live and as unread, just as if you hadn't muted it:
+- a mention of you or of one of your teams, even if an edit adds it;
+- a new reply in a thread that you follow, which includes one that you wrote in or were named in. `unfollow` stops those.
+
+You're still in the room, and may do all that you could before. Only your own `rooms` shows the mute, and nobody else's lines, replies or listings change. What was unread stays unread, until you clear it, as with `seen room ROOM`.
+
+`unmute ROOM` applies to what's written from then on, and nothing is replayed. Leaving the room or being removed ends the mute too, so you come back unmuted. Nothing else ends it: not writing there, a `join` or an `invite` while you're in it, a restart, or a time as a former member.
 
 ## Requests
 A request is a line of UTF-8. The reply is `ok …` or `error WORD`, and src/refusal.stet explains each word. A listing is `ok N` and then N lines. Live messages can arrive before any reply, but never inside a listing.
@@ -87,6 +99,7 @@ A request is a line of UTF-8. The reply is `ok …` or `error WORD`, and src/ref
 | `create ROOM public`, `create ROOM private` | Creates a room, with you in it. |
 | `join ROOM`, `leave ROOM` | Anyone may read or join a public room. |
 | `invite ROOM NAME`, `remove ROOM NAME` | Anyone in the room may. A newcomer can read its whole history. |
+| `mute ROOM`, `unmute ROOM` | Mutes or unmutes a room that you're in, for you alone. The reply is `ok` even if nothing changes. |
 | `post ROOM TEXT` | Starts a thread in a room that you're in. The reply starts with `ok ID`. |
 | `reply ID TEXT` | Replies in that message's thread, if you may read it. The reply starts with `ok ID`. |
 | `edit ID TEXT` | Replaces the text of your own message. |
@@ -94,7 +107,7 @@ A request is a line of UTF-8. The reply is `ok …` or `error WORD`, and src/ref
 | `team create TEAM`, `team delete TEAM` | A team can be changed by its creator and by anyone in it. It gives no access to rooms. |
 | `team add TEAM NAME`, `team remove TEAM NAME` | NAME is a person or another team. A team can't contain itself. |
 | `people`, `who ROOM`, `teams`, `team show TEAM` | Lists `person NAME` and `team NAME`. |
-| `rooms` | Lists `room NAME public\|private in\|out`. |
+| `rooms` | Lists `room NAME public\|private in\|muted\|out`. |
 | `threads ROOM [BEFORE]` | Lists the threads' first messages, newest first. |
 | `read ID [AFTER]` | Lists a thread's messages, oldest first. |
 | `mentions [BEFORE]` | Lists your highlights, newest first, as `past NUMBER REASON ROOM THREAD ID TIME AUTHOR TEXT`. |
@@ -121,13 +134,16 @@ Its words stay inside, but some things about it show:
 - A message in a private room queues nothing for an outsider, and changes none of their highlights, follows, unread messages or NUMBERs.
 - A highlight is only queued if it wasn't on record. It's then recorded, and the record is never forgotten, so no message queues you two.
 - Once you've left a thread, you stay out and nothing from it is queued for you, until you ask to follow it or someone else names you in it.
-- If you may read someone else's message and it names you, it's queued for you and you're on record as highlighted for it. So it is if it names a team that has you at any depth, unless you've left the thread. Nothing else highlights you.
+- If you may read someone else's message and it names you, it's queued for you and you're on record as highlighted for it, even in a room that you've muted. So it is if it names a team that has you at any depth, unless you've left the thread. Nothing else highlights you.
 - The reply lists exactly those names that the message adds and that are unreached, in the words given above. So if it names a current member who can't read it, or a team that has one at any depth, the reply has that name.
-- Writing in a thread follows it unless you've made a choice, and a choice always takes effect. A follower is queued each reply by someone else that they may read.
+- Writing in a thread follows it unless you've made a choice, and a choice always takes effect. A follower is queued each new reply by someone else that they may read, even in a room that they've muted.
 - Each person is queued one line or none, with the level and the reason in the table above. A team that's given as the reason was named and has them. That it's the first such team is only tested.
 - A message becomes unread for just the people that Catching up says, with their next NUMBER and that level and reason. Nothing else changes what your next NUMBER is.
 - It stays unread until you send `seen` or `unfollow`. Those clear all that they ask to in the rooms that are open to you, and nothing else.
 - A message only becomes an unread highlight as it first goes on your record of highlights, so one that you've cleared never does again.
+- Only your own `mute` mutes a room for you. It stays muted until you send `unmute` or go out of the room, and either of those ends it.
+- A message in a room that you've muted queues you nothing, doesn't become unread and takes none of your NUMBERs, unless it names you or a team that has you, or is new in a thread that you follow.
+- Whether a message is queued for you or becomes unread, and at what level, depends on no mute but your own of its room (src/privacy.stet). That a mute changes nobody else's listings is only tested.
 - Of the messages, the teams and everyone's places in rooms, a request changes just what it asks to. A deleted team is also taken out of the others, and a reply or an edit stays in its room and thread. Nobody outside a room can change who is in it, except by joining a public one. A room stays as public or private as it was created.
 - A request is accepted exactly when its sender may make it, so only its author edits a message. The exceptions are that creating a room or a team may be refused as `too_many`, and that the store may refuse any write as `try_later`. A private room and its messages are refused to an outsider as if they didn't exist, except by `create`.
 
@@ -145,16 +161,16 @@ Its words stay inside, but some things about it show:
 
 **Only tested:** everything else. These are the places where the proofs stop:
 - **Reading a line.** Parsing a request, and finding the names in a text, in order and once each, which is compared with a plain search on all the short texts of a small alphabet, and tried beside every emoji and in many links and addresses.
-- **The rest of privacy.** That all that an outsider receives (replies, refusals, listings and live lines) is the same whatever a private room's words are. Random requests are played in two offices that differ only in those words, and in what the outsider left unread there.
-- **Listings.** Which rows they have, in what order, the reason and the number of a past highlight, and the numbers, counts, levels and reasons that `unread` and `catchup` show. Random requests are compared with a plain model of the rules.
+- **The rest of privacy.** That all that an outsider receives (replies, refusals, listings and live lines) is the same whatever a private room's words are. Random requests are played in two offices that differ only in those words, and in what the outsider left unread there. They're also played in two that differ only in one person's mute, where everyone else has to receive the same.
+- **Listings.** Which rows they have, in what order, which rooms show as `muted`, the reason and the number of a past highlight, and the numbers, counts, levels and reasons that `unread` and `catchup` show. Random requests are compared with a plain model of the rules.
 - **Sending.** That later requests leave a queued line alone, and that it's sent once, in order and worded as above, or else counted in `missed`. It's dropped if the connection ends first, or if its reader may no longer read the room.
 - **Saving.** That a refused request saves nothing, and that a confirmed one survives. Races, crashes, power failures and a full disk are simulated.
-- **Limits and starting up.** The quotas, and taking the members from TOKENS without logging a token. That a start saves the list from TOKENS and `--returning`, only once its port is open and before anyone is served, and that a refusal exits with 2 and gives the names. Random runs of starts are compared with their history. test/office.py runs the built server with 1,000 members and 1,000 teams, with too few files for them all, with 1,000 former members, and on data from before `unread`. slow/backlog.py, which is run by hand, times it with 100,000 unread messages.
+- **Limits and starting up.** The quotas, and taking the members from TOKENS without logging a token. That a start saves the list from TOKENS and `--returning`, only once its port is open and before anyone is served, and that a refusal exits with 2 and gives the names. Random runs of starts are compared with their history. test/office.py runs the built server with 1,000 members and 1,000 teams, with nearly all of them muting a room, with too few files for them all, with 1,000 former members, and on data from before `unread` and from before `mute`. slow/backlog.py, which is run by hand, times it with 100,000 unread messages.
 
 No test reaches `bye try_later`, which only a public address gets, after 30 wrong tokens.
 
 ## The code
 - **attention** decides what one person gets, from **mentions**, **teams**, **follows** and **highlights**. **delivery** applies that to everyone, and fills their **inboxes** and their **unreads**.
-- **rooms** and **messages** decide who may read what.
+- **rooms** and **messages** decide who may read what, and **rooms** keeps the mutes.
 - **talk** handles a connection, **protocol** parses its lines, and **commands** and **queries** carry them out on the **state**.
 - **promises**, **news** and **privacy** never run. They state what's proved, and a new request has to keep it.
