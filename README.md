@@ -130,17 +130,17 @@ Its words stay inside, but some things about it show:
 - **The load on the server.** Nothing hides how long a reply takes, or that the disk has filled.
 
 ## How we know that it works
-**Proved of every request that writes,** from any stored data, assuming that the store's tables work as documented. src/promises.stet states these, and src/news.stet states the table above. A message *names* you if it adds `@name`, as found by code that's only tested. *Queued* means put in the inbox of a member who has signed in since the server started.
+**Proved of every request that writes,** from any stored data, assuming that the store's tables work as documented. src/promises.stet states these, and src/news.stet states the table in Who gets a message. A message *names* Bob if it has `@bob`, and an edit does only if it adds that. A line is *queued* when it's put in your inbox to be sent, which only happens if you've signed in since the server started. Finding the names in a text, and sending what's queued, are only tested.
 - A message in a private room queues nothing for an outsider, and changes none of their highlights, follows, unread messages or NUMBERs.
-- A highlight is only queued if it wasn't on record. It's then recorded, and the record is never forgotten, so no message queues you two.
+- No message queues you two highlights. The first goes on your record of highlights, and stays there.
 - Once you've left a thread, you stay out and nothing from it is queued for you, until you ask to follow it or someone else names you in it.
-- If you may read someone else's message and it names you, it's queued for you and you're on record as highlighted for it, even in a room that you've muted. So it is if it names a team that has you at any depth, unless you've left the thread. Nothing else highlights you.
-- The reply lists exactly those names that the message adds and that are unreached, in the words given above. So if it names a current member who can't read it, or a team that has one at any depth, the reply has that name.
-- Writing in a thread follows it unless you've made a choice, and a choice always takes effect. A follower is queued each new reply by someone else that they may read, even in a room that they've muted.
-- Each person is queued one line or none, with the level and the reason in the table above. A team that's given as the reason was named and has them. That it's the first such team is only tested.
-- A message becomes unread for just the people that Catching up says, with their next NUMBER and that level and reason. Nothing else changes what your next NUMBER is.
+- If you may read someone else's message and it names you, it's queued for you and is on your record of highlights, even in a room that you've muted. The same goes if it names a team that has you at any depth, unless you've left the thread. Nothing else highlights you.
+- The reply lists exactly the unreached names that the message adds. So if the message names a current member who can't read it, or a team that has one at any depth, the reply has that name.
+- Writing in a thread follows it unless you've left it, and `follow` and `unfollow` always take effect. A follower is queued each new reply by someone else that they may read, even in a room that they've muted.
+- Each person is queued one line or none, with the level and the reason that the table gives. A team that's given as the reason was named and has them. That it's the first such team is only tested.
+- A new message becomes unread for just those whom the table gives a line, and an edit only if that line is for a mention. It takes your next NUMBER, and nothing else uses one up. It has the line's level and reason, unless it's already an unread highlight.
 - It stays unread until you send `seen` or `unfollow`. Those clear all that they ask to in the rooms that are open to you, and nothing else.
-- A message only becomes an unread highlight as it first goes on your record of highlights, so one that you've cleared never does again.
+- Once you've cleared a highlight, that message never becomes an unread highlight for you again.
 - Only your own `mute` mutes a room for you. It stays muted until you send `unmute` or go out of the room, and either of those ends it.
 - A message in a room that you've muted queues you nothing, doesn't become unread and takes none of your NUMBERs, unless it names you or a team that has you, or is new in a thread that you follow.
 - Whether a message is queued for you or becomes unread, and at what level, depends on no mute but your own of its room (src/privacy.stet). That a mute changes nobody else's listings is only tested.
@@ -150,12 +150,12 @@ Its words stay inside, but some things about it show:
 **Proved of what's read and sent:**
 - Looking up a message for someone succeeds exactly when its room is public or they're in it. Listings and live lines only describe a message that their own reader may read at that moment.
 - A private room's words make no difference to what an outsider's lookup finds, or to the reply or refusal that they get from `post`, `reply`, `edit`, `follow`, `unfollow` or `seen` (src/privacy.stet).
-- `unread` counts no message from a room that's closed to the person whose messages it counts.
-- A connection writes, lists and listens as the member whose token it gave. The compiler checks that it puts, updates or removes rows only by signing in or by one of the requests above.
-- Only a member's latest connection reads their inbox, and it gets no notice from before its place there.
+- Adding up someone's unread messages leaves out the private rooms that they're outside. That `unread` shows you those sums, and for your own messages, is only tested.
+- A connection writes, lists and listens as the member whose token it gave. The compiler checks that it adds, changes or removes single rows of the data only by signing in or by one of the requests above. That check misses some ways to edit, such as removing a range of rows, so it's only tested that signing in and listing clear nothing.
+- Only your latest sign-in can read your inbox, and only onward from the place that it has reached. That a connection keeps its place, and so repeats no line, is only tested.
 - Finding the names in a text never panics, and always ends.
 
-**Proved of saving a list of members** (src/members.stet), with the same assumption: it's refused exactly when it has a former member who isn't confirmed, and then nothing changes. Otherwise the members become just those listed. A former member stays one until they're confirmed, and no request changes the members.
+**Proved of saving a list of members** (src/members.stet), again assuming that the store's tables work: it's refused exactly when it has a former member who isn't confirmed, and then nothing changes. Otherwise the members become just those listed. A former member stays one until they're confirmed, and no request changes the members.
 
 **Checked on every change,** which isn't saved if it fails: a highlight is never recorded twice or forgotten, and a room never changes between public and private.
 
