@@ -29,3 +29,36 @@ I saw each of these. README.md or NOTES.md allows most of them, but they could h
 - 1,000 members, 1,000 teams and nearly 10,000 rooms. The slowest request was `mentions`, at 2.5 s, for someone removed from a room of 1,000 that had highlighted them 100,000 times.
 
 `bye idle` counts its 30 s from the last byte, so a stranger who sent a byte every 20 s was still there after 80 s. That's the server library's way, so I don't count it.
+
+## 2027-01-07, of 05cdbf7
+This is a second look at the same code, where the review above didn't go. Its bug and its eight questions are still open.
+
+### Bugs
+**1. Writing `token:name` in TOKENS can hand the secret token to a stranger, and later to the log.** It takes that slip by the operator, and a token that starts with a letter. Three in eight do, of those from README.md's `openssl rand -hex 16`.
+- **Input.** Start with `TOKENS=ann:c9f0f895fb98ab9159f51fd0297e236d,bob:…`. Ann sends `create hr private` and `post hr Salaries`. Restart with her pair the wrong way round, as `c9f0f895fb98ab9159f51fd0297e236d:ann`. A stranger sends `login ann`.
+- **The right answer** is that the token is never shown or logged. The same slip with a token that starts with a digit exits with 2 and shows nothing. README.md says that the members are taken from TOKENS "without logging a token", and caf75a6 treated a logged token as a bug.
+- **What it did.** It started, with only a warning in the log about a short token and the order of names and tokens. The stranger got `ok c9f0f895fb98ab9159f51fd0297e236d`, and Bob's `people` listed the token too. Once the operator had swapped the pair back, with `--returning ann`, that token signed in as Ann and read `hr`.
+- **In the log.** The token stays in the data as a former member. Starting with the same slip again logged `TOKENS has the name of a former member: c9f0f895fb98ab9159f51fd0297e236d`.
+
+**2. The emoji #️⃣ doesn't set a mention apart from a link.** This one is very small.
+- **Input.** Ann sends `post lobby https://x.example/a#️⃣@bob`, with Bob in the room.
+- **The right answer** is `highlight mention` for Bob, as with 👍, *️⃣ or 1️⃣ in that place. README.md says "An emoji sets it apart as a space does".
+- **What it did.** Bob got `quiet room`, and Ann's reply had no `unreached`.
+
+### For the owner to decide
+I saw each of these.
+1. **A name may be in TOKENS twice.** With a newcomer added as a second `ann:…`, the server started with no warning. The newcomer read Ann's private room, and Ann got `bye replaced`. That suits a change of token, but it also lets two people share a name by mistake.
+2. **A missing comma in TOKENS drops a member without a word.** With `ann:TOKEN bob:TOKEN,cy:TOKEN`, the server starts with just Ann and Cy, and Ann's token doesn't work.
+3. **Paging through all of `unread` is slow for a large backlog.** With 100,000 unread threads it took 66 s, where paging through the same threads with `threads` took 0.6 s.
+4. **Too few files can stop everyone's writes,** though README.md names only `bye full`. With a limit of 100 files, every connection taken and about 750 MB of messages, the store's merges kept failing, and posts stalled and were refused as `try_later`. The log said to raise the limit.
+5. **A sign-in can get `bye down` while the disk is failing,** though the server stays up. That was 484 of 6,618 sign-ins, with eight members writing.
+6. **More text that interrupts a team:** `postgres://u:pa$$@ops:5432/db`, `ssh ${USER}@ops` and `<name>@ops.example` each highlight `ops`. This adds to 6 above.
+7. **`invite` of a former member who is still in the room gets `no_such_person`.** NOTES.md says that it succeeds for someone who is already in the room.
+
+### What else I tried, and found right
+- **Real write failures,** from a limit on file size that came and went for 40 s under eight writers. The 18,495 confirmed posts reached four listeners once and in order, and survived a kill. None of the 15,759 refused ones was sent or saved.
+- **Going back and forth between builds,** with the last ones before `unread` and before `mute`, after kills and clean stops. Nothing was lost. An older build refused just the data that it couldn't keep, and a refused start left the data open to it.
+- **A full office.** When 1,000 members posted at once in one room, all 999,000 lines arrived, in 51 s. They also took 1,500 posts in a row with `STET_MEMORY=128M`. With 64M, the author's connection was reset once, after 1,031.
+- **Large data.** 1,000 overlapping teams, 50 of them with every member, and 100 rooms of 1,000 among 9,990. With a million unread highlights, a kill during `seen all NUMBER` cleared all or nothing. Clearing them all at once needed 768M, and with 640M it met the first review's bug.
+- **Connections.** Closing one side or both after a batch of requests, a line that's typed slowly between live messages, a reader who pauses for 45 s or for good, a shutdown or a second sign-in while a reader is stuck, and a server that's suspended for 40 s.
+- **Starting.** Empty and malformed TOKENS, its JSON form, a data folder that has other files in it, and one inside another.
