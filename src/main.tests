@@ -153,6 +153,94 @@ test "a shutdown doesn't wait for an idle member" {
   })
 }
 
+// ## Slips in TOKENS
+
+const tokens: [(Str, Str)] = [
+  ("A", "c9f0f895fb98ab9159f51fd0297e236d"),
+  ("B", "45c48cce2e2d7fbdea1afc51c7c6ad26"),
+  ("C", "d3d9446802a44259755d38e6d163e820"),
+]
+
+// Replaces each of A, B and C with its token.
+fn written_out(text: Str) -> Text {
+  var full = copy text
+  for (letter, token) in tokens { full = full.replace(letter, token) }
+
+  full
+}
+
+fn settings_with(list: Str) -> List<Text> {
+  ["--listen", "127.0.0.1:8090", "TOKENS={written_out(list)}"]
+}
+
+fn with_fresh_server(list: Str, scenario: fn()) {
+  scenarios.run(main, settings: settings_with(list).map(setting => setting[..]), scenario)
+}
+
+// Signs in on a new connection, and returns the replies to that and to the later lines.
+fn visit(token: Str, lines: Str = "") -> Text {
+  replies = send("visitor", "login {written_out(token)}\n{lines}".trim_end())
+  scenarios.close("visitor")
+  replies
+}
+
+// Whether the text has any six bytes in a row of the secret, or all of a shorter one.
+fn has_part_of(text: Str, secret: Str) -> Bool {
+  size = min(6, secret.size)
+  for at in 0..=secret.size - size {
+    if text.bytes.contains(secret.bytes[at..at + size]) { return true }
+  }
+
+  false
+}
+
+// Expects the start to be refused for the pair at `place`, and returns its log.
+fn refusal_of(list: Str, place: Int, options: [Text] = []) -> Text {
+  send_sigterm()
+  since = checkpoint()
+  start(settings_with(list) + options)
+  expect since.exit_codes() == [2] and since.output() == ""
+
+  log = since.log_lines().join("\n")
+  expect log.contains("pair {place} ")
+  for (_, token) in tokens { expect not has_part_of(log, token) }
+
+  for name in ["ann", "bob", "alexandra"] { expect not log.contains(name) }
+
+  log
+}
+
+test "a pair that's the wrong way round is refused, and changes nothing" {
+  with_fresh_server("ann:A,bob:B", () => {
+    expect visit("A", "create hr private\npost hr Salaries") == "ok ann\nok\nok 1"
+    for list in ["A:ann,bob:B", "A:ann,bob:B", "A:alexandra-featherstonehaugh,bob:B"] {
+      expect refusal_of(list, 1).contains("more bytes than its name")
+    }
+
+    start(settings_with("ann:A,bob:B"))
+    expect visit("B", "people") == "ok bob\nok 2\nperson ann\nperson bob"
+    expect visit("A", "threads hr") == "ok ann\nok 1\nmessage hr 1 1 ann Salaries"
+  })
+}
+
+test "a token has to have more bytes than its name, in either form" {
+  long_name = "x".repeat(32)
+  (refused, accepted, token, name) = each(
+    ("ann:abc", "ann:abcd", "abcd", "ann"),
+    ("ann:\u{e9}c", "ann:\u{e9}\u{e9}", "\u{e9}\u{e9}", "ann"),
+    ("NAME:A", "NAME:A0", "A0", "NAME"),
+    (`{"ann":"A"}`, `{"A":"ann"}`, "A", "ann"),
+    (`{"\u0061bc":"ann"}`, ` { "abcd": "\u0061nn" }`, "abcd", "ann"),
+  )
+  with_fresh_server("\{}", () => {
+    _ = refusal_of(refused.replace("NAME", long_name), 1)
+    since = checkpoint()
+    start(settings_with(accepted.replace("NAME", long_name)))
+    expect since.was_logged("a token under 16 bytes") == (written_out(token).size < 16)
+    expect visit(token) == "ok {name.replace("NAME", long_name)}"
+  })
+}
+
 // ## Former members
 
 // Alex was in the private room hr, and has left the office.
