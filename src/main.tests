@@ -241,6 +241,51 @@ test "a token has to have more bytes than its name, in either form" {
   })
 }
 
+// Tokens are often spelled as names are, which is what makes a swap dangerous.
+fn some_word(edit rng: Rng, size: Int, alphabet: Str = "abcdef0123456789") -> Text {
+  chars = alphabet.char_list()
+  List.filled_by(size, _ => "{chars[rng.below(chars.size)]}").join("")
+}
+
+fn some_name(edit rng: Rng) -> Text {
+  some_word(edit rng, 1, "abcdef") + some_word(edit rng, rng.below(32))
+}
+
+type Form = plain | json
+
+// Each pair is a name and its token.
+fn Form.list(self, pairs: [(Text, Text)]) -> Text {
+  match self {
+    :plain => pairs.map(((name, token)) => "{name}:{token}").join(",")
+    :json => "\{" + pairs.map(((name, token)) => "\"{token}\":\"{name}\"").join(",") + "}"
+  }
+}
+
+fn starts_with_list(list: Str) -> Bool {
+  since = checkpoint()
+  start(settings_with(list))
+  since.output().starts_with("listening")
+}
+
+test "any pair that's accepted is refused the wrong way round, in words that don't depend on it" (
+  seed: u64,
+  form: Form,
+) {
+  var rng = random.new(seed)
+  name = some_name(edit rng)
+  size = if rng.below(2) == 0 { name.size + rng.below(2) } else { 1 + rng.below(64) }
+  alphabet = if rng.below(4) == 0 { "aZ0+/=\{}[-_" } else { "abcdef0123456789" }
+  token = some_word(edit rng, size, alphabet)
+  with_fresh_server("\{}", () => {
+    is_accepted = starts_with_list(form.list([(name, token)]))
+    expect is_accepted or token.size <= name.size
+    if is_accepted {
+      expect not starts_with_list(form.list([(token, name)]))
+      expect refusal_of(form.list([(token, name)]), 1) == refusal_of(form.list([("B", "bob")]), 1)
+    }
+  })
+}
+
 // ## Former members
 
 // Alex was in the private room hr, and has left the office.
