@@ -19,6 +19,7 @@
 13. Catching up shows me nothing of a private room that I'm outside, neither its words nor how many unread messages it has. Gaps in my own NUMBERs may show what it sent me while I was in it.
 14. My mute changes nothing that anyone else gets or sees, and nothing that I get from other rooms.
 15. Only I can mute a room for me, and it stays muted until I unmute it or am out of it.
+16. If a pair in TOKENS is accepted, that pair written the wrong way round is refused, and no part of its token is shown or logged.
 
 ## Other rules
 - There are no administrators. The operator lists the members, and the people in a room or a team manage it.

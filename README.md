@@ -3,7 +3,7 @@
 A chat server that interrupts only the people concerned. For each person and message, it works out whether to highlight it, deliver it quietly or leave it out, and says why.
 
 ## Running it
-Build it with `stet build`. TOKENS lists the members, each with a secret token, which should be random, as from `openssl rand -hex 16`. To change the members, restart the server. Each connection takes a file, so for 1,000 members have `ulimit -Hn` at 2,200 or more, or the last to arrive get `bye full`.
+Build it with `stet build`. TOKENS lists the members, each with a secret token, which should be random, as from `openssl rand -hex 32`. That's long enough for any name. To change the members, restart the server. Each connection takes a file, so for 1,000 members have `ulimit -Hn` at 2,200 or more, or the last to arrive get `bye full`.
 
     TOKENS=ann:ann-0123456789abcdef,bob:bob-0123456789abcdef tmp/main --listen 127.0.0.1:9000 --data data
 
@@ -21,6 +21,11 @@ Connect with any line-based client, such as `nc 127.0.0.1 9000`. Here Bob has si
 Bob isn't in the room, so he gets nothing until the edit names him:
 
     highlight mention edit lobby 1 1 2027-01-06T09:30:00.250Z ann Can you review this, @bob?
+
+**TOKENS** is `name:token` pairs with commas between them, or a JSON object that has the token first, as in `{"TOKEN":"ann"}`. In either form:
+- A token has more bytes than its name, so no pair is good both ways round.
+
+A start that breaks one of these rules exits with code 2 before it listens, and nothing changes, even with `--returning`. It says what's wrong with the first such pair, and gives its place, counting from 1. It shows neither half, since either may be a secret.
 
 **Never hand on a name.** Whoever has it gets its private rooms, with their history. A former member is a name that was in TOKENS at some successful start, but not at the latest one. If TOKENS has any, the server names them and exits with code 2 before it listens, and nothing changes. Choose another name for a newcomer, or confirm that it's the same person with `--returning NAME`, or `--returning NAME,NAME` for several, and they come back with everything. Any other name in the option is ignored, so the same command still works after a crash. Drop the option once it has served, or it would confirm that name again after they next leave.
 

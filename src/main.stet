@@ -3,6 +3,7 @@
 // A chat server that interrupts only the people concerned. README.md describes its protocol.
 import cli
 import net
+import settings
 import system
 import tasks
 import server/config
@@ -12,6 +13,7 @@ import server/saved_state
 import server/saved_state_disk
 import ./members { max_members }
 import ./names { Name }
+import ./pairs
 import ./privacy
 import ./state { database }
 import ./talk
@@ -20,6 +22,15 @@ data Options is cli.Cli {
   listen: net.Address,    // where members connect
   data: cli.File?,        // the folder that holds the chat (data by default)
   returning: List<Text>,  // former members who are the same people as before, with commas between
+}
+
+// The slips come first, since the library's own refusals don't say which pair is wrong.
+fn read_tokens() -> config.Tokens {
+  if settings.secret("TOKENS") is some(setting) and pairs.slip_in(setting) is some(slip) {
+    fail config.exit_error(2, slip.describe())
+  }
+
+  config.tokens_from_env("TOKENS")
 }
 
 fn member_names(tokens: config.Tokens) -> List<Name> {
@@ -86,7 +97,7 @@ fn run_listener(address: net.Address, tokens: config.Tokens, names: [Name], retu
 fn main() {
   system.private_file_modes()  // so that this machine's other users can't read the chat
   options = cli.read<Options>("chat")
-  tokens = config.tokens_from_env("TOKENS")
+  tokens = read_tokens()
   names = member_names(tokens)
   returning = options.returning.flat_map(list => list.split(',').map(name => copy name))
   data: Path = options.data?.path() else "data"

@@ -91,7 +91,7 @@ test "a token that's written before its name isn't logged" {
     send_sigterm()
     start(["--listen", "127.0.0.1:8090", "TOKENS=0f1e2d3c4b5a69788796a5b4c3d2e1f0:ann"])
     expect since.exit_codes() == [0, 2]
-    expect since.was_logged("TOKENS has a bad name")
+    expect since.was_logged("pair 1 in TOKENS needs a token with more bytes than its name")
     expect not since.was_logged("0f1e2d3c4b5a69788796a5b4c3d2e1f0")
   })
 }
@@ -196,7 +196,7 @@ fn has_part_of(text: Str, secret: Str) -> Bool {
 
 // Expects the start to be refused for the pair at `place`, and returns its log.
 fn refusal_of(list: Str, place: Int, options: [Text] = []) -> Text {
-  send_sigterm()
+  if scenarios.program_is_running() { send_sigterm() }
   since = checkpoint()
   start(settings_with(list) + options)
   expect since.exit_codes() == [2] and since.output() == ""
@@ -241,6 +241,21 @@ test "a token has to have more bytes than its name, in either form" {
   })
 }
 
+test "a list that has none of those slips is refused in the words for what it does have" {
+  (list, words) = each(
+    ("ann.lee:A", "TOKENS has a bad name"),
+    ("ann:A,", "name:token pairs separated by commas"),
+    ("ann:A,bob:A", "no token can be repeated"),
+    (`{"A":"ann",}`, "name:token pairs separated by commas"),
+    (`{"A":1}`, "name:token pairs separated by commas"),
+  )
+  with_fresh_server("\{}", () => {
+    since = checkpoint()
+    start(settings_with(list))
+    expect since.exit_codes() == [0, 2] and since.was_logged(words)
+  })
+}
+
 // Tokens are often spelled as names are, which is what makes a swap dangerous.
 fn some_word(edit rng: Rng, size: Int, alphabet: Str = "abcdef0123456789") -> Text {
   chars = alphabet.char_list()
@@ -264,7 +279,9 @@ fn Form.list(self, pairs: [(Text, Text)]) -> Text {
 fn starts_with_list(list: Str) -> Bool {
   since = checkpoint()
   start(settings_with(list))
-  since.output().starts_with("listening")
+  is_listening = since.output().starts_with("listening")
+  expect since.exit_codes().has(2) != is_listening
+  is_listening
 }
 
 test "any pair that's accepted is refused the wrong way round, in words that don't depend on it" (
