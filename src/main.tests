@@ -241,6 +241,25 @@ test "a token has to have more bytes than its name, in either form" {
   })
 }
 
+test "a name that's given twice is refused at its later pair, but its token can be replaced" {
+  with_fresh_server("ann:A,bob:B", () => {
+    expect visit("A", "create hr private") == "ok ann\nok"
+    for (list, place) in [
+      ("ann:A,bob:B,ann:C", 3),
+      ("ann:A,ann:A,ann:C", 2),
+      (`{"A":"ann","C":"ann"}`, 2),
+      (`{"A":"ann","B":"bob","A":"\u0061nn"}`, 3),
+    ] {
+      expect refusal_of(list, place).contains("repeats the name")
+    }
+
+    _ = refusal_of("ann:A,bob:B,ann:C", 3, ["--returning", "ann"])
+    start(settings_with("ann:C,bob:B"))
+    expect visit("C", "rooms") == "ok ann\nok 1\nroom hr private in"
+    expect visit("A") == "bye bad_token"
+  })
+}
+
 test "a list that has none of those slips is refused in the words for what it does have" {
   (list, words) = each(
     ("ann.lee:A", "TOKENS has a bad name"),
