@@ -322,6 +322,34 @@ test "any pair that's accepted is refused the wrong way round, in words that don
   })
 }
 
+// Expects each pair to be one member, who signs in with its token, and nobody else to be a member.
+fn expect_members(pairs: [(Text, Text)]) {
+  people = pairs.map(((name, _)) => "\nperson {name}").sorted().join("")
+  for (name, token) in pairs {
+    expect visit(token, "people") == "ok {name}\nok {pairs.size}{people}"
+  }
+}
+
+fn some_pairs(edit rng: Rng, names: [Str]) -> List<(Text, Text)> {
+  names.map(name => (copy name, some_word(edit rng, 16 + rng.below(49))))
+}
+
+test "whichever names are listed, a start that succeeds makes each pair one member" (
+  seed: u64,
+  form: Form,
+) {
+  var rng = random.new(seed)
+  names = List.filled_by(1 + rng.below(4), _ => staff[rng.below(staff.size)])
+  pairs = some_pairs(edit rng, names)
+  with_fresh_server("\{}", () => {
+    if starts_with_list(form.list(pairs)) {
+      expect_members(pairs)
+    } else {
+      expect Set.of(names).size < names.size
+    }
+  })
+}
+
 // ## Former members
 
 // Alex was in the private room hr, and has left the office.
