@@ -20,6 +20,7 @@
 14. My mute changes nothing that anyone else gets or sees, and nothing that I get from other rooms.
 15. Only I can mute a room for me, and it stays muted until I unmute it or am out of it.
 16. If a pair in TOKENS is accepted, that pair written the wrong way round is refused, and no part of its token is shown or logged.
+17. After a successful start, each pair in TOKENS is one member, and each member has one token.
 
 ## Other rules
 - There are no administrators. The operator lists the members, and the people in a room or a team manage it.

@@ -24,8 +24,9 @@ Bob isn't in the room, so he gets nothing until the edit names him:
 
 **TOKENS** is `name:token` pairs with commas between them, or a JSON object that has the token first, as in `{"TOKEN":"ann"}`. In either form:
 - A token has more bytes than its name, so no pair is good both ways round.
+- A name appears only once, so each member has one token. To replace it, restart with the new one in its place.
 
-A start that breaks one of these rules exits with code 2 before it listens, and nothing changes, even with `--returning`. It says what's wrong with the first such pair, and gives its place, counting from 1. It shows neither half, since either may be a secret.
+A start that breaks one of these rules exits with code 2 before it listens, and nothing changes, even with `--returning`. It says what's wrong with the first such pair, and gives its place, counting from 1. For a repeated name, that's the later pair. It shows neither half, since either may be a secret.
 
 **Never hand on a name.** Whoever has it gets its private rooms, with their history. A former member is a name that was in TOKENS at some successful start, but not at the latest one. If TOKENS has any, the server names them and exits with code 2 before it listens, and nothing changes. Choose another name for a newcomer, or confirm that it's the same person with `--returning NAME`, or `--returning NAME,NAME` for several, and they come back with everything. Any other name in the option is ignored, so the same command still works after a crash. Drop the option once it has served, or it would confirm that name again after they next leave.
 

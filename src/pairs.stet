@@ -5,8 +5,9 @@ import settings
 
 data Pair { name: List<u8>, token: List<u8> }
 
-table Mistake | description: Literal {
-  short_token | "needs a token with more bytes than its name. Is it the wrong way round?"
+table Mistake   | description: Literal {
+  short_token   | "needs a token with more bytes than its name. Is it the wrong way round?"
+  repeated_name | "repeats the name of an earlier pair. Each name may appear only once"
 }
 
 // Either half of a pair may be a secret, so this has neither. `place` counts from 1.
@@ -36,7 +37,7 @@ fn json_pairs_in(list: [u8]) -> List<Pair?> {
 
 spec fn is_good(pairs: [Pair?], index: Int) -> Bool {
   some(some(pair)) = pairs.get(index) else return true
-  pair.token.size > pair.name.size
+  pair.token.size > pair.name.size and every i in 0..index { pairs[i]?.name != some(pair.name) }
 }
 
 fn first_slip(pairs: [Pair?]) -> Slip? {
@@ -45,9 +46,17 @@ fn first_slip(pairs: [Pair?]) -> Slip? {
     1 <= slip.place <= pairs.size and not is_good(pairs, slip.place - 1)
   }
 
+  var names = Set<List<u8>>()
   for index, item in pairs {
+    invariant every i in 0..index { is_good(pairs, i) }
+    invariant every name: List<u8> {
+      names.has(name) == any i in 0..index { pairs[i]?.name == some(name) }
+    }
+
     pair = item else continue
-    if pair.token.size <= pair.name.size { return Slip { place: index + 1, mistake: :short_token } }
+    place = index + 1
+    if pair.token.size <= pair.name.size { return Slip { place, mistake: :short_token } }
+    if not names.add(pair.name) { return Slip { place, mistake: :repeated_name } }
   }
 
   none
