@@ -260,6 +260,26 @@ test "a name that's given twice is refused at its later pair, but its token can 
   })
 }
 
+test "a missing comma is refused, as is any colon in a token, and nobody is dropped" {
+  with_fresh_server("ann:A,bob:B,cy:C", () => {
+    for (list, place) in [
+      ("ann:A bob:B,cy:C", 1),
+      ("ann:A;bob:B,cy:C", 1),
+      ("ann:Abob:B,cy:C", 1),
+      ("ann:A,bob:B\ncy:C", 2),
+      ("ann:A,,bob:B cy:C", 3),
+      (`{"A":"ann","B:":"bob"}`, 2),
+      (`{"A\u003aB":"ann"}`, 1),
+    ] {
+      expect refusal_of(list, place).contains("colon")
+    }
+
+    _ = refusal_of("ann:A bob:B,cy:C", 1, ["--returning", "ann,bob"])
+    start(settings_with("ann:A,bob:B,cy:C"))
+    expect ["A", "B", "C"].map(token => visit(token)) == ["ok ann", "ok bob", "ok cy"]
+  })
+}
+
 test "a list that has none of those slips is refused in the words for what it does have" {
   (list, words) = each(
     ("ann.lee:A", "TOKENS has a bad name"),
