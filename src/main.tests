@@ -370,6 +370,24 @@ test "whichever names are listed, a start that succeeds makes each pair one memb
   })
 }
 
+test "whatever is typed for a comma, either every pair is a member or the start points to the slip" (
+  seed: u64,
+) {
+  var rng = random.new(seed)
+  pairs = some_pairs(edit rng, staff)
+  place = 1 + rng.below(pairs.size - 1)
+  gap = some_word(edit rng, rng.below(2), ",,, \t\n;:.|/\\&+='\"\u{ff0c}")
+  list = "{Form.plain.list(pairs[..place])}{gap}{Form.plain.list(pairs[place..])}"
+  with_fresh_server("\{}", () => {
+    if starts_with_list(list) {
+      expect_members(pairs)
+    } else {
+      log = refusal_of(list, place)
+      expect not pairs.any(((name, token)) => log.contains(name) or has_part_of(log, token))
+    }
+  })
+}
+
 // ## Former members
 
 // Alex was in the private room hr, and has left the office.
