@@ -25,6 +25,7 @@ Bob isn't in the room, so he gets nothing until the edit names him:
 **TOKENS** is `name:token` pairs with commas between them, or a JSON object that has the token first, as in `{"TOKEN":"ann"}`. In either form:
 - A token has more bytes than its name, so no pair is good both ways round.
 - A name appears only once, so each member has one token. To replace it, restart with the new one in its place.
+- A token has no colon in it, so a missing comma can't drop a member.
 
 A start that breaks one of these rules exits with code 2 before it listens, and nothing changes, even with `--returning`. It says what's wrong with the first such pair, and gives its place, counting from 1. For a repeated name, that's the later pair. It shows neither half, since either may be a secret.
 

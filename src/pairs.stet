@@ -5,9 +5,10 @@ import settings
 
 data Pair { name: List<u8>, token: List<u8> }
 
-table Mistake   | description: Literal {
-  short_token   | "needs a token with more bytes than its name. Is it the wrong way round?"
-  repeated_name | "repeats the name of an earlier pair. Each name may appear only once"
+table Mistake    | description: Literal {
+  colon_in_token | "has a colon in its token. Is a comma missing?"
+  short_token    | "needs a token with more bytes than its name. Is it the wrong way round?"
+  repeated_name  | "repeats the name of an earlier pair. Each name may appear only once"
 }
 
 // Either half of a pair may be a secret, so this has neither. `place` counts from 1.
@@ -37,7 +38,9 @@ fn json_pairs_in(list: [u8]) -> List<Pair?> {
 
 spec fn is_good(pairs: [Pair?], index: Int) -> Bool {
   some(some(pair)) = pairs.get(index) else return true
-  pair.token.size > pair.name.size and every i in 0..index { pairs[i]?.name != some(pair.name) }
+  not pair.token.has(':')
+    and pair.token.size > pair.name.size
+    and every i in 0..index { pairs[i]?.name != some(pair.name) }
 }
 
 fn first_slip(pairs: [Pair?]) -> Slip? {
@@ -55,6 +58,7 @@ fn first_slip(pairs: [Pair?]) -> Slip? {
 
     pair = item else continue
     place = index + 1
+    if pair.token.has(':') { return Slip { place, mistake: :colon_in_token } }
     if pair.token.size <= pair.name.size { return Slip { place, mistake: :short_token } }
     if not names.add(pair.name) { return Slip { place, mistake: :repeated_name } }
   }
