@@ -11,7 +11,7 @@ import time
 
 sys.dont_write_bytecode = True
 sys.path.append(os.path.join(os.path.dirname(__file__), "..", "test"))
-from office import MEMBERS, Client, running, timed
+from office import MEMBERS, Client, running, timed, write_at_once
 
 AUTHORS = MEMBERS[:10]
 READERS = [name.ljust(32, "x") for name in "abcd"]
@@ -29,14 +29,6 @@ def expect_promptly(client, line, reply, first_row=""):
         assert rows[0].startswith(first_row), (line, rows[0][:80])
 
 
-def write_100_000(authors, lines):
-    """The authors write at once, so that their messages share syncs of the disk."""
-    for _ in range(1000 // len(authors)):
-        for author, line in zip(authors, lines):
-            author.send("\n".join([line] * 100))
-        assert all(author.receive().startswith("ok ") for author in authors for _ in range(100))
-
-
 def write_a_backlog(data):
     """Each reader gets 100,000 messages: three of them in one thread, and the last in as many."""
     with running(AUTHORS + READERS, data):
@@ -46,8 +38,8 @@ def write_a_backlog(data):
         for author, member in zip(authors, AUTHORS):
             author.expect("unfollow 1", "ok")
             author.expect(f"create {member} public", "ok")
-        write_100_000(authors, [f"reply 1 @{' @'.join(READERS[:3])}" for _ in AUTHORS])
-        write_100_000(authors, [f"post {member} @{READERS[3]}" for member in AUTHORS])
+        write_at_once(authors, [f"reply 1 @{' @'.join(READERS[:3])}" for _ in AUTHORS], 100_000)
+        write_at_once(authors, [f"post {member} @{READERS[3]}" for member in AUTHORS], 100_000)
 
 
 def catch_up_on_the_backlog(data):

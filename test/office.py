@@ -63,6 +63,14 @@ class Client:
         assert received.startswith(start) and received.endswith(words), received[:80]
 
 
+def write_at_once(authors, lines, count):
+    """The authors write at once, so that their messages share syncs of the disk."""
+    for _ in range(count // 100 // len(authors)):
+        for author, line in zip(authors, lines):
+            author.send("\n".join([line] * 100))
+        assert all(author.receive().startswith("ok ") for author in authors for _ in range(100))
+
+
 def nest_teams(clients):
     """Makes a chain of 1,000 teams, in which t0 has every other, and each has one member."""
     for i in range(1000):
