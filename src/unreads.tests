@@ -1,4 +1,10 @@
+import system { FakeDisk }
+import tasks
+import server/rules
+import server/saved_state
+import server/saved_state_disk
 import ./helpers { Office }
+import ./state { State, database }
 
 fn lobby_with(script: [(Name, Str)]) -> Office {
   var office = Office([("ann", "create lobby public"), ("ann", "invite lobby bob")])
@@ -165,6 +171,65 @@ test "a private room's unread messages wait, unseen and uncleared, while the per
   expect office.send("bob", "seen all") == "ok"
   _ = office.after("ann", "invite hr bob")
   expect office.send("bob", "unread") == "ok 1\nthread 1 1 1 hr 1 1 ann @bob"
+}
+
+// Where the messages that stay unread are.
+type Place = same_thread | other_thread | other_room | closed_room
+
+// Bob's first NUMBERs are `going` messages in thread 2 of the lobby. The rest are `staying`, and
+// `is_before` says on which side of those their rows are.
+fn add_backlog(edit state: State, going: Int, staying: Int, place: Place, is_before: Bool) {
+  state.rooms.create("ann", "lobby", :public)
+  state.rooms.create("ann", "all", :public)
+  state.rooms.create("ann", "hr", :private)
+  for id in staying..staying + going {
+    state.unreads.add("bob", "lobby", MessageId(2), MessageId(id), :quiet(:room))
+  }
+
+  room: Name = match place {
+    :same_thread | :other_thread => "lobby"
+    :other_room => "all"
+    :closed_room => "hr"
+  }
+
+  thread = MessageId(if place is :same_thread { 2 } else if is_before { 1 } else { 3 })
+  first_id = if is_before { 0 } else { staying + going }
+  for id in first_id..first_id + staying {
+    state.unreads.add("bob", room, thread, MessageId(id), :quiet(:room))
+  }
+}
+
+// It takes a store, since a State that's outside one is copied whole for each draft. Reading
+// the disk needs between 1 and 2 MB, and a list of the rows that stay would need 6 MB more.
+test "clearing needs memory for what goes, and none for what stays, wherever that is"
+    with Fs, Disk, FileInfo, FileControl = FakeDisk.new() {
+  set_time_limit(120s)
+  place = each(Place.all)
+  scope = each(Scope.thread(MessageId(2)), Scope.room("lobby"), Scope.everywhere)
+  is_before = each(true, false)
+  (going, staying) = (50, 50_000)
+  stays_at_any_number = match place {
+    :same_thread => false
+    :other_thread => scope is :thread(_)
+    :other_room => scope is not :everywhere
+    :closed_room => true
+  }
+
+  through = if stays_at_any_number { Int.max_value() } else { going }
+  with saved_state.Store = saved_state_disk.open_in(database, "data") {
+    database.change(
+      rules.no_caller(),
+      (state, _) => add_backlog(edit state, going, staying, place, is_before),
+    )
+    left = tasks.isolated(limits: tasks.Limits { memory: 3 << 20 }, () => {
+      database.change(rules.no_caller(), (state, _) => {
+        state.unreads.clear(state.rooms, "bob", scope, through)
+        state.unreads.rows.size()
+      })
+    })
+
+    expect left == staying
+  }
 }
 
 // ## Refusals
