@@ -21,6 +21,7 @@
 15. Only I can mute a room for me, and it stays muted until I unmute it or am out of it.
 16. If a pair in TOKENS is accepted, that pair written the wrong way round is refused, and no part of its token is shown or logged.
 17. After a successful start, each pair in TOKENS is one member, and each member has one token.
+18. However many unread messages I have, I can clear them in parts, and each `seen` clears all that it asks to or nothing.
 
 ## Other rules
 - There are no administrators. The operator lists the members, and the people in a room or a team manage it.

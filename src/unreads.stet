@@ -126,45 +126,116 @@ pub fn Unreads.clear(edit self, rooms: Rooms, person: Name, scope: Scope, throug
     @rows.row(key) == before.row_after(rooms, person, scope, through, key)
   }
 
-  candidates = match scope {
-    :thread(thread) => @rows.all().under((person, thread)).to_list()
-    :room(_) | :everywhere => @rows.all().under(person).to_list()
-  }
+  going = @select(rooms, person, scope, through, is_going: true)
+  if going.rows.size <= 2 * going.others {
+    for done, (key, _) in going.rows {
+      invariant every other: RowKey {
+        @rows.row(other) == before.rows.row(other)
+          or @rows.row(other) == before.row_after(rooms, person, scope, through, other)
+      }
 
-  var known = Map<Name, Bool>(), goes = List<Bool>()
-  for done, (_, unread) in candidates {
-    invariant is_right(known, rooms, person) and goes.size == done
-    invariant every i in 0..done {
-      goes[i] == is_cleared(rooms, person, scope, through, candidates[i].0, candidates[i].1)
+      invariant every i in 0..done { @rows.row(going.rows[i].0) is none }
+
+      @rows.remove(key)
     }
 
-    is_meant = unread.number <= through and not (scope is :room(room) and room != unread.room)
-    goes.push(is_meant and may_read(edit known, rooms, person, unread.room))
+    return
   }
 
   // As a range, rows go over twice as fast as one by one. So if few stay, those are put back.
-  removes_all = 3 * goes.count(is_going => not is_going) < goes.size
-  if removes_all {
-    _ = match scope {
-      :thread(thread) => @rows.remove_range(:under((person, thread)))
-      :room(_) | :everywhere => @rows.remove_range(:under(person))
-    }
+  staying = if going.others == 0 {
+    []
+  } else {
+    @select(rooms, person, scope, through, is_going: false).rows
+  }
+
+  _ = match scope {
+    :thread(thread) => @rows.remove_range(:under((person, thread)))
+    :room(_) | :everywhere => @rows.remove_range(:under(person))
   }
 
   spec start = @rows
-  for index, (key, unread) in candidates {
+  for done, (key, unread) in staying {
     invariant every other: RowKey {
       @rows.row(other) == start.row(other)
         or @rows.row(other) == before.row_after(rooms, person, scope, through, other)
     }
 
-    invariant every i in 0..index {
-      @rows.row(candidates[i].0) == before.row_after(rooms, person, scope, through, candidates[i].0)
+    invariant every i in 0..done { @rows.row(staying[i].0) == some(staying[i].1) }
+
+    @rows.put(key, unread)
+  }
+}
+
+// A room's rows aren't next to each other, so its range is all of the person's.
+spec fn is_in_range(person: Name, scope: Scope, key: RowKey) -> Bool {
+  key.0 == person and not (scope is :thread(thread) and thread != key.1)
+}
+
+// The others are only counted, since there may be more of them than memory holds.
+data Selection { rows: List<(RowKey, Unread)> = [], others: Size = 0 }
+
+// Of the rows in the scope's range of keys, selects either those that go or those that stay.
+fn Unreads.select(
+  self,
+  rooms: Rooms,
+  person: Name,
+  scope: Scope,
+  through: Int,
+  is_going: Bool,
+) -> Selection {
+  claim every (key, unread) in result.rows {
+    @rows.row(key) == some(unread)
+      and is_in_range(person, scope, key)
+      and is_cleared(rooms, person, scope, through, key, unread) == is_going
+  }
+
+  claim every key: RowKey {
+    if @rows.row(key) is some(unread) and is_in_range(person, scope, key) {
+      if is_cleared(rooms, person, scope, through, key, unread) == is_going {
+        result.rows.has((key, unread))
+      } else {
+        result.others > 0
+      }
+    }
+  }
+
+  walk = match scope {
+    :thread(thread) => @rows.all().under((person, thread))
+    :room(_) | :everywhere => @rows.all().under(person)
+  }
+
+  var known = Map<Name, Bool>(), selection = Selection {}
+  for row in walk {
+    invariant is_right(known, rooms, person)
+    invariant every (key, unread) in selection.rows {
+      @rows.row(key) == some(unread)
+        and is_in_range(person, scope, key)
+        and is_cleared(rooms, person, scope, through, key, unread) == is_going
     }
 
-    if goes[index] and not removes_all { @rows.remove(key) }
-    if removes_all and not goes[index] { @rows.put(key, unread) }
+    invariant every key: RowKey {
+      if @rows.row(key) is some(unread)
+          and is_in_range(person, scope, key)
+          and not _rest.rows_left().has(key) {
+        if is_cleared(rooms, person, scope, through, key, unread) == is_going {
+          selection.rows.has((key, unread))
+        } else {
+          selection.others > 0
+        }
+      }
+    }
+
+    unread = row.value()
+    is_meant = unread.number <= through and not (scope is :room(room) and room != unread.room)
+    if is_going == (is_meant and may_read(edit known, rooms, person, unread.room)) {
+      selection.rows.push((row.key(), unread))
+    } else {
+      selection.others += 1
+    }
   }
+
+  selection
 }
 
 // ## Listing
