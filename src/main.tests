@@ -593,6 +593,22 @@ test "the reply tells of a former member's name, and not of someone who is signe
   })
 }
 
+test "a keycap sets a mention apart from a link, and a plain # doesn't" {
+  keycap = "#\u{fe0f}\u{20e3}"
+  with_server(() => {
+    log_in(["ann", "bob"])
+    send_all("ann", ["create lobby public", "invite lobby bob"])
+    for (ending, reply, heading) in [
+      ("{keycap}@bob", "ok 1", "highlight mention new lobby 1 1"),
+      ("#@bob", "ok 2", "quiet room new lobby 2 2"),
+      ("{keycap}@nobody", "ok 3 unreached nobody", "quiet room new lobby 3 3"),
+    ] {
+      expect send("ann", "post lobby https://x.example/a{ending}") == reply
+      expect receive("bob") == "{heading} ann https://x.example/a{ending}"
+    }
+  })
+}
+
 // Returns the number that follows `prefix`, in each line that starts with it.
 fn numbers_after(prefix: Str, text: Str) -> List<Int> {
   text.lines().filter_map(line => (try line.strip_prefix(prefix)).cut(' ').0.to_int())
