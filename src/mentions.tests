@@ -46,6 +46,28 @@ test "an emoji sets a mention apart, as a space does" {
   expect (hiding.size, hiding.first_items(3)) == (0, [])
 }
 
+test "wherever an emoji stands, the same names are found as with a space there" {
+  texts: List<Text> = [
+    "https://x.example/a*@ann",
+    "https://x.example/*/@ann",
+    "https://*a-@ann",
+    "https:/*/x.example/@ann",
+    "jo*@ops.example",
+    "jo-*@ops.example",
+    "jo*-@ops.example",
+    "jo-@ops*.example",
+    "jo-@ops.*example",
+    "@*ann @bob-*cy",
+  ]
+
+  emojis = every_emoji()
+  for text in texts {
+    expected = names_in(text.replace("*", " "))
+    differing = emojis.filter(emoji => names_in(text.replace("*", emoji)) != expected)
+    expect (text, differing.first_items(3)) == (text, [])
+  }
+}
+
 test "a mark is part of a word if it's on a letter, and not if it's on a symbol" {
   for mark in chars_with("Mark") {
     expect (mark, names_in("jose{mark}@ops @jose{mark} \u{2192}{mark}@ann")) == (mark, ["ann"])
