@@ -35,7 +35,7 @@
 - Mentioning yourself does nothing. A name that's nobody's is sent as it was written. What couldn't be a name, such as `@2nd` or `@josé`, isn't listed as unreached.
 - An `@name` that touches a letter of any script isn't a mention, so `请@bob看` and `@bobさん` reach nobody, and the reply doesn't list them.
 - An `@name` in code, or in a link without `://`, is a mention, as in `npm i @ops/cli` and `blog.example/@ann`.
-- A link runs from `://` over letters, digits and `/:.-_~?#=&%+@`. Anything else ends it, so a mention can follow it after just a comma or a bracket.
+- A link runs from `://` over letters, digits and `/:.-_~?#=&%+@`. Anything else ends it, even the emoji #️⃣, so a mention can follow it after just a comma or a bracket.
 - After a word and `-`, `_` or `+`, an `@` starts a mention unless a domain follows. So `thanks-@ann` is one, and `jo_@ops.example` isn't.
 - When several mentions reach one person, the reason is their own name if it's there, and otherwise the first team in the message that has them.
 - Deleting a team takes it out of the teams that it was in.

@@ -62,6 +62,8 @@ fn place_after(place: Place, c: Char, rest: Str) -> Place {
   // A mark belongs to what it's on, which may be a letter, as in é, or a symbol, as in ⚠️.
   if is_mark(c) { return place }
 
+  if c == '#' and starts_with_keycap(rest[1..]) { return :between_words }
+
   is_alphanumeric = starts_with_alphanumeric(rest)
   if rest.starts_with("://") { return :in_link }
   if place is :in_link and (is_alphanumeric or is_link_punctuation(c)) { return :in_link }
@@ -103,7 +105,7 @@ fn starts_with_alphanumeric(text: Str) -> Bool {
   unicode.is_digit(c) and not starts_with_keycap(text[size..])
 }
 
-// Either variation selector may come between a digit and the keycap that's drawn around it.
+// Either variation selector may come between a character and the keycap that's drawn around it.
 fn starts_with_keycap(marks: Str) -> Bool {
   marks.trim_prefix("\u{fe0e}").trim_prefix("\u{fe0f}").starts_with("\u{20e3}")
 }
