@@ -1,7 +1,7 @@
 # Notes
 
 ## Open questions about the spec
-- **Should a mute also silence mentions, and replies in the threads that I follow?** The ticket for `mute` says that I get no line from a muted room, but it doesn't name rules 4 and 6, which promise me those two. So they still arrive, and become unread by rule 11. A mute stops all the rest, including an edit in a thread that I follow, unless it adds a mention of me or my team. For total silence, rules 4 and 6 would need an exception.
+None.
 
 ## What must always hold
 1. Nobody outside a private room gets its words, whoever mentions them, and nothing that they receive depends on those words.
@@ -26,9 +26,10 @@
 ## Other rules
 - There are no administrators. The operator lists the members, and the people in a room or a team manage it.
 - Nobody clears up. A private room that everyone has left keeps its name and its place in the quotas. So does an empty team whose creator is no longer a member.
-- `join` and `invite` succeed, and change nothing, for someone who is already in the room.
+- `join` and `invite` succeed, and change nothing, for someone who is already in the room. But `invite` of a former member gets `error no_such_person`, even if they're still in the room.
 - A room is never deleted, and never changes between public and private. Once everyone has left a private room, nobody can read it again.
 - Leaving a room doesn't change which of its threads you follow. A private room's threads are silent while you're out of it.
+- Mentions, and new replies in threads that I follow, get past a mute. An edit that adds no mention doesn't. Rules 4 and 6 have no exception for muting.
 - Writing or being named in a muted room follows the thread as it does anywhere, so its replies get past the mute until you `unfollow` it.
 - A member is never sent their own message.
 - Anything that was due before a request took effect is sent before its reply.

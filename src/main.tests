@@ -445,6 +445,15 @@ test "a former member who is confirmed comes back with everything, and only that
   })
 }
 
+test "a former member can't be invited, even to a room that they're still in" {
+  with_server(() => {
+    lose_alex()
+    sign_in_afresh(["ann"])
+    expect send("ann", "who hr") == "ok 2\nperson alex\nperson ann"
+    expect send("ann", "invite hr alex") == "error no_such_person"
+  })
+}
+
 test "--returning may be repeated, and ignores even what couldn't be a name" {
   with_server(() => {
     lose_alex()
