@@ -168,6 +168,8 @@ Its words stay inside, but some things about it show:
 
 **Proved of saving a list of members** (src/members.stet), again assuming that the store's tables work: it's refused exactly when it has a former member who isn't confirmed, and then nothing changes. Otherwise the members become just those listed. A former member stays one until they're confirmed, and no request changes the members.
 
+**Proved of the pairs in TOKENS** (src/pairs.stet): a slip is found exactly when a pair breaks one of the three rules, and the place that's given is such a pair's. So no pair passes both ways round. Splitting TOKENS into pairs, and that a slip stops the start, are only tested.
+
 **Checked on every change,** which isn't saved if it fails: a highlight is never recorded twice or forgotten, and a room never changes between public and private.
 
 **Only tested:** everything else. These are the places where the proofs stop:
@@ -176,12 +178,14 @@ Its words stay inside, but some things about it show:
 - **Listings.** Which rows they have, in what order, which rooms show as `muted`, the reason and the number of a past highlight, and the numbers, counts, levels and reasons that `unread` and `catchup` show. Random requests are compared with a plain model of the rules.
 - **Sending.** That later requests leave a queued line alone, and that it's sent once, in order and worded as above, or else counted in `missed`. It's dropped if the connection ends first, or if its reader may no longer read the room.
 - **Saving.** That a refused request saves nothing, and that a confirmed one survives. Races, crashes, power failures and a full disk are simulated.
-- **Limits and starting up.** The quotas, and taking the members from TOKENS without logging a token. That a start saves the list from TOKENS and `--returning`, only once its port is open and before anyone is served, and that a refusal exits with 2 and gives the names. Random runs of starts are compared with their history. test/office.py runs the built server with 1,000 members and 1,000 teams, with nearly all of them muting a room, with too few files for them all, with 1,000 former members, and on data from before `unread` and from before `mute`. slow/backlog.py, which is run by hand, times it with 100,000 unread messages.
+- **Limits and starting up.** The quotas, and taking the members from TOKENS without logging a token, which is tried with random swaps, repeated names and missing commas. That a start saves the list from TOKENS and `--returning`, only once its port is open and before anyone is served, and that a refusal exits with 2 and gives the names. Random runs of starts are compared with their history. test/office.py runs the built server with 1,000 members and 1,000 teams, with nearly all of them muting a room, with too few files for them all, with 1,000 former members, and on data from before `unread` and from before `mute`.
+- **Large backlogs.** That clearing needs no memory for the messages that stay, and that a request that's too large clears nothing. Two scripts are run by hand: slow/backlog.py times the built server with 100,000 unread messages, and slow/million.py clears 1,000,000 in parts, in 256 MB.
 
 No test reaches `bye try_later`, which only a public address gets, after 30 wrong tokens.
 
 ## The code
 - **attention** decides what one person gets, from **mentions**, **teams**, **follows** and **highlights**. **delivery** applies that to everyone, and fills their **inboxes** and their **unreads**.
 - **rooms** and **messages** decide who may read what, and **rooms** keeps the mutes.
+- **pairs** finds the slips in TOKENS, before **main** starts the server.
 - **talk** handles a connection, **protocol** parses its lines, and **commands** and **queries** carry them out on the **state**.
 - **promises**, **news** and **privacy** never run. They state what's proved, and a new request has to keep it.

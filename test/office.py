@@ -178,6 +178,13 @@ def bring_everyone_back():
     start_and_kill(former)
 
 
+def repeat_a_name():
+    """The last pair of a whole office with the longest names repeats the first."""
+    members = [member.ljust(32, "x") for member in MEMBERS[:999]]
+    words = fail_to_start(2, members + members[:1])
+    assert words >= {"pair", "1000", "repeats"} and not any(members[0] in word for word in words)
+
+
 @contextlib.contextmanager
 def running(members, data):
     server = start_server(members=members, options=["--data", data])
@@ -273,6 +280,7 @@ def main():
 
     server.wait()
     timed(bring_everyone_back)
+    timed(repeat_a_name)
     timed(open_data_from_before_unread)
     timed(open_data_from_before_mute)
 
