@@ -51,7 +51,6 @@ fn first_slip(pairs: [Pair?]) -> Slip? {
 
   var names = Set<List<u8>>()
   for index, item in pairs {
-    invariant every i in 0..index { is_good(pairs, i) }
     invariant every name: List<u8> {
       names.has(name) == any i in 0..index { pairs[i]?.name == some(name) }
     }
