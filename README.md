@@ -86,7 +86,7 @@ Only your own `seen` and `unfollow` clear anything. Live lines, listings, replyi
 
 There's no limit on unread messages, but a request's time grows with them. With 100,000, a listing took under 0.1 s, and clearing took 0.4 to 0.7 s and about 50 MB. Other people's writes wait while it clears.
 
-**Clear a huge backlog in parts,** by NUMBER, as in `seen all 10000`, `seen all 20000` and so on. The memory that `seen` needs depends on how many messages it clears, however many stay. With 1,000,000 unread and `STET_MEMORY=256M`, a part of 10,000 took about 0.5 s. Parts of 100,000 fitted too, and 200,000 didn't.
+**Clear a huge backlog in parts,** by NUMBER, as in `seen all 10000`, `seen all 20000` and so on. The memory that `seen` needs depends on how many messages it clears, however many stay. With 1,000,000 unread and `STET_MEMORY=256M`, a part of 10,000 took about 0.5 s. Parts of 100,000 fitted too, but 200,000 often didn't.
 
 A `seen` or an `unfollow` that's too large for the memory changes nothing. Your connection is reset, with no reply and no `bye`, and the server logs `task stopped: Memory`. Sign in again, and use smaller parts. To leave a huge thread, first clear it with `seen ID NUMBER`.
 
