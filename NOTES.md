@@ -4,8 +4,8 @@
 None.
 
 ## What must always hold
-1. Nobody outside a private room gets its words, whoever mentions them, and nothing that they receive depends on those words.
-2. I'm never highlighted twice for one message, even through overlapping teams or edits.
+1. Nobody outside a private room gets its words, whoever mentions them, and nothing that they receive depends on those words or on how many unread messages they have there. Gaps in their own NUMBERs may show what it sent them while they were in it.
+2. I'm never highlighted twice for one message, live or as unread, even through overlapping teams or edits, or after I've cleared it.
 3. Once I leave a thread, I hear nothing from it until I follow it again or am named personally. My own reply doesn't undo that, and nor does a mention of my team.
 4. A mention reaches me if I may read it and rule 3 allows it, even through nested teams, and even if an edit added it.
 5. Only a mention of me or of one of my teams interrupts me.
@@ -15,25 +15,21 @@ None.
 9. A name that was dropped from the members never gets back in unless the operator confirms it.
 10. If I mention a member who can't read my message, in person or through a team, the reply tells me so.
 11. A new message or a mention that's due to me stays unread until I mark it seen or leave its thread, and nothing else is ever unread.
-12. Once I've cleared a highlight, that message never counts as a highlight for me again.
-13. Catching up shows me nothing of a private room that I'm outside, neither its words nor how many unread messages it has. Gaps in my own NUMBERs may show what it sent me while I was in it.
-14. My mute changes nothing that anyone else gets or sees, and nothing that I get from other rooms.
-15. Only I can mute a room for me, and it stays muted until I unmute it or am out of it.
-16. If a pair in TOKENS is accepted, that pair written the wrong way round is refused, and no part of its token is shown or logged.
-17. After a successful start, each pair in TOKENS is one member, and each member has one token.
-18. However many unread messages I have, I can clear them in parts, and each `seen` clears all that it asks to or nothing.
+12. My mute changes nothing that anyone else gets or sees, and nothing that I get from other rooms.
+13. Only I can mute a room for me, and it stays muted until I unmute it or am out of it.
+14. If a pair in TOKENS is accepted, that pair written the wrong way round is refused, and no part of its token is shown or logged.
+15. After a successful start, each pair in TOKENS is one member, and each member has one token.
+16. However many unread messages I have, I can clear them in parts, and each `seen` clears all that it asks to or nothing.
 
 ## Other rules
 - There are no administrators. The operator lists the members, and the people in a room or a team manage it.
 - Nobody clears up. A private room that everyone has left keeps its name and its place in the quotas. So does an empty team whose creator is no longer a member.
 - `join` and `invite` succeed, and change nothing, for someone who is already in the room. But `invite` of a former member gets `error no_such_person`, even if they're still in the room.
 - A room is never deleted, and never changes between public and private. Once everyone has left a private room, nobody can read it again.
-- Leaving a room doesn't change which of its threads you follow. A private room's threads are silent while you're out of it.
-- Mentions, and new replies in threads that I follow, get past a mute. An edit that adds no mention doesn't. Rules 4 and 6 have no exception for muting.
-- Writing or being named in a muted room follows the thread as it does anywhere, so its replies get past the mute until you `unfollow` it.
-- A member is never sent their own message.
+- Leaving a room doesn't change which of its threads you follow.
+- A mute stops all but what rules 4 and 6 promise. So it stops an edit that adds no mention, even in a thread that I follow, while writing or being named in a muted room lets that thread's replies through.
 - Anything that was due before a request took effect is sent before its reply.
-- Mentioning yourself does nothing. A name that's nobody's is sent as it was written. What couldn't be a name, such as `@2nd` or `@josé`, isn't listed as unreached.
+- Mentioning yourself does nothing. What couldn't be a name, such as `@2nd` or `@josé`, isn't listed as unreached.
 - An `@name` that touches a letter of any script isn't a mention, so `请@bob看` and `@bobさん` reach nobody, and the reply doesn't list them.
 - An `@name` in code, or in a link without `://`, is a mention, as in `npm i @ops/cli` and `blog.example/@ann`.
 - A link runs from `://` over letters, digits and `/:.-_~?#=&%+@`. Anything else ends it, even the emoji #️⃣, so a mention can follow it after just a comma or a bracket.
@@ -45,4 +41,4 @@ None.
 - `--returning` may be repeated. It confirms a name only if that start's TOKENS has it, spelled the same way.
 - A line has the message's words as they are when it's sent, so a slow reader may see an edit early. Earlier versions aren't kept.
 - An edit that takes a mention out leaves the message unread, with the level and the reason that it had.
-- A NUMBER above 9,223,372,036,854,775,807 gets `bad_number`, as an id does, and clears nothing. `seen room` with no room gets `bad_request`.
+- An ID or a NUMBER above 9,223,372,036,854,775,807 gets `bad_number`.

@@ -65,7 +65,7 @@ pub fn run(edit state: State, sender: Name, command: Command, now: Moment) -> Re
     }
   }
 
-  // The rules in NOTES.md, from 1 to 6, from 10 to 12, and 15.
+  // The rules in NOTES.md, from 1 to 6, 10, 11 and 13.
   claim if succeeds {
     every person: Name { promises.outsiders_get_nothing(before, state, news, person) }
   }

@@ -69,7 +69,7 @@ pub fn hidden_words_change_no_reply(
   proof_only(not is_alike or one == other)
 }
 
-// **Rule 14.** Whatever else is muted, I'm due the same from a message, so long as my own mute of
+// **Rule 12.** Whatever else is muted, I'm due the same from a message, so long as my own mute of
 // its room is the same. `commands.run` claims that I get just what I'm due.
 pub proof fn other_mutes_change_nothing(first: State, second: State, sent: News, person: Name) {
   require identical(second, State { ..first, rooms: second.rooms })

@@ -170,7 +170,7 @@ pub spec fn outsiders_move_nobody(
 
 // ## Mutes
 
-// **Rule 15.** Only I mute a room for me, and it stays muted until I unmute it or am out of it.
+// **Rule 13.** Only I mute a room for me, and it stays muted until I unmute it or am out of it.
 pub spec fn mutes_follow_requests(
   before: State,
   after: State,
@@ -529,8 +529,8 @@ pub spec fn unread_lasts(
     or (person == sender and asks_to_clear(before, command, thread, was))
 }
 
-// **Rule 12.** A message only becomes an unread highlight as it goes on my record of highlights.
-// By rule 2 that happens once, so it can't happen again after I've cleared it.
+// **Rule 2.** A message only becomes an unread highlight as it goes on my record of highlights.
+// That happens once, so it can't happen again after I've cleared it.
 pub spec fn cleared_highlights_stay_cleared(
   before: State,
   after: State,
