@@ -8,6 +8,8 @@ import ./helpers { without_times }
 
 with scenarios
 
+// ## Starting the server
+
 fn token_of(member: Str) -> Text { "the-secret-token-of-{member}" }
 
 fn tokens_setting(members: [Str]) -> Text {
@@ -26,6 +28,14 @@ fn restart_with(members: [Str], returning: Str = "", host: Str = "127.0.0.1") {
   start(settings)
 }
 
+fn kill_and_restart(signed_in: [Str]) {
+  scenarios.kill()
+  start([])
+  sign_in_afresh(signed_in)
+}
+
+// ## Talking to it
+
 // Sends a line on the named connection, which stays open, and returns what arrives.
 fn send(connection: Str, line: Str) -> Text {
   without_times(write_bytes(connection, "{line}\n", 10s).bytes().utf8_lossy())
@@ -35,11 +45,43 @@ fn receive(connection: Str) -> Text {
   without_times(write_bytes(connection, "", 1s).bytes().utf8_lossy())
 }
 
+// Returns the reply's lines, without the live ones that were waiting.
+fn ask(member: Str, line: Str) -> List<Text> {
+  _ = receive(member)
+  send(member, line).lines().map(row => copy row)
+}
+
+// Expects each request to be accepted.
+fn send_all(member: Str, lines: [Str]) {
+  _ = receive(member)
+  for line in lines { expect send(member, line).starts_with("ok") }
+}
+
+// Returns the number that follows `prefix`, in each line that starts with it.
+fn numbers_after(prefix: Str, text: Str) -> List<Int> {
+  text.lines().filter_map(line => (try line.strip_prefix(prefix)).cut(' ').0.to_int())
+}
+
+// ## Signing in
+
 // Each connection is named after its member.
-fn log_in(members: [Str]) {
+fn sign_in(members: [Str]) {
   for member in members {
     expect send(member, "login {token_of(member)}") == "ok {member}"
   }
+}
+
+// For members who have had a connection before.
+fn sign_in_afresh(members: [Str]) {
+  for member in members { scenarios.close(member) }
+
+  sign_in(members)
+}
+
+fn meet_in_lobby(members: [Str]) {
+  sign_in(members)
+  expect send(members[0], "create lobby public") == "ok"
+  for member in members { expect send(member, "join lobby") == "ok" }
 }
 
 // ## Connections
@@ -56,7 +98,7 @@ test "a stranger is sent away, and their later lines aren't run" {
 
 test "a member may make a mistake or stay silent, and a stranger may not" {
   with_server(() => {
-    log_in(["ann"])
+    sign_in(["ann"])
     expect send("ann", "dance") == "error bad_request"
     expect receive("stranger") == ""
     wait(5m)
@@ -69,7 +111,7 @@ test "a member may make a mistake or stay silent, and a stranger may not" {
 test "the members are those that the operator listed at the latest start" {
   with_server(() => {
     restart_with(["dee", "ann"])
-    log_in(["dee"])
+    sign_in(["dee"])
     expect send("dee", "people") == "ok 2\nperson ann\nperson dee"
     expect send("bob", "login {token_of("bob")}") == "bye bad_token"
   })
@@ -77,7 +119,7 @@ test "the members are those that the operator listed at the latest start" {
 
 test "the server doesn't start with a member who couldn't be mentioned" {
   with_server(() => {
-    log_in(["ann"])
+    sign_in(["ann"])
     expect send("ann", "team create ops") == "ok"
     since = checkpoint()
     restart_with([each("ann.lee", "ops")])
@@ -126,7 +168,7 @@ test "a token that a client sends in the wrong place isn't logged" {
       expect send(line, line).starts_with("bye")
     }
 
-    log_in(["ann"])
+    sign_in(["ann"])
     for line in ["login {token}", "join {token}"] { expect send("ann", line).starts_with("error") }
 
     expect not since.was_logged(token)
@@ -144,7 +186,7 @@ test "the server doesn't start with more members than an inbox is sized for" {
 
 test "a shutdown doesn't wait for an idle member" {
   with_server(() => {
-    log_in(["ann"])
+    sign_in(["ann"])
     since = checkpoint()
     send_sigterm()
     expect since.exit_codes() == [0]
@@ -393,10 +435,8 @@ test "whatever is typed for a comma, either every pair is a member or the start 
 // Alex was in the private room hr, and has left the office.
 fn lose_alex() {
   restart_with(["ann", "alex"])
-  log_in(["ann"])
-  for line in ["create hr private", "invite hr alex", "post hr salaries"] {
-    expect send("ann", line).starts_with("ok")
-  }
+  sign_in(["ann"])
+  send_all("ann", ["create hr private", "invite hr alex", "post hr salaries"])
 
   restart_with(["ann"])
 }
@@ -441,7 +481,7 @@ test "a former member who is confirmed comes back with everything, and only that
     restart_with(["ann", "alex"])
     expect since.exit_codes() == [2, 2]
     restart_with(["ann", "alex", "dee"], returning: "alex,dee,zed")
-    log_in(["dee"])
+    sign_in(["dee"])
   })
 }
 
@@ -459,7 +499,7 @@ test "--returning may be repeated, and ignores even what couldn't be a name" {
     lose_alex()
     options: List<Text> = ["--returning", "Not a name,,bob", "--returning", "alex,"]
     start(["--listen", "127.0.0.1:8090", tokens_setting(["ann", "alex", "bob"])] + options)
-    log_in(["alex", "bob"])
+    sign_in(["alex", "bob"])
   })
 }
 
@@ -473,7 +513,7 @@ test "a start that can't listen doesn't make anyone a former member" {
     restart_with(["ann", "bob", "cy"])
     restart_with(["ann", "bob", "cy", "dee"])
     expect since.exit_codes() == [0, 1, 0]
-    log_in(["bob", "dee"])
+    sign_in(["bob", "dee"])
   })
 }
 
@@ -482,7 +522,7 @@ test "nobody is served until the new members are saved" {
     send_sigterm()
     set_disk_fault(:slow(300ms))
     restart_with(["ann", "dee"])
-    log_in(["dee"])
+    sign_in(["dee"])
     expect send("dee", "people") == "ok 2\nperson ann\nperson dee"
   })
 }
@@ -493,7 +533,7 @@ test "whatever fails as a former member returns, the same command works afterwar
     lose_alex()
     simulate(() => restart_with(["ann", "alex"], returning: "alex"))
     restart_with(["ann", "alex"], returning: "alex")
-    log_in(["alex"])
+    sign_in(["alex"])
     expect send("alex", "threads hr") == "ok 1\nmessage hr 1 1 ann salaries"
   })
 }
@@ -513,7 +553,7 @@ test "over any run of starts, just those with an unconfirmed former member are r
 ) {
   var rng = random.new(seed)
   with_server(() => {
-    log_in(["ann"])
+    sign_in(["ann"])
     var successes: List<List<Str>> = [["ann", "bob", "cy"]]
     for _ in 0..8 {
       members = ["ann"] + some_staff(edit rng)
@@ -541,12 +581,6 @@ test "over any run of starts, just those with an unconfirmed former member are r
 }
 
 // ## Live messages
-
-fn meet_in_lobby(members: [Str]) {
-  log_in(members)
-  expect send(members[0], "create lobby public") == "ok"
-  for member in members { expect send(member, "join lobby") == "ok" }
-}
 
 test "a member's new connection takes over from their old one" {
   with_server(() => {
@@ -596,7 +630,7 @@ test "edits that race with a second sign-in don't highlight a member twice" {
 test "the reply tells of a former member's name, and not of someone who is signed out" {
   with_server(() => {
     restart_with(["ann", "bob"])
-    log_in(["ann"])
+    sign_in(["ann"])
     expect send("ann", "create lobby public") == "ok"
     expect send("ann", "post lobby @bob @cy") == "ok 1 unreached cy"
   })
@@ -605,7 +639,7 @@ test "the reply tells of a former member's name, and not of someone who is signe
 test "a keycap sets a mention apart from a link, and a plain # doesn't" {
   keycap = "#\u{fe0f}\u{20e3}"
   with_server(() => {
-    log_in(["ann", "bob"])
+    sign_in(["ann", "bob"])
     send_all("ann", ["create lobby public", "invite lobby bob"])
     for (ending, reply, heading) in [
       ("{keycap}@bob", "ok 1", "highlight mention new lobby 1 1"),
@@ -616,11 +650,6 @@ test "a keycap sets a mention apart from a link, and a plain # doesn't" {
       expect receive("bob") == "{heading} ann https://x.example/a{ending}"
     }
   })
-}
-
-// Returns the number that follows `prefix`, in each line that starts with it.
-fn numbers_after(prefix: Str, text: Str) -> List<Int> {
-  text.lines().filter_map(line => (try line.strip_prefix(prefix)).cut(' ').0.to_int())
 }
 
 test "nothing from a thread arrives after the reply to leaving it" {
@@ -641,9 +670,8 @@ test "nothing from a thread arrives after the reply to leaving it" {
 
 // Bob stops reading, so the server's sends to him wait, and most of these lines stay in his inbox.
 fn stall_bob_with_long_replies(count: Int) {
-  for _ in 0..count {
-    expect send("ann", "reply 1 {"x".repeat(4_000)}").starts_with("ok")
-  }
+  line = "reply 1 {"x".repeat(4_000)}"
+  send_all("ann", List.filled(count, line[..]))
 }
 
 test "a slow reader gets all that was due, in order, before the reply to leaving" {
@@ -660,10 +688,8 @@ test "a slow reader gets all that was due, in order, before the reply to leaving
 
 test "a slow reader who is removed from a private room doesn't see a later edit of a waiting line" {
   with_server(() => {
-    log_in(["ann", "bob"])
-    for line in ["create hr private", "invite hr bob", "post hr @bob"] {
-      expect send("ann", line).starts_with("ok")
-    }
+    sign_in(["ann", "bob"])
+    send_all("ann", ["create hr private", "invite hr bob", "post hr @bob"])
 
     stall_bob_with_long_replies(60)
     expect send("ann", "remove hr bob") == "ok"
@@ -676,10 +702,8 @@ test "a slow reader who is removed from a private room doesn't see a later edit 
 
 test "words that are written after a removal never reach the person, whatever they do meanwhile" {
   with_server(() => {
-    log_in(["ann", "bob", "cy"])
-    for line in ["create hr private", "invite hr bob", "invite hr cy", "post hr hello"] {
-      expect send("ann", line).starts_with("ok")
-    }
+    sign_in(["ann", "bob", "cy"])
+    send_all("ann", ["create hr private", "invite hr bob", "invite hr cy", "post hr hello"])
 
     (_, _, heard) = simulate(
       only: [],
@@ -700,7 +724,7 @@ test "an outsider's connection gets the same lines whatever a private room's wor
   secret = each("hello", "@cy", "@all and {"x".repeat(3_900)}")
   with_server(() => {
     meet_in_lobby(["ann", "cy"])
-    for line in [
+    send_all("ann", [
       "create hr private",
       "team create all",
       "team add all cy",
@@ -708,9 +732,7 @@ test "an outsider's connection gets the same lines whatever a private room's wor
       "reply 1 {secret}",
       "edit 2 @bob {secret}",
       "post lobby @cy",
-    ] {
-      expect send("ann", line).starts_with("ok")
-    }
+    ])
 
     expect send("cy", "read 1\nreply 2 hi\nedit 2 hi\nfollow 1\nthreads hr\nrooms\nmentions")
         .lines()
@@ -733,28 +755,12 @@ test "an outsider's connection gets the same lines whatever a private room's wor
 //
 // Each of these parts goes on from the one before.
 
-// Returns the reply's lines, without the live ones that were waiting.
-fn ask(member: Str, line: Str) -> List<Text> {
-  _ = receive(member)
-  send(member, line).lines().map(row => copy row)
-}
-
-fn send_all(member: Str, lines: [Str]) {
-  for line in lines { expect ask(member, line)[0].starts_with("ok") }
-}
-
-fn kill_and_restart(signed_in: [Str]) {
-  scenarios.kill()
-  start([])
-  sign_in_afresh(signed_in)
-}
-
 fn list_after_time_off() {
-  log_in(["ann"])
+  sign_in(["ann"])
   send_all("ann", ["create lobby public", "invite lobby bob", "post lobby Lunch?"])
   send_all("ann", ["post lobby Review this, @bob", "reply 2 It is urgent", "reply 1 Pizza"])
   kill_and_restart(["ann"])
-  log_in(["bob"])
+  sign_in(["bob"])
 
   review = "thread 3 2 1 lobby 2 2 ann Review this, @bob"
   lunch = "thread 1 1 0 lobby 1 1 ann Lunch?"
@@ -767,7 +773,7 @@ fn list_after_time_off() {
   expect ask("bob", "catchup 3") == ["ok 2", mention, urgent]
   expect ask("bob", "catchup 3 2") == ["ok 1", urgent]
 
-  log_in(["cy"])
+  sign_in(["cy"])
   for member in ["ann", "cy"] { expect ask(member, "unread") == ["ok 0"] }
 }
 
@@ -872,13 +878,13 @@ test "Bob catches up, through edits, crashes and time outside a room and the off
 
 test "more messages can be unread than an inbox holds" {
   with_server(() => {
-    log_in(["ann", "bob"])
+    sign_in(["ann", "bob"])
     send_all("ann", ["create lobby public", "post lobby Log"])
     send_all("bob", ["follow 1"])
     scenarios.close("bob")
     for id in 2..=1_501 { expect send("ann", "reply 1 x") == "ok {id}" }
 
-    log_in(["bob"])
+    sign_in(["bob"])
     expect ask("bob", "unread") == ["ok 1", "thread 1500 1500 0 lobby 1 1 ann Log"]
     page = List.filled_by(50, i => "unread {i + 1} quiet following lobby 1 {i + 2} ann x")
     expect ask("bob", "catchup 1") == ["ok 50"] + page
@@ -912,7 +918,7 @@ test "a reply that races with catching up is either listed or left unread" {
 // Each of these parts goes on from the one before.
 
 fn mute_the_lobby() {
-  log_in(["ann", "bob", "cy"])
+  sign_in(["ann", "bob", "cy"])
   send_all("ann", ["create lobby public", "invite lobby bob", "invite lobby cy"])
   send_all("ann", ["post lobby Lunch?"])
   for _ in 0..2 { expect ask("bob", "mute lobby") == ["ok"] }
@@ -1029,13 +1035,13 @@ test "posts that race with a mute arrive before its reply or never, and no mute 
 // The claims on `commands.run` are about accepted requests. This one is refused after its edit.
 test "a refused request saves nothing" {
   with_server(() => {
-    log_in(["ann"])
+    sign_in(["ann"])
     expect send("ann", "create hr private") == "ok"
     expect send("ann", "invite hr dee") == "error no_such_person"
     expect send("ann", "who hr") == "ok 1\nperson ann"
 
     restart_with(["ann", "dee"])
-    log_in(["dee"])
+    sign_in(["dee"])
     expect send("dee", "who hr") == "error no_such_room"
   })
 }
@@ -1046,7 +1052,7 @@ test "a message that can't be saved isn't delivered, and members can still sign 
     set_disk_fault(:full)
     expect send("ann", "post lobby lost") == "error try_later"
     expect receive("bob") == ""
-    log_in(["cy"])
+    sign_in(["cy"])
     expect send("cy", "threads lobby") == "ok 0"
 
     set_disk_fault(:ok)
@@ -1058,11 +1064,11 @@ test "a message that can't be saved isn't delivered, and members can still sign 
 
 test "whatever fails, a confirmed message is kept, and so is its mention" {
   with_server(() => {
-    log_in(["ann"])
+    sign_in(["ann"])
     expect send("ann", "create lobby public") == "ok"
     reply = simulate(() => send("ann", "post lobby @bob"))
 
-    log_in(["bob"])
+    sign_in(["bob"])
     listing = send("bob", "threads lobby")
     was_saved = listing == "ok 1\nmessage lobby 1 1 ann @bob"
     expect was_saved or (listing == "ok 0" and reply != "ok 1")
@@ -1076,9 +1082,9 @@ test "whatever fails, a confirmed message is kept, and so is its mention" {
 test "whatever fails, seen clears all or nothing, and no NUMBER is used again" {
   set_time_limit(120s)
   with_server(() => {
-    log_in(["ann"])
+    sign_in(["ann"])
     send_all("ann", ["create lobby public", "post lobby @bob", "post lobby @bob"])
-    log_in(["bob"])
+    sign_in(["bob"])
     reply = simulate(() => send("bob", "seen all"))
 
     sign_in_afresh(["ann", "bob"])
@@ -1091,15 +1097,9 @@ test "whatever fails, seen clears all or nothing, and no NUMBER is used again" {
 // All that's saved, as Ann can list it.
 const everything: Str = "rooms\nwho lobby\nwho hr\nteams\nteam show ops\nthreads lobby\nread 1\nmentions\nunread\ncatchup 1"
 
-fn sign_in_afresh(members: [Str]) {
-  for member in members { scenarios.close(member) }
-
-  log_in(members)
-}
-
 test "every kind of write survives a power failure just after its reply" {
   with_server(() => {
-    log_in(["ann", "bob"])
+    sign_in(["ann", "bob"])
     for (sender, line) in [
       ("bob", "create lobby public"),
       ("ann", "join lobby"),
@@ -1171,12 +1171,10 @@ test "whatever fails, an edit that's sent again doesn't highlight twice" {
 
 test "a power failure forgets no highlight, no choice to leave and nobody's removal" {
   with_server(() => {
-    log_in(["ann"])
-    for line in ["create hr private", "invite hr bob", "invite hr cy", "post hr @bob @cy"] {
-      expect send("ann", line).starts_with("ok")
-    }
+    sign_in(["ann"])
+    send_all("ann", ["create hr private", "invite hr bob", "invite hr cy", "post hr @bob @cy"])
 
-    log_in(["bob", "cy"])
+    sign_in(["bob", "cy"])
     expect send("bob", "unfollow 1") == "ok"
     expect send("ann", "remove hr cy") == "ok"
 
