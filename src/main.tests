@@ -10,22 +10,30 @@ with scenarios
 
 // ## Starting the server
 
-fn token_of(member: Str) -> Text { "the-secret-token-of-{member}" }
-
-fn tokens_setting(members: [Str]) -> Text {
-  "TOKENS=" + members.map(member => "{member}:{token_of(member)}").join(",")
+// It's spelled as a name of the greatest length is, so that it could be mistaken for one.
+fn token_of(member: Str) -> Text {
+  "c9f0f895fb98ab9159f51fd0297e236d".first_bytes(32 - member.size) + member
 }
 
+// Returns a value for TOKENS.
+fn pairs_for(members: [Str]) -> Text { members.map(name => "{name}:{token_of(name)}").join(",") }
+
+fn settings_for(tokens: Str, returning: [Str] = [], host: Str = "127.0.0.1") -> List<Text> {
+  var settings: List<Text> = ["--listen", "{host}:8090", "TOKENS={tokens}"]
+  for names in returning { settings.append(["--returning", names]) }
+
+  settings
+}
+
+// The server starts on an empty disk, with Ann, Bob and Cy as its members.
 fn with_server(scenario: fn()) {
-  settings = ["--listen", "127.0.0.1:8090", tokens_setting(["ann", "bob", "cy"])[..]]
-  scenarios.run(main, settings: settings, scenario)
+  settings = settings_for(pairs_for(["ann", "bob", "cy"]))
+  scenarios.run(main, settings: settings.map(setting => setting[..]), scenario)
 }
 
-// `start` first stops the server, if it's running.
-fn restart_with(members: [Str], returning: Str = "", host: Str = "127.0.0.1") {
-  var settings: List<Text> = ["--listen", "{host}:8090", tokens_setting(members)]
-  if not returning.is_empty() { settings.append(["--returning", returning]) }
-  start(settings)
+// Stops the server first, if it's running. Each item of `returning` is an option of its own.
+fn restart_with(tokens: Str, returning: [Str] = [], host: Str = "127.0.0.1") {
+  start(settings_for(tokens, returning, host))
 }
 
 fn kill_and_restart(signed_in: [Str]) {
@@ -110,7 +118,7 @@ test "a member may make a mistake or stay silent, and a stranger may not" {
 
 test "the members are those that the operator listed at the latest start" {
   with_server(() => {
-    restart_with(["dee", "ann"])
+    restart_with(pairs_for(["dee", "ann"]))
     sign_in(["dee"])
     expect send("dee", "people") == "ok 2\nperson ann\nperson dee"
     expect send("bob", "login {token_of("bob")}") == "bye bad_token"
@@ -122,7 +130,7 @@ test "the server doesn't start with a member who couldn't be mentioned" {
     sign_in(["ann"])
     expect send("ann", "team create ops") == "ok"
     since = checkpoint()
-    restart_with([each("ann.lee", "ops")])
+    restart_with(pairs_for([each("ann.lee", "ops")]))
     expect since.exit_codes() == [0, 2]
   })
 }
@@ -131,7 +139,7 @@ test "a token that's written before its name isn't logged" {
   with_server(() => {
     since = checkpoint()
     send_sigterm()
-    start(["--listen", "127.0.0.1:8090", "TOKENS=0f1e2d3c4b5a69788796a5b4c3d2e1f0:ann"])
+    restart_with("0f1e2d3c4b5a69788796a5b4c3d2e1f0:ann")
     expect since.exit_codes() == [0, 2]
     expect since.was_logged("pair 1 in TOKENS needs a token with more bytes than its name")
     expect not since.was_logged("0f1e2d3c4b5a69788796a5b4c3d2e1f0")
@@ -154,7 +162,7 @@ test "however TOKENS is mistyped, refusing it logs no part of a token" {
   with_server(() => {
     since = checkpoint()
     send_sigterm()
-    start(["--listen", "127.0.0.1:8090", "TOKENS={layout.replace("TOKEN", token)}"])
+    restart_with(layout.replace("TOKEN", token))
     expect since.exit_codes() == [0, 2]
     expect since.log_lines().filter(line => line.contains(secret)).is_empty()
   })
@@ -179,7 +187,7 @@ test "the server doesn't start with more members than an inbox is sized for" {
   with_server(() => {
     members = List.filled_by(1_001, i => "m{i}")
     since = checkpoint()
-    restart_with(members.map(member => member[..]))
+    restart_with(pairs_for(members.map(member => member[..])))
     expect since.exit_codes() == [0, 2]
   })
 }
@@ -197,34 +205,9 @@ test "a shutdown doesn't wait for an idle member" {
 
 // ## Slips in TOKENS
 
-const tokens: [(Str, Str)] = [
-  ("A", "c9f0f895fb98ab9159f51fd0297e236d"),
-  ("B", "45c48cce2e2d7fbdea1afc51c7c6ad26"),
-  ("C", "d3d9446802a44259755d38e6d163e820"),
-]
-
-// Replaces each of A, B and C with its token.
-fn written_out(text: Str) -> Text {
-  var full = copy text
-  for (letter, token) in tokens { full = full.replace(letter, token) }
-
-  full
-}
-
-fn settings_with(list: Str) -> List<Text> {
-  ["--listen", "127.0.0.1:8090", "TOKENS={written_out(list)}"]
-}
-
-fn with_fresh_server(list: Str, scenario: fn()) {
-  scenarios.run(main, settings: settings_with(list).map(setting => setting[..]), scenario)
-}
-
-// Signs in on a new connection, and returns the replies to that and to the later lines.
-fn visit(token: Str, lines: Str = "") -> Text {
-  replies = send("visitor", "login {written_out(token)}\n{lines}".trim_end())
-  scenarios.close("visitor")
-  replies
-}
+const token_a = token_of("ann")
+const token_b = token_of("bob")
+const token_c = token_of("cy")
 
 // Whether the text has any six bytes in a row of the secret, or all of a shorter one.
 fn has_part_of(text: Str, secret: Str) -> Bool {
@@ -237,15 +220,15 @@ fn has_part_of(text: Str, secret: Str) -> Bool {
 }
 
 // Expects the start to be refused for the pair at `place`, and returns its log.
-fn refusal_of(list: Str, place: Int, options: [Text] = []) -> Text {
+fn refusal_of(list: Str, place: Int, returning: [Str] = []) -> Text {
   if scenarios.program_is_running() { send_sigterm() }
   since = checkpoint()
-  start(settings_with(list) + options)
+  restart_with(list, returning)
   expect since.exit_codes() == [2] and since.output() == ""
 
   log = since.log_lines().join("\n")
   expect log.contains("pair {place} ")
-  for (_, token) in tokens { expect not has_part_of(log, token) }
+  for token in [token_a, token_b, token_c] { expect not has_part_of(log, token) }
 
   for name in ["ann", "bob", "alexandra"] { expect not log.contains(name) }
 
@@ -253,88 +236,98 @@ fn refusal_of(list: Str, place: Int, options: [Text] = []) -> Text {
 }
 
 test "a pair that's the wrong way round is refused, and changes nothing" {
-  with_fresh_server("ann:A,bob:B", () => {
-    expect visit("A", "create hr private\npost hr Salaries") == "ok ann\nok\nok 1"
-    for list in ["A:ann,bob:B", "A:ann,bob:B", "A:alexandra-featherstonehaugh,bob:B"] {
-      expect refusal_of(list, 1).contains("more bytes than its name")
+  with_server(() => {
+    restart_with(pairs_for(["ann", "bob"]))
+    sign_in(["ann"])
+    expect send("ann", "create hr private\npost hr Salaries") == "ok\nok 1"
+    for name in ["ann", "ann", "alexandra-featherstonehaugh"] {
+      expect refusal_of("{token_a}:{name},bob:{token_b}", 1).contains("more bytes than its name")
     }
 
-    start(settings_with("ann:A,bob:B"))
-    expect visit("B", "people") == "ok bob\nok 2\nperson ann\nperson bob"
-    expect visit("A", "threads hr") == "ok ann\nok 1\nmessage hr 1 1 ann Salaries"
+    restart_with(pairs_for(["ann", "bob"]))
+    sign_in(["bob"])
+    expect send("bob", "people") == "ok 2\nperson ann\nperson bob"
+    sign_in_afresh(["ann"])
+    expect send("ann", "threads hr") == "ok 1\nmessage hr 1 1 ann Salaries"
   })
 }
 
 test "a token has to have more bytes than its name, in either form" {
   long_name = "x".repeat(32)
-  (refused, accepted, token, name) = each(
+  cases: List<(Text, Text, Text, Text)> = [
     ("ann:abc", "ann:abcd", "abcd", "ann"),
     ("ann:\u{e9}c", "ann:\u{e9}\u{e9}", "\u{e9}\u{e9}", "ann"),
-    ("NAME:A", "NAME:A0", "A0", "NAME"),
-    (`{"ann":"A"}`, `{"A":"ann"}`, "A", "ann"),
+    ("{long_name}:{token_a}", "{long_name}:{token_a}0", "{token_a}0", long_name),
+    (Form.json.list([(token_a, "ann")]), Form.json.list([("ann", token_a)]), token_a, "ann"),
     (`{"\u0061bc":"ann"}`, ` { "abcd": "\u0061nn" }`, "abcd", "ann"),
-  )
-  with_fresh_server("\{}", () => {
-    _ = refusal_of(refused.replace("NAME", long_name), 1)
+  ]
+  (refused, accepted, token, name) = each(cases)
+  with_server(() => {
+    _ = refusal_of(refused, 1)
     since = checkpoint()
-    start(settings_with(accepted.replace("NAME", long_name)))
-    expect since.was_logged("a token under 16 bytes") == (written_out(token).size < 16)
-    expect visit(token) == "ok {name.replace("NAME", long_name)}"
+    restart_with(accepted)
+    expect since.was_logged("a token under 16 bytes") == (token.size < 16)
+    expect send(name, "login {token}") == "ok {name}"
   })
 }
 
 test "a name that's given twice is refused at its later pair, but its token can be replaced" {
-  with_fresh_server("ann:A,bob:B", () => {
-    expect visit("A", "create hr private") == "ok ann\nok"
+  with_server(() => {
+    sign_in(["ann"])
+    expect send("ann", "create hr private") == "ok"
     for (list, place) in [
-      ("ann:A,bob:B,ann:C", 3),
-      ("ann:A,ann:A,ann:C", 2),
-      (`{"A":"ann","C":"ann"}`, 2),
-      (`{"A":"ann","B":"bob","A":"\u0061nn"}`, 3),
+      ("ann:{token_a},bob:{token_b},ann:{token_c}", 3),
+      ("ann:{token_a},ann:{token_a},ann:{token_c}", 2),
+      (Form.json.list([("ann", token_a), ("ann", token_c)]), 2),
+      (Form.json.list([("ann", token_a), ("bob", token_b), (`\u0061nn`, token_a)]), 3),
     ] {
       expect refusal_of(list, place).contains("repeats the name")
     }
 
-    _ = refusal_of("ann:A,bob:B,ann:C", 3, ["--returning", "ann"])
-    start(settings_with("ann:C,bob:B"))
-    expect visit("C", "rooms") == "ok ann\nok 1\nroom hr private in"
-    expect visit("A") == "bye bad_token"
+    _ = refusal_of("ann:{token_a},bob:{token_b},ann:{token_c}", 3, returning: ["ann"])
+    restart_with("ann:{token_c},bob:{token_b}")
+    expect send("new", "login {token_c}\nrooms") == "ok ann\nok 1\nroom hr private in"
+    expect send("old", "login {token_a}") == "bye bad_token"
   })
 }
 
 test "a missing comma is refused, as is any colon in a token, and nobody is dropped" {
-  with_fresh_server("ann:A,bob:B,cy:C", () => {
+  with_server(() => {
     for (list, place) in [
-      ("ann:A bob:B,cy:C", 1),
-      ("ann:A;bob:B,cy:C", 1),
-      ("ann:Abob:B,cy:C", 1),
-      ("ann:A,bob:B\ncy:C", 2),
-      ("ann:A,,bob:B cy:C", 3),
-      (`{"A":"ann","B:":"bob"}`, 2),
-      (`{"A\u003aB":"ann"}`, 1),
+      ("ann:{token_a} bob:{token_b},cy:{token_c}", 1),
+      ("ann:{token_a};bob:{token_b},cy:{token_c}", 1),
+      ("ann:{token_a}bob:{token_b},cy:{token_c}", 1),
+      ("ann:{token_a},bob:{token_b}\ncy:{token_c}", 2),
+      ("ann:{token_a},,bob:{token_b} cy:{token_c}", 3),
+      (Form.json.list([("ann", token_a), ("bob", "{token_b}:")]), 2),
+      (Form.json.list([("ann", token_a + `\u003a` + token_b)]), 1),
     ] {
       expect refusal_of(list, place).contains("colon")
     }
 
-    _ = refusal_of("ann:A bob:B,cy:C", 1, ["--returning", "ann,bob"])
-    start(settings_with("ann:A,bob:B,cy:C"))
-    expect ["A", "B", "C"].map(token => visit(token)) == ["ok ann", "ok bob", "ok cy"]
+    _ = refusal_of("ann:{token_a} bob:{token_b},cy:{token_c}", 1, returning: ["ann,bob"])
+    restart_with(pairs_for(["ann", "bob", "cy"]))
+    sign_in(["ann", "bob", "cy"])
   })
 }
 
 test "a list that has none of those slips is refused in the words for what it does have" {
   (list, words) = each(
-    ("ann.lee:A", "TOKENS has a bad name"),
-    ("ann:A,", "name:token pairs separated by commas"),
-    ("ann:A,bob:A", "no token can be repeated"),
-    (`{"A":"ann",}`, "name:token pairs separated by commas"),
-    (`{"A":1}`, "name:token pairs separated by commas"),
+    ("ann.lee:{token_a}", "TOKENS has a bad name"),
+    ("ann:{token_a},", "name:token pairs separated by commas"),
+    ("ann:{token_a},bob:{token_a}", "no token can be repeated"),
+    ("\{\"{token_a}\":\"ann\",}", "name:token pairs separated by commas"),
+    ("\{\"{token_a}\":1}", "name:token pairs separated by commas"),
   )
-  with_fresh_server("\{}", () => {
+  with_server(() => {
     since = checkpoint()
-    start(settings_with(list))
+    restart_with(list)
     expect since.exit_codes() == [0, 2] and since.was_logged(words)
   })
+}
+
+test "the server starts with no members at all" {
+  with_server(() => { expect try_to_start("\{}") })
 }
 
 // Tokens are often spelled as names are, which is what makes a swap dangerous.
@@ -357,9 +350,10 @@ fn Form.list(self, pairs: [(Text, Text)]) -> Text {
   }
 }
 
-fn starts_with_list(list: Str) -> Bool {
+// Returns whether the server listens. If it doesn't, it has to have refused its settings.
+fn try_to_start(list: Str) -> Bool {
   since = checkpoint()
-  start(settings_with(list))
+  restart_with(list)
   is_listening = since.output().starts_with("listening")
   expect since.exit_codes().has(2) != is_listening
   is_listening
@@ -374,12 +368,13 @@ test "any pair that's accepted is refused the wrong way round, in words that don
   size = if rng.below(2) == 0 { name.size + rng.below(2) } else { 1 + rng.below(64) }
   alphabet = if rng.below(4) == 0 { "aZ0+/=\{}[-_" } else { "abcdef0123456789" }
   token = some_word(edit rng, size, alphabet)
-  with_fresh_server("\{}", () => {
-    is_accepted = starts_with_list(form.list([(name, token)]))
+  with_server(() => {
+    is_accepted = try_to_start(form.list([(name, token)]))
     expect is_accepted or token.size <= name.size
     if is_accepted {
-      expect not starts_with_list(form.list([(token, name)]))
-      expect refusal_of(form.list([(token, name)]), 1) == refusal_of(form.list([("B", "bob")]), 1)
+      expect not try_to_start(form.list([(token, name)]))
+      expect refusal_of(form.list([(token, name)]), 1)
+        == refusal_of(form.list([(token_b, "bob")]), 1)
     }
   })
 }
@@ -388,7 +383,7 @@ test "any pair that's accepted is refused the wrong way round, in words that don
 fn expect_members(pairs: [(Text, Text)]) {
   people = pairs.map(((name, _)) => "\nperson {name}").sorted().join("")
   for (name, token) in pairs {
-    expect visit(token, "people") == "ok {name}\nok {pairs.size}{people}"
+    expect send(name, "login {token}\npeople") == "ok {name}\nok {pairs.size}{people}"
   }
 }
 
@@ -403,8 +398,8 @@ test "whichever names are listed, a start that succeeds makes each pair one memb
   var rng = random.new(seed)
   names = List.filled_by(1 + rng.below(4), _ => staff[rng.below(staff.size)])
   pairs = some_pairs(edit rng, names)
-  with_fresh_server("\{}", () => {
-    if starts_with_list(form.list(pairs)) {
+  with_server(() => {
+    if try_to_start(form.list(pairs)) {
       expect_members(pairs)
     } else {
       expect Set.of(names).size < names.size
@@ -420,8 +415,8 @@ test "whatever is typed for a comma, either every pair is a member or the start 
   place = 1 + rng.below(pairs.size - 1)
   gap = some_word(edit rng, rng.below(2), ",,, \t\n;:.|/\\&+='\"\u{ff0c}")
   list = "{Form.plain.list(pairs[..place])}{gap}{Form.plain.list(pairs[place..])}"
-  with_fresh_server("\{}", () => {
-    if starts_with_list(list) {
+  with_server(() => {
+    if try_to_start(list) {
       expect_members(pairs)
     } else {
       log = refusal_of(list, place)
@@ -434,11 +429,11 @@ test "whatever is typed for a comma, either every pair is a member or the start 
 
 // Alex was in the private room hr, and has left the office.
 fn lose_alex() {
-  restart_with(["ann", "alex"])
+  restart_with(pairs_for(["ann", "alex"]))
   sign_in(["ann"])
   send_all("ann", ["create hr private", "invite hr alex", "post hr salaries"])
 
-  restart_with(["ann"])
+  restart_with(pairs_for(["ann"]))
 }
 
 test "the server doesn't start with a former member's name, and changes nothing" {
@@ -447,13 +442,13 @@ test "the server doesn't start with a former member's name, and changes nothing"
     send_sigterm()
     for _ in 0..2 {
       since = checkpoint()
-      restart_with(["ann", "alex"])
+      restart_with(pairs_for(["ann", "alex"]))
       expect send("alex", "login {token_of("alex")}\nthreads hr") == ""
       expect since.exit_codes() == [2] and since.output() == ""
       expect since.was_logged("alex") and since.was_logged("--returning")
     }
 
-    restart_with(["ann"])
+    restart_with(pairs_for(["ann"]))
     sign_in_afresh(["ann"])
     expect send("ann", "people") == "ok 1\nperson ann"
     expect send("ann", "who hr") == "ok 2\nperson alex\nperson ann"
@@ -463,24 +458,25 @@ test "the server doesn't start with a former member's name, and changes nothing"
 test "a former member who is confirmed comes back with everything, and only that once" {
   with_server(() => {
     lose_alex()
-    for returning in ["alex", "alex", ""] {
-      restart_with(["ann", "alex"], returning)
+    options: List<List<Str>> = [["alex"], ["alex"], []]
+    for returning in options {
+      restart_with(pairs_for(["ann", "alex"]), returning)
       expect send("alex", "login {token_of("alex")}\nthreads hr")
         == "ok alex\nok 1\nmessage hr 1 1 ann salaries"
       scenarios.close("alex")
     }
 
-    start(["{tokens_setting(["ann", "dee"])},alex:a-new-token-for-alex"])
+    restart_with("{pairs_for(["ann", "dee"])},alex:a-new-token-for-alex")
     expect send("alex", "login a-new-token-for-alex") == "ok alex"
 
-    restart_with(["ann"])
+    restart_with(pairs_for(["ann"]))
     send_sigterm()
     since = checkpoint()
-    restart_with(["ann", "alex", "dee"], returning: "alex")
+    restart_with(pairs_for(["ann", "alex", "dee"]), returning: ["alex"])
     expect since.was_logged("dee") and not since.was_logged("alex")
-    restart_with(["ann", "alex"])
+    restart_with(pairs_for(["ann", "alex"]))
     expect since.exit_codes() == [2, 2]
-    restart_with(["ann", "alex", "dee"], returning: "alex,dee,zed")
+    restart_with(pairs_for(["ann", "alex", "dee"]), returning: ["alex,dee,zed"])
     sign_in(["dee"])
   })
 }
@@ -497,8 +493,7 @@ test "a former member can't be invited, even to a room that they're still in" {
 test "--returning may be repeated, and ignores even what couldn't be a name" {
   with_server(() => {
     lose_alex()
-    options: List<Text> = ["--returning", "Not a name,,bob", "--returning", "alex,"]
-    start(["--listen", "127.0.0.1:8090", tokens_setting(["ann", "alex", "bob"])] + options)
+    restart_with(pairs_for(["ann", "alex", "bob"]), returning: ["Not a name,,bob", "alex,"])
     sign_in(["alex", "bob"])
   })
 }
@@ -509,9 +504,9 @@ const bad_host: Str = "nowhere"
 test "a start that can't listen doesn't make anyone a former member" {
   with_server(() => {
     since = checkpoint()
-    restart_with(["ann", "dee"], host: bad_host)
-    restart_with(["ann", "bob", "cy"])
-    restart_with(["ann", "bob", "cy", "dee"])
+    restart_with(pairs_for(["ann", "dee"]), host: bad_host)
+    restart_with(pairs_for(["ann", "bob", "cy"]))
+    restart_with(pairs_for(["ann", "bob", "cy", "dee"]))
     expect since.exit_codes() == [0, 1, 0]
     sign_in(["bob", "dee"])
   })
@@ -521,7 +516,7 @@ test "nobody is served until the new members are saved" {
   with_server(() => {
     send_sigterm()
     set_disk_fault(:slow(300ms))
-    restart_with(["ann", "dee"])
+    restart_with(pairs_for(["ann", "dee"]))
     sign_in(["dee"])
     expect send("dee", "people") == "ok 2\nperson ann\nperson dee"
   })
@@ -531,8 +526,8 @@ test "whatever fails as a former member returns, the same command works afterwar
   set_time_limit(120s)
   with_server(() => {
     lose_alex()
-    simulate(() => restart_with(["ann", "alex"], returning: "alex"))
-    restart_with(["ann", "alex"], returning: "alex")
+    simulate(() => restart_with(pairs_for(["ann", "alex"]), returning: ["alex"]))
+    restart_with(pairs_for(["ann", "alex"]), returning: ["alex"])
     sign_in(["alex"])
     expect send("alex", "threads hr") == "ok 1\nmessage hr 1 1 ann salaries"
   })
@@ -564,8 +559,9 @@ test "over any run of starts, just those with an unconfirmed former member are r
       unconfirmed = former.filter(name => not confirmed.has(name))
 
       host = if rng.below(4) == 0 { bad_host } else { "127.0.0.1" }
+      option = confirmed.join(",")
       since = checkpoint()
-      restart_with(members, returning: confirmed.join(","), host: host)
+      restart_with(pairs_for(members), if option.is_empty() { [] } else { [option[..]] }, host)
       expect logged_names(since, ["ann"] + staff) == unconfirmed
       if unconfirmed.is_empty() and host != bad_host {
         sign_in_afresh(["ann"])
@@ -629,7 +625,7 @@ test "edits that race with a second sign-in don't highlight a member twice" {
 
 test "the reply tells of a former member's name, and not of someone who is signed out" {
   with_server(() => {
-    restart_with(["ann", "bob"])
+    restart_with(pairs_for(["ann", "bob"]))
     sign_in(["ann"])
     expect send("ann", "create lobby public") == "ok"
     expect send("ann", "post lobby @bob @cy") == "ok 1 unreached cy"
@@ -847,10 +843,10 @@ fn go_outside_a_private_room() {
 }
 
 fn return_as_a_former_member() {
-  restart_with(["ann", "cy"])
+  restart_with(pairs_for(["ann", "cy"]))
   sign_in_afresh(["ann"])
   send_all("ann", ["reply 11 Gone"])
-  restart_with(["ann", "bob", "cy"], returning: "bob")
+  restart_with(pairs_for(["ann", "bob", "cy"]), returning: ["bob"])
   sign_in_afresh(["ann", "bob"])
   expect ask("bob", "unread") == ["ok 1", pay]
 
@@ -1001,10 +997,10 @@ test "a former member returns with their mute, unless they were removed meanwhil
     meet_in_lobby(["ann", "bob", "cy"])
     for member in ["bob", "cy"] { send_all(member, ["mute lobby"]) }
 
-    restart_with(["ann"])
+    restart_with(pairs_for(["ann"]))
     sign_in_afresh(["ann"])
     send_all("ann", ["remove lobby cy"])
-    restart_with(["ann", "bob", "cy"], returning: "bob,cy")
+    restart_with(pairs_for(["ann", "bob", "cy"]), returning: ["bob,cy"])
     sign_in_afresh(["bob", "cy"])
     expect ask("bob", "rooms") == ["ok 1", "room lobby public muted"]
     expect ask("cy", "rooms") == ["ok 1", "room lobby public out"]
@@ -1040,7 +1036,7 @@ test "a refused request saves nothing" {
     expect send("ann", "invite hr dee") == "error no_such_person"
     expect send("ann", "who hr") == "ok 1\nperson ann"
 
-    restart_with(["ann", "dee"])
+    restart_with(pairs_for(["ann", "dee"]))
     sign_in(["dee"])
     expect send("dee", "who hr") == "error no_such_room"
   })
