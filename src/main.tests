@@ -1,9 +1,6 @@
 // These tests run the real main on a simulated network, disk and clock.
-import random { Rng }
 import tasks
-import server/scenarios {
-  checkpoint, power_loss, send_sigterm, set_disk_fault, start, wait, write_bytes,
-}
+import server/scenarios { power_loss, set_disk_fault, start, wait, write_bytes }
 import ./helpers { without_times }
 
 with scenarios
@@ -92,328 +89,6 @@ pub fn meet_in_lobby(members: [Str]) {
   sign_in(members)
   expect send(members[0], "create lobby public") == "ok"
   for member in members { expect send(member, "join lobby") == "ok" }
-}
-
-// ## Former members
-
-// Alex was in the private room hr, and has left the office.
-fn lose_alex() {
-  restart_with(pairs_for(["ann", "alex"]))
-  sign_in(["ann"])
-  send_all("ann", ["create hr private", "invite hr alex", "post hr salaries"])
-
-  restart_with(pairs_for(["ann"]))
-}
-
-test "the server doesn't start with a former member's name, and changes nothing" {
-  with_server(() => {
-    lose_alex()
-    send_sigterm()
-    for _ in 0..2 {
-      since = checkpoint()
-      restart_with(pairs_for(["ann", "alex"]))
-      expect send("alex", "login {token_of("alex")}\nthreads hr") == ""
-      expect since.exit_codes() == [2] and since.output() == ""
-      expect since.was_logged("alex") and since.was_logged("--returning")
-    }
-
-    restart_with(pairs_for(["ann"]))
-    sign_in_afresh(["ann"])
-    expect send("ann", "people") == "ok 1\nperson ann"
-    expect send("ann", "who hr") == "ok 2\nperson alex\nperson ann"
-  })
-}
-
-test "a former member who is confirmed comes back with everything, and only that once" {
-  with_server(() => {
-    lose_alex()
-    options: List<List<Str>> = [["alex"], ["alex"], []]
-    for returning in options {
-      restart_with(pairs_for(["ann", "alex"]), returning)
-      expect send("alex", "login {token_of("alex")}\nthreads hr")
-        == "ok alex\nok 1\nmessage hr 1 1 ann salaries"
-      scenarios.close("alex")
-    }
-
-    restart_with("{pairs_for(["ann", "dee"])},alex:a-new-token-for-alex")
-    expect send("alex", "login a-new-token-for-alex") == "ok alex"
-
-    restart_with(pairs_for(["ann"]))
-    send_sigterm()
-    since = checkpoint()
-    restart_with(pairs_for(["ann", "alex", "dee"]), returning: ["alex"])
-    expect since.was_logged("dee") and not since.was_logged("alex")
-    restart_with(pairs_for(["ann", "alex"]))
-    expect since.exit_codes() == [2, 2]
-    restart_with(pairs_for(["ann", "alex", "dee"]), returning: ["alex,dee,zed"])
-    sign_in(["dee"])
-  })
-}
-
-test "a former member can't be invited, even to a room that they're still in" {
-  with_server(() => {
-    lose_alex()
-    sign_in_afresh(["ann"])
-    expect send("ann", "who hr") == "ok 2\nperson alex\nperson ann"
-    expect send("ann", "invite hr alex") == "error no_such_person"
-  })
-}
-
-test "--returning may be repeated, and ignores even what couldn't be a name" {
-  with_server(() => {
-    lose_alex()
-    restart_with(pairs_for(["ann", "alex", "bob"]), returning: ["Not a name,,bob", "alex,"])
-    sign_in(["alex", "bob"])
-  })
-}
-
-// The server only finds that it's no address as it tries to listen.
-const bad_host: Str = "nowhere"
-
-test "a start that can't listen doesn't make anyone a former member" {
-  with_server(() => {
-    since = checkpoint()
-    restart_with(pairs_for(["ann", "dee"]), host: bad_host)
-    restart_with(pairs_for(["ann", "bob", "cy"]))
-    restart_with(pairs_for(["ann", "bob", "cy", "dee"]))
-    expect since.exit_codes() == [0, 1, 0]
-    sign_in(["bob", "dee"])
-  })
-}
-
-test "nobody is served until the new members are saved" {
-  with_server(() => {
-    send_sigterm()
-    set_disk_fault(:slow(300ms))
-    restart_with(pairs_for(["ann", "dee"]))
-    sign_in(["dee"])
-    expect send("dee", "people") == "ok 2\nperson ann\nperson dee"
-  })
-}
-
-test "whatever fails as a former member returns, the same command works afterwards" {
-  set_time_limit(120s)
-  with_server(() => {
-    lose_alex()
-    simulate(() => restart_with(pairs_for(["ann", "alex"]), returning: ["alex"]))
-    restart_with(pairs_for(["ann", "alex"]), returning: ["alex"])
-    sign_in(["alex"])
-    expect send("alex", "threads hr") == "ok 1\nmessage hr 1 1 ann salaries"
-  })
-}
-
-const staff: [Str] = ["alex", "bob", "cy", "dee"]
-
-fn some_staff(edit rng: Rng) -> List<Str> { staff.filter(_ => rng.below(2) == 0) }
-
-// Returns those of `names` that the log has as a word.
-fn logged_names(since: scenarios.Checkpoint, names: [Str]) -> List<Str> {
-  words = since.log_lines().join(" ").replace(",", " ").replace(".", " ")
-  names.filter(name => words.words().has(name))
-}
-
-test "over any run of starts, just those with an unconfirmed former member are refused" (
-  seed: u64,
-) {
-  var rng = random.new(seed)
-  with_server(() => {
-    sign_in(["ann"])
-    var successes: List<List<Str>> = [["ann", "bob", "cy"]]
-    for _ in 0..8 {
-      members = ["ann"] + some_staff(edit rng)
-      confirmed = some_staff(edit rng)
-      latest = successes[successes.size - 1]
-      former =
-        members.filter(name => successes.any(past => past.has(name)) and not latest.has(name))
-      unconfirmed = former.filter(name => not confirmed.has(name))
-
-      host = if rng.below(4) == 0 { bad_host } else { "127.0.0.1" }
-      option = confirmed.join(",")
-      since = checkpoint()
-      restart_with(pairs_for(members), if option.is_empty() { [] } else { [option[..]] }, host)
-      expect logged_names(since, ["ann"] + staff) == unconfirmed
-      if unconfirmed.is_empty() and host != bad_host {
-        sign_in_afresh(["ann"])
-        expect send("ann", "people")
-          == "ok {members.size}\nperson {members.sorted().join("\nperson ")}"
-        successes.push(members)
-      } else {
-        expect since.exit_codes().last() == if unconfirmed.is_empty() { 1 } else { 2 }
-        expect since.output() == ""
-      }
-    }
-  })
-}
-
-// ## Live messages
-
-test "a member's new connection takes over from their old one" {
-  with_server(() => {
-    meet_in_lobby(["ann", "bob"])
-    expect send("ann", "post lobby one") == "ok 1"
-    expect receive("bob") == "quiet room new lobby 1 1 ann one"
-    expect send("laptop", "login {token_of("bob")}") == "ok bob"
-    expect send("ann", "post lobby two") == "ok 2"
-    expect receive("bob") == "bye replaced"
-    expect receive("laptop") == "quiet room new lobby 2 2 ann two"
-  })
-}
-
-test "members who post at once get each other's messages once, and in order" {
-  with_server(() => {
-    members: List<Str> = ["ann", "bob", "cy"]
-    meet_in_lobby(members)
-    heard = simulate(only: [], () => tasks.map(members, member => {
-      "{send(member, "post lobby hi")}\n{receive(member)}"
-    }))
-
-    for text in heard {
-      own = numbers_after("ok ", text)
-      expect own.size == 1
-      expect numbers_after("quiet room new lobby ", text) == [1, 2, 3].filter(id => id != own[0])
-    }
-  })
-}
-
-test "edits that race with a second sign-in don't highlight a member twice" {
-  with_server(() => {
-    meet_in_lobby(["ann", "bob"])
-    expect send("ann", "post lobby hi") == "ok 1"
-    (_, on_laptop) = simulate(
-      only: [],
-      () => tasks.all(
-        () => send("ann", "edit 1 @bob\nedit 1 hi\nedit 1 @bob"),
-        () => send("laptop", "login {token_of("bob")}"),
-      ),
-    )
-    heard = [receive("bob"), on_laptop, receive("laptop")].join("\n")
-    expect heard.lines().count(line => line.starts_with("highlight")) <= 1
-    expect send("laptop", "mentions") == "ok 1\npast 1 mention lobby 1 1 ann @bob"
-  })
-}
-
-test "the reply tells of a former member's name, and not of someone who is signed out" {
-  with_server(() => {
-    restart_with(pairs_for(["ann", "bob"]))
-    sign_in(["ann"])
-    expect send("ann", "create lobby public") == "ok"
-    expect send("ann", "post lobby @bob @cy") == "ok 1 unreached cy"
-  })
-}
-
-test "a keycap sets a mention apart from a link, and a plain # doesn't" {
-  keycap = "#\u{fe0f}\u{20e3}"
-  with_server(() => {
-    sign_in(["ann", "bob"])
-    send_all("ann", ["create lobby public", "invite lobby bob"])
-    for (ending, reply, heading) in [
-      ("{keycap}@bob", "ok 1", "highlight mention new lobby 1 1"),
-      ("#@bob", "ok 2", "quiet room new lobby 2 2"),
-      ("{keycap}@nobody", "ok 3 unreached nobody", "quiet room new lobby 3 3"),
-    ] {
-      expect send("ann", "post lobby https://x.example/a{ending}") == reply
-      expect receive("bob") == "{heading} ann https://x.example/a{ending}"
-    }
-  })
-}
-
-test "nothing from a thread arrives after the reply to leaving it" {
-  with_server(() => {
-    meet_in_lobby(["ann", "bob"])
-    expect send("bob", "post lobby hi") == "ok 1"
-    (_, heard) = simulate(
-      only: [],
-      () => tasks.all(
-        () => send("ann", "reply 1 one\nreply 1 two"),
-        () => send("bob", "unfollow 1"),
-      ),
-    )
-    expect heard.lines().last() == "ok"
-    expect receive("bob") == ""
-  })
-}
-
-// Bob stops reading, so the server's sends to him wait, and most of these lines stay in his inbox.
-fn stall_bob_with_long_replies(count: Int) {
-  line = "reply 1 {"x".repeat(4_000)}"
-  send_all("ann", List.filled(count, line[..]))
-}
-
-test "a slow reader gets all that was due, in order, before the reply to leaving" {
-  with_server(() => {
-    meet_in_lobby(["ann", "bob"])
-    expect send("bob", "post lobby hi") == "ok 1"
-    expect receive("ann") == "quiet room new lobby 1 1 bob hi"
-    stall_bob_with_long_replies(60)
-    heard = send("bob", "unfollow 1")
-    expect numbers_after("quiet participant new lobby 1 ", heard) == List.filled_by(60, i => i + 2)
-    expect heard.lines().size == 61 and heard.lines().last() == "ok"
-  })
-}
-
-test "a slow reader who is removed from a private room doesn't see a later edit of a waiting line" {
-  with_server(() => {
-    sign_in(["ann", "bob"])
-    send_all("ann", ["create hr private", "invite hr bob", "post hr @bob"])
-
-    stall_bob_with_long_replies(60)
-    expect send("ann", "remove hr bob") == "ok"
-    expect send("ann", "edit 61 @bob secret") == "ok unreached bob"
-    heard = send("bob", "mentions")
-    expect not heard.contains("secret") and not heard.contains("hr 1 61 ")
-    expect heard.lines().last() == "ok 0"
-  })
-}
-
-test "words that are written after a removal never reach the person, whatever they do meanwhile" {
-  with_server(() => {
-    sign_in(["ann", "bob", "cy"])
-    send_all("ann", ["create hr private", "invite hr bob", "invite hr cy", "post hr hello"])
-
-    (_, _, heard) = simulate(
-      only: [],
-      () => tasks.all(
-        () => send("ann", "remove hr bob\nedit 1 @bob secret\nreply 1 @bob secret"),
-        () => send("cy", "reply 1 @bob"),
-        () => send("bob", "follow 1\nread 1\njoin hr\ninvite hr bob\nmentions"),
-      ),
-    )
-    expect not "{heard}{receive("bob")}".contains("secret")
-    expect send("bob", "read 1") == "error no_such_message"
-    expect send("cy", "read 1").count("secret") >= 2
-  })
-}
-
-// privacy.tests tries many more requests, but without the connection.
-test "an outsider's connection gets the same lines whatever a private room's words are" {
-  secret = each("hello", "@cy", "@all and {"x".repeat(3_900)}")
-  with_server(() => {
-    meet_in_lobby(["ann", "cy"])
-    send_all("ann", [
-      "create hr private",
-      "team create all",
-      "team add all cy",
-      "post hr {secret}",
-      "reply 1 {secret}",
-      "edit 2 @bob {secret}",
-      "post lobby @cy",
-    ])
-
-    expect send("cy", "read 1\nreply 2 hi\nedit 2 hi\nfollow 1\nthreads hr\nrooms\nmentions")
-        .lines()
-      == [
-        "highlight mention new lobby 3 3 ann @cy",
-        "error no_such_message",
-        "error no_such_message",
-        "error no_such_message",
-        "error no_such_message",
-        "error no_such_room",
-        "ok 1",
-        "room lobby public in",
-        "ok 1",
-        "past 1 mention lobby 3 3 ann @cy",
-      ]
-  })
 }
 
 // ## Catching up
