@@ -1,3 +1,4 @@
+import random { Rng }
 import time
 import ./commands
 import ./delivery
@@ -7,6 +8,11 @@ import ./names { Name }
 import ./protocol
 import ./queries
 import ./state { State }
+
+// The members of an Office.
+pub const people: List<Text> = ["ann", "bob", "cy", "dee"]
+
+pub fn pick(edit rng: Rng, choices: [Text]) -> Text { choices[rng.below(choices.size)] }
 
 // Drops the time from each line that has one, so that a test needn't spell it out.
 pub fn without_times(text: Str) -> Text {
@@ -21,7 +27,7 @@ pub type Office { pub state: State, cursors: Map<Name, inboxes.Cursor> = Map() }
 // Everyone signs in once the script has run.
 pub fn Office.new(script: [(Name, Str)]) -> Office {
   var office = Office { state: State {} }
-  office.state.members.set_current(["ann", "bob", "cy", "dee"])
+  office.state.members.set_current(people.map(name => Name(name)))
   for (sender, line) in script { expect office.send(sender, line).starts_with("ok") }
 
   for member in office.state.members.current() {

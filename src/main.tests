@@ -3,7 +3,8 @@
 import server/scenarios { start, write_bytes }
 import ./helpers { without_times }
 
-with scenarios
+// The names that random lists of members are made from.
+pub const staff: [Str] = ["alex", "bob", "cy", "dee"]
 
 // ## Starting the server
 

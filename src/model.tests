@@ -2,10 +2,9 @@
 // and README.md. They have to accept the same requests with the same replies, and send everyone the
 // same lines.
 import random { Rng }
-import ./helpers { Office }
+import ./helpers { Office, people, pick }
 import ./names { Name }
 
-const people: List<Text> = ["ann", "bob", "cy", "dee"]
 const team_names: List<Text> = ["eng", "web", "ops"]
 const room_names: List<Text> = ["lobby", "hr"]  // Only hr is private.
 
@@ -343,8 +342,6 @@ fn Model.unread(self, reader: Text, only_mentions: Bool, before: Int = Int.max_v
 
   first_page(rows.sorted().reversed().map(row => row.1))
 }
-
-fn pick(edit rng: Rng, choices: [Text]) -> Text { choices[rng.below(choices.size)] }
 
 // Steps mostly name the latest few messages, so that they build on each other.
 fn random_step(edit rng: Rng, message_count: Int, number: Int) -> Step {

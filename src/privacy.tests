@@ -1,13 +1,10 @@
 // Plays the same requests in two offices that differ only in a private room's words, and checks
 // that someone outside the room receives exactly the same in both. It does the same for a mute.
 import random { Rng }
-import ./helpers { Office }
+import ./helpers { Office, people, pick }
 import ./names { Name }
 
-const people: List<Text> = ["ann", "bob", "cy", "dee"]
 const teams: List<Text> = ["eng", "ops"]
-
-fn pick(edit rng: Rng, choices: [Text]) -> Text { choices[rng.below(choices.size)] }
 
 fn random_words(edit rng: Rng) -> Text {
   names = List.filled_by(rng.below(4), _ => " @{pick(edit rng, people + teams)}")
@@ -62,95 +59,101 @@ fn listings(message_count: Int) -> List<Text> {
   lines
 }
 
-fn lines_for_dee(edit office: Office) -> List<Text> {
-  office.deliveries().filter(line => line.starts_with("dee: "))
+// Two offices that are sent the same requests. `rooms` has the room of each message so far.
+type Twins { first: Office, second: Office, rooms: List<Text> }
+
+// Dee is in lobby, in the private room hr and in the team eng. Ann has posted in each of `rooms`.
+fn Twins.new(rooms: [Text]) -> Twins {
+  posts = rooms.map(room => "post {room} hello")
+  setup: List<(Name, Str)> = [
+    ("ann", "create lobby public"),
+    ("dee", "join lobby"),
+    ("ann", "create hr private"),
+    ("ann", "invite hr bob"),
+    ("ann", "invite hr dee"),
+    ("ann", "team create eng"),
+    ("ann", "team add eng dee"),
+  ]
+  office = Office(setup + posts.map(line => (Name("ann"), line[..])))
+  Twins { first: copy office, second: office, rooms }
 }
+
+// Sends the request to both offices, and returns their replies. If it's secret, its words differ.
+fn Twins.play(
+  edit self,
+  edit rng: Rng,
+  sender: Name,
+  request: Request,
+  is_secret: Bool = false,
+) -> (Text, Text) {
+  words = if request.room is none { "" } else { random_words(edit rng) }
+  other_words = if is_secret { random_words(edit rng) } else { words }
+  reply = @first.send(sender, "{request.start} {words}")
+  if reply.starts_with("ok ") and not request.start.starts_with("edit") {
+    @rooms.push(request.room else panic("only a message gets an id"))
+  }
+
+  (reply, @second.send(sender, "{request.start} {other_words}"))
+}
+
+fn Twins.expect_same_reply(edit self, sender: Name, line: Str) {
+  expect @first.send(sender, line) == @second.send(sender, line)
+}
+
+fn Twins.expect_same_listings(edit self, reader: Name) {
+  for line in listings(@rooms.size) { @expect_same_reply(reader, line) }
+}
+
+fn Twins.expect_same_deliveries(edit self, is_compared: fn(Text) -> Bool) {
+  expect @first.deliveries().filter(is_compared) == @second.deliveries().filter(is_compared)
+}
+
+fn is_for_dee(line: Text) -> Bool { line.starts_with("dee: ") }
 
 // Dee is in hr for her first `steps_inside` steps, so she may follow its threads, have highlights
 // from it, and have lines from it still waiting when the words start to differ. She leaves unread
 // messages there in just one of the offices.
 test "nothing that an outsider receives depends on a private room's words" (seed: u64) {
-  var rng = random.new(seed)
+  var rng = random.new(seed), twins = Twins(["lobby", "hr"])
   steps_inside = 20 * rng.below(2)
-  var first = Office([
-    ("ann", "create lobby public"),
-    ("dee", "join lobby"),
-    ("ann", "create hr private"),
-    ("ann", "invite hr bob"),
-    ("ann", "invite hr dee"),
-    ("ann", "team create eng"),
-    ("ann", "team add eng dee"),
-    ("ann", "post lobby hello"),
-    ("ann", "post hr hello"),
-  ])
-  var second = copy first, rooms: List<Text> = ["lobby", "hr"]
   for step in 0..80 {
     is_outside = step >= steps_inside
     if step == steps_inside {
-      _ = second.send("dee", "seen room hr")
-      expect first.send("dee", "leave hr") == second.send("dee", "leave hr")
+      _ = twins.second.send("dee", "seen room hr")
+      twins.expect_same_reply("dee", "leave hr")
     }
 
     sender = Name(pick(edit rng, people))
-    request = random_request(edit rng, rooms)
+    request = random_request(edit rng, twins.rooms)
 
     // Once she's invited back, she may read the room's whole history.
     if is_outside and sender != "dee" and request.start == "invite hr dee" { continue }
 
-    words = if request.room is none { "" } else { random_words(edit rng) }
     is_secret = is_outside and sender != "dee" and request.room == some("hr")
-    other_words = if is_secret { random_words(edit rng) } else { words }
-    reply = first.send(sender, "{request.start} {words}")
-    other_reply = second.send(sender, "{request.start} {other_words}")
+    (reply, other_reply) = twins.play(edit rng, sender, request, is_secret)
     if sender == "dee" { expect reply == other_reply }
-    if reply.starts_with("ok ") and not request.start.starts_with("edit") {
-      rooms.push(request.room else panic("only a message gets an id"))
-    }
-
-    if rng.below(8) == 0 {
-      expect lines_for_dee(edit first) == lines_for_dee(edit second)
-    }
+    if rng.below(8) == 0 { twins.expect_same_deliveries(is_for_dee) }
   }
 
-  expect lines_for_dee(edit first) == lines_for_dee(edit second)
-  for line in listings(rooms.size) { expect first.send("dee", line) == second.send("dee", line) }
+  twins.expect_same_deliveries(is_for_dee)
+  twins.expect_same_listings("dee")
 }
 
 test "my mute changes nothing for anyone else, and none of my lines from another room" (seed: u64) {
-  var rng = random.new(seed)
-  var first = Office([
-    ("ann", "create lobby public"),
-    ("dee", "join lobby"),
-    ("ann", "create hr private"),
-    ("ann", "invite hr bob"),
-    ("ann", "invite hr dee"),
-    ("ann", "team create eng"),
-    ("ann", "team add eng dee"),
-  ])
-  var second = copy first, rooms = List<Text>()
+  var rng = random.new(seed), twins = Twins([])
   muted = pick(edit rng, ["hr", "lobby"])
   for _ in 0..60 {
-    _ = second.send("dee", "mute {muted}")
+    _ = twins.second.send("dee", "mute {muted}")
 
     sender = Name(pick(edit rng, people))
-    request = random_request(edit rng, rooms)
-    line = "{request.start} {if request.room is none { "" } else { random_words(edit rng) }}"
-    reply = first.send(sender, line)
-    expect second.send(sender, line) == reply
-    if reply.starts_with("ok ") and not request.start.starts_with("edit") {
-      rooms.push(request.room else panic("only a message gets an id"))
-    }
-
-    expect lines_except_dees_from(edit first, muted) == lines_except_dees_from(edit second, muted)
+    request = random_request(edit rng, twins.rooms)
+    (reply, other_reply) = twins.play(edit rng, sender, request)
+    expect reply == other_reply
+    twins.expect_same_deliveries(line => not (is_for_dee(line) and line.contains(" {muted} ")))
   }
 
-  expect first.send("dee", "mentions") == second.send("dee", "mentions")
-  other = Name(pick(edit rng, ["ann", "bob", "cy"]))
-  for line in listings(rooms.size) { expect first.send(other, line) == second.send(other, line) }
-}
-
-fn lines_except_dees_from(edit office: Office, room: Str) -> List<Text> {
-  office.deliveries().filter(line => not (line.starts_with("dee: ") and line.contains(" {room} ")))
+  twins.expect_same_reply("dee", "mentions")
+  twins.expect_same_listings(Name(pick(edit rng, ["ann", "bob", "cy"])))
 }
 
 // README.md owns up to these two.

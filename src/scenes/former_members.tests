@@ -2,15 +2,13 @@
 import random { Rng }
 import server/scenarios { checkpoint, send_sigterm, set_disk_fault }
 import ../main {
-  pairs_for, restart_with, send, send_all, sign_in, sign_in_afresh, token_of, with_server,
+  pairs_for, restart_with, send, send_all, sign_in, sign_in_afresh, staff, token_of, with_server,
 }
 
 with scenarios
 
 // The server only finds that it's no address as it tries to listen.
 const bad_host: Str = "nowhere"
-
-const staff: [Str] = ["alex", "bob", "cy", "dee"]
 
 fn some_staff(edit rng: Rng) -> List<Str> { staff.filter(_ => rng.below(2) == 0) }
 

@@ -1,7 +1,9 @@
 // Taking the members from TOKENS, and refusing the operator's slips without logging a token.
 import random { Rng }
 import server/scenarios { checkpoint, send_sigterm }
-import ../main { pairs_for, restart_with, send, sign_in, sign_in_afresh, token_of, with_server }
+import ../main {
+  pairs_for, restart_with, send, sign_in, sign_in_afresh, staff, token_of, with_server,
+}
 
 with scenarios
 
@@ -215,8 +217,6 @@ test "a list that has none of those slips is refused in the words for what it do
 }
 
 // ## Random slips
-
-const staff: [Str] = ["alex", "bob", "cy", "dee"]
 
 // Tokens are often spelled as names are, which is what makes a swap dangerous.
 fn some_word(edit rng: Rng, size: Int, alphabet: Str = "abcdef0123456789") -> Text {
