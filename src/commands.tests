@@ -28,6 +28,13 @@ test "a private room is hidden from those who aren't in it" {
   }
 }
 
+test "the last to leave a private room loses its history, and its name stays taken" {
+  var office = Office([("ann", "create hr private"), ("ann", "post hr Pay"), ("ann", "leave hr")])
+  expect office.send("ann", "join hr") == "error no_such_room"
+  expect office.send("ann", "read 1") == "error no_such_message"
+  expect office.send("ann", "create hr private") == "error name_taken"
+}
+
 test "one member can't use up the rooms" {
   var office = Office([])
   for i in 0..500 { expect office.send("ann", "create room{i} public") == "ok" }
@@ -307,6 +314,20 @@ test "a team is changed by its creator or its people, and can't contain itself" 
   expect office.send("ann", "team show eng") == "ok 2\nperson dee\nteam ops"
   expect office.send("ann", "team show ops") == "ok 1\nperson cy"
   expect office.send("ann", "teams") == "ok 3\nteam eng\nteam ops\nteam web"
+}
+
+test "a deleted team reaches nobody, and stays the reason for what it did reach" {
+  var office = Office([
+    ("ann", "create lobby public"),
+    ("ann", "team create ops"),
+    ("ann", "team add ops bob"),
+    ("ann", "post lobby @ops"),
+    ("ann", "team delete ops"),
+  ])
+  expect office.send("ann", "reply 1 @ops") == "ok 2 unreached ops"
+  expect office.deliveries().is_empty()
+  expect office.send("bob", "mentions") == "ok 1\npast 1 team:ops lobby 1 1 ann @ops"
+  expect office.send("bob", "catchup 1") == "ok 1\nunread 1 highlight team:ops lobby 1 1 ann @ops"
 }
 
 test "a mention reaches the bottom of as many nested teams as one member may create" {

@@ -173,6 +173,20 @@ test "a private room's unread messages wait, unseen and uncleared, while the per
   expect office.send("bob", "unread") == "ok 1\nthread 1 1 1 hr 1 1 ann @bob"
 }
 
+test "a closed room's message stays, whether most of the others are cleared or all of them" {
+  var office =
+    lobby_with([("ann", "create hr private"), ("ann", "invite hr bob"), ("ann", "post hr Pay")])
+  for _ in 0..11 { _ = office.after("ann", "post lobby Note") }
+
+  _ = office.after("ann", "remove hr bob")
+  _ = office.after("bob", "seen all 9")
+  expect numbers_in(office.send("bob", "unread")) == [12, 11, 10]
+  _ = office.after("bob", "seen all")
+  expect office.send("bob", "unread") == "ok 0"
+  _ = office.after("ann", "invite hr bob")
+  expect office.send("bob", "unread") == "ok 1\nthread 1 1 0 hr 1 1 ann Pay"
+}
+
 // Where the messages that stay unread are.
 type Place = same_thread | other_thread | other_room | closed_room
 

@@ -26,6 +26,14 @@ test "a member may make a mistake or stay silent, and a stranger may not" {
   })
 }
 
+test "a line may have 4,096 bytes, and no more" {
+  with_server(() => {
+    sign_in(["ann"])
+    expect send("ann", "teams".pad_end(4_096)) == "ok 0"
+    expect send("ann", "teams".pad_end(4_097)) == "bye too_long"
+  })
+}
+
 test "a token that a client sends in the wrong place isn't logged" {
   token = token_of("ann")
   with_server(() => {

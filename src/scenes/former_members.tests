@@ -81,6 +81,19 @@ test "a former member can't be invited, even to a room that they're still in" {
   })
 }
 
+test "a former member keeps their name and their place in a team, but can't be added again" {
+  with_server(() => {
+    sign_in(["ann"])
+    send_all("ann", ["team create ops", "team add ops cy"])
+    restart_with(pairs_for(["ann", "bob"]))
+    sign_in_afresh(["ann"])
+    expect send("ann", "team show ops") == "ok 1\nperson cy"
+    expect send("ann", "team create cy") == "error name_taken"
+    expect send("ann", "team remove ops cy") == "ok"
+    expect send("ann", "team add ops cy") == "error no_such_person"
+  })
+}
+
 test "--returning may be repeated, and ignores even what couldn't be a name" {
   with_server(() => {
     lose_alex()

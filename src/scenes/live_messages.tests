@@ -84,6 +84,29 @@ test "a keycap sets a mention apart from a link, and a plain # doesn't" {
   })
 }
 
+// README.md owns up to these.
+test "some links and addresses do mention people, and a name that touches a letter doesn't" {
+  with_server(() => {
+    sign_in(["ann", "bob", "cy"])
+    send_all("ann", ["create lobby public", "team create ops", "team add ops cy"])
+    for index, (words, reader, reason, bystander) in [
+      ("https://x.example/A_(b)/@bob", "bob", "mention", "cy"),
+      ("blog.example/@bob", "bob", "mention", "cy"),
+      ("@bob.smith", "bob", "mention", "cy"),
+      ("<name>@ops.example", "cy", "team:ops", "bob"),
+      ("npm i @ops/cli", "cy", "team:ops", "bob"),
+    ] {
+      id = index + 1
+      expect send("ann", "post lobby {words}") == "ok {id}"
+      expect receive(reader) == "highlight {reason} new lobby {id} {id} ann {words}"
+      expect receive(bystander) == ""
+    }
+
+    expect send("ann", "post lobby 请@bob看") == "ok 6"
+    expect receive("bob") == "" and receive("cy") == ""
+  })
+}
+
 test "nothing from a thread arrives after the reply to leaving it" {
   with_server(() => {
     meet_in_lobby(["ann", "bob"])
