@@ -3,6 +3,7 @@ import server/store
 import ./attention { Attention }
 import ./messages { MessageId }
 import ./names { Name }
+import ./open_rooms { OpenRoomCache }
 import ./rooms { Rooms }
 
 // A message takes the person's next number each time that it becomes unread.
@@ -27,25 +28,7 @@ pub spec fn Unreads.row(self, person: Name, thread: MessageId, id: MessageId) ->
 
 pub spec fn Unreads.last_number(self, person: Name) -> Int { @last_numbers.row(person) else 0 }
 
-spec fn is_right(known: Map<Name, Bool>, rooms: Rooms, person: Name) -> Bool {
-  every room: Name {
-    if known.get(room) is some(is_open) { is_open == rooms.is_open_to(person, room) }
-  }
-}
-
-// `known` has the answers so far for this person, since looking a room up copies its members.
-fn may_read(edit known: Map<Name, Bool>, rooms: Rooms, person: Name, room: Name) -> Bool {
-  proved require is_right(known, rooms, person)
-  claim is_right(known, rooms, person) and result == rooms.is_open_to(person, room)
-
-  if known.get(room) is some(is_open) { return is_open }
-
-  is_open = rooms.get_for(person, room) is not none
-  known[room] = is_open
-  is_open
-}
-
-// ## Changing
+// ## Adding
 
 pub fn Unreads.add(
   edit self,
@@ -81,6 +64,8 @@ pub fn Unreads.add(
   @rows.put((person, thread, id), unread)
 }
 
+// ## Clearing
+
 pub type Scope = thread(MessageId) | room(Name) | everywhere
 
 pub spec fn Scope.has(self, thread: MessageId, room: Name) -> Bool {
@@ -91,151 +76,165 @@ pub spec fn Scope.has(self, thread: MessageId, room: Name) -> Bool {
   }
 }
 
-spec fn is_cleared(
-  rooms: Rooms,
-  person: Name,
-  scope: Scope,
-  through: Int,
-  key: RowKey,
-  unread: Unread,
-) -> Bool {
-  key.0 == person
-    and scope.has(key.1, unread.room)
-    and unread.number <= through
-    and rooms.is_open_to(person, unread.room)
+// What one `seen` or `unfollow` asks for.
+data Clearing { person: Name, scope: Scope, through: Int }
+
+spec fn Clearing.clears(self, rooms: Rooms, key: RowKey, unread: Unread) -> Bool {
+  key.0 == @person
+    and @scope.has(key.1, unread.room)
+    and unread.number <= @through
+    and rooms.is_open_to(@person, unread.room)
 }
 
-spec fn Unreads.row_after(
-  self,
-  rooms: Rooms,
-  person: Name,
-  scope: Scope,
-  through: Int,
-  key: RowKey,
-) -> Unread? {
+spec fn Unreads.row_after(self, rooms: Rooms, clearing: Clearing, key: RowKey) -> Unread? {
   unread = @rows.row(key) else return none
-  if is_cleared(rooms, person, scope, through, key, unread) { none } else { unread }
+  if clearing.clears(rooms, key, unread) { none } else { unread }
 }
 
-// Clears what's numbered up to and including `through`, except in rooms that are closed to them.
+// **Rule 16.** Clears all that's numbered up to and including `through`, except in rooms that are
+// closed to the person. Its memory grows with the rows that go, so a backlog can go in parts.
 pub fn Unreads.clear(edit self, rooms: Rooms, person: Name, scope: Scope, through: Int) {
   spec before = old self
 
   claim identical(@last_numbers, before.last_numbers)
   claim every key: RowKey {
-    @rows.row(key) == before.row_after(rooms, person, scope, through, key)
+    @rows.row(key) == before.row_after(rooms, Clearing { person, scope, through }, key)
   }
 
-  going = @select(rooms, person, scope, through, is_going: true)
-  if going.rows.size <= 2 * going.others {
-    for done, (key, _) in going.rows {
-      invariant every other: RowKey {
-        @rows.row(other) == before.rows.row(other)
-          or @rows.row(other) == before.row_after(rooms, person, scope, through, other)
-      }
+  clearing = Clearing { person, scope, through }
+  survey = @survey(rooms, clearing)
 
-      invariant every i in 0..done { @rows.row(going.rows[i].0) is none }
-
-      @rows.remove(key)
-    }
-
-    return
-  }
-
-  // As a range, rows go over twice as fast as one by one. So if few stay, those are put back.
-  staying = if going.others == 0 {
-    []
+  // Rows go over twice as fast as a range as they do one by one, but those in the range that stay
+  // then have to be held in memory and put back. That only pays if over twice as many go as stay.
+  if survey.going.size > 2 * survey.staying_count {
+    staying = if survey.staying_count == 0 { [] } else { @staying_rows(rooms, clearing) }
+    @remove_range_except(clearing, staying)
   } else {
-    @select(rooms, person, scope, through, is_going: false).rows
-  }
-
-  _ = match scope {
-    :thread(thread) => @rows.remove_range(:under((person, thread)))
-    :room(_) | :everywhere => @rows.remove_range(:under(person))
-  }
-
-  spec start = @rows
-  for done, (key, unread) in staying {
-    invariant every other: RowKey {
-      @rows.row(other) == start.row(other)
-        or @rows.row(other) == before.row_after(rooms, person, scope, through, other)
-    }
-
-    invariant every i in 0..done { @rows.row(staying[i].0) == some(staying[i].1) }
-
-    @rows.put(key, unread)
+    @remove_one_by_one(survey.going)
   }
 }
 
-// A room's rows aren't next to each other, so its range is all of the person's.
-spec fn is_in_range(person: Name, scope: Scope, key: RowKey) -> Bool {
-  key.0 == person and not (scope is :thread(thread) and thread != key.1)
+// The range of keys to look in. A room's rows aren't next to each other, so its range is all of the
+// person's.
+fn Clearing.key_prefix(self) -> store.Prefix<RowKey> {
+  match @scope {
+    :thread(thread) => (@person, thread)
+    :room(_) | :everywhere => @person
+  }
 }
 
-// The others are only counted, since there may be more of them than memory holds.
-data Selection { rows: List<(RowKey, Unread)> = [], others: Size = 0 }
+spec fn Clearing.has_in_range(self, key: RowKey) -> Bool {
+  key.0 == @person and not (@scope is :thread(thread) and thread != key.1)
+}
 
-// Of the rows in the scope's range of keys, selects either those that go or those that stay.
-fn Unreads.select(
-  self,
-  rooms: Rooms,
-  person: Name,
-  scope: Scope,
-  through: Int,
-  is_going: Bool,
-) -> Selection {
-  claim every (key, unread) in result.rows {
-    @rows.row(key) == some(unread)
-      and is_in_range(person, scope, key)
-      and is_cleared(rooms, person, scope, through, key, unread) == is_going
-  }
+// Whether it names this row of its range. The row still stays if its room is closed.
+fn Clearing.asks_for(self, unread: Unread) -> Bool {
+  unread.number <= @through and not (@scope is :room(room) and room != unread.room)
+}
 
+// The rows that stay are only counted, since there may be more of them than memory holds.
+data Survey { going: List<RowKey> = [], staying_count: Size = 0 }
+
+fn Unreads.survey(self, rooms: Rooms, clearing: Clearing) -> Survey {
+  claim every key in result.going { @row_after(rooms, clearing, key) is none }
   claim every key: RowKey {
-    if @rows.row(key) is some(unread) and is_in_range(person, scope, key) {
-      if is_cleared(rooms, person, scope, through, key, unread) == is_going {
-        result.rows.has((key, unread))
+    if @rows.row(key) is some(unread) and clearing.has_in_range(key) {
+      if clearing.clears(rooms, key, unread) {
+        result.going.has(key)
       } else {
-        result.others > 0
+        result.staying_count > 0
       }
     }
   }
 
-  walk = match scope {
-    :thread(thread) => @rows.all().under((person, thread))
-    :room(_) | :everywhere => @rows.all().under(person)
-  }
-
-  var known = Map<Name, Bool>(), selection = Selection {}
-  for row in walk {
-    invariant is_right(known, rooms, person)
-    invariant every (key, unread) in selection.rows {
-      @rows.row(key) == some(unread)
-        and is_in_range(person, scope, key)
-        and is_cleared(rooms, person, scope, through, key, unread) == is_going
-    }
-
+  var open_rooms = OpenRoomCache(rooms, clearing.person), survey = Survey {}
+  for row in @rows.all().under(clearing.key_prefix()) {
+    invariant every key in survey.going { @row_after(rooms, clearing, key) is none }
     invariant every key: RowKey {
       if @rows.row(key) is some(unread)
-          and is_in_range(person, scope, key)
+          and clearing.has_in_range(key)
           and not _rest.rows_left().has(key) {
-        if is_cleared(rooms, person, scope, through, key, unread) == is_going {
-          selection.rows.has((key, unread))
+        if clearing.clears(rooms, key, unread) {
+          survey.going.has(key)
         } else {
-          selection.others > 0
+          survey.staying_count > 0
         }
       }
     }
 
     unread = row.value()
-    is_meant = unread.number <= through and not (scope is :room(room) and room != unread.room)
-    if is_going == (is_meant and may_read(edit known, rooms, person, unread.room)) {
-      selection.rows.push((row.key(), unread))
+    if clearing.asks_for(unread) and open_rooms.has(unread.room) {
+      survey.going.push(row.key())
     } else {
-      selection.others += 1
+      survey.staying_count += 1
     }
   }
 
-  selection
+  survey
+}
+
+// Returns the rows in the range that aren't cleared.
+fn Unreads.staying_rows(self, rooms: Rooms, clearing: Clearing) -> List<(RowKey, Unread)> {
+  claim every (key, unread) in result { @row_after(rooms, clearing, key) == some(unread) }
+  claim every key: RowKey {
+    if @row_after(rooms, clearing, key) is some(unread) and clearing.has_in_range(key) {
+      result.has((key, unread))
+    }
+  }
+
+  var open_rooms = OpenRoomCache(rooms, clearing.person), staying = List<(RowKey, Unread)>()
+  for row in @rows.all().under(clearing.key_prefix()) {
+    invariant every (key, unread) in staying { @row_after(rooms, clearing, key) == some(unread) }
+    invariant every key: RowKey {
+      if @row_after(rooms, clearing, key) is some(unread)
+          and clearing.has_in_range(key)
+          and not _rest.rows_left().has(key) {
+        staying.has((key, unread))
+      }
+    }
+
+    unread = row.value()
+    is_going = clearing.asks_for(unread) and open_rooms.has(unread.room)
+    if not is_going { staying.push((row.key(), unread)) }
+  }
+
+  staying
+}
+
+fn Unreads.remove_one_by_one(edit self, keys: [RowKey]) {
+  spec before = old @rows
+
+  claim every key: RowKey {
+    @rows.row(key) == if keys.has(key) { none } else { before.row(key) }
+  }
+
+  for done, key in keys {
+    invariant every other: RowKey {
+      @rows.row(other) == if keys[..done].has(other) { none } else { before.row(other) }
+    }
+
+    @rows.remove(key)
+  }
+}
+
+fn Unreads.remove_range_except(edit self, clearing: Clearing, staying: [(RowKey, Unread)]) {
+  spec before = old @rows
+  proved require every (key, unread) in staying { @rows.row(key) == some(unread) }
+
+  claim every key: RowKey {
+    is_removed = clearing.has_in_range(key) and not staying.any(row => row.0 == key)
+    @rows.row(key) == if is_removed { none } else { before.row(key) }
+  }
+
+  _ = @rows.remove_range(:under(clearing.key_prefix()))
+  for done, (key, unread) in staying {
+    invariant every other: RowKey {
+      is_removed = clearing.has_in_range(other) and not staying[..done].any(row => row.0 == other)
+      @rows.row(other) == if is_removed { none } else { before.row(other) }
+    }
+
+    @rows.put(key, unread)
+  }
 }
 
 // ## Listing
@@ -289,12 +288,12 @@ fn Unreads.each_summary(self, rooms: Rooms, person: Name, visit: fn(Summary)) {
   // **Privacy.** Nothing is counted from a room that's closed to the person.
   claim before Summary.add(_, counted) { rooms.is_open_to(person, counted.room) }
 
-  var known = Map<Name, Bool>()
+  var open_rooms = OpenRoomCache(rooms, person)
   var current: Summary? = none
   for row in @rows.all().under(person) {
     thread = row.key().1
     unread = row.value()
-    if not may_read(edit known, rooms, person, unread.room) { continue }
+    if not open_rooms.has(unread.room) { continue }
 
     var summary = current else Summary { thread }
     if summary.thread != thread { visit(replace(edit summary, Summary { thread })) }
