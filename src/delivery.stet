@@ -6,6 +6,7 @@ import ./mentions
 import ./messages { MessageId, Words }
 import ./names { Name }
 import ./news { News }
+import ./reach
 import ./state { State }
 
 spec fn does_no_harm(state: State, person: Name, notice: Notice) -> Bool {
@@ -61,7 +62,7 @@ pub fn announce(
     room,
     starts_thread: id == message.thread,
     is_edit: replaced is not none,
-    mentions: mentions.resolve(names, state.members, state.teams),
+    mentions: reach.resolve(names, state.members, state.teams),
     highlighted: state.highlights.people_for(id),
     follows: state.follows.of_thread(message.thread),
     muted_by: state.rooms.who_muted(message.room),
@@ -143,7 +144,7 @@ pub fn announce(
     state.inboxes.push(person, Notice { message: id, attention, is_edit: replaced is not none })
   }
 
-  mentions.unreached(names, state.members, state.teams, occasion.room)
+  reach.unreached(names, state.members, state.teams, occasion.room)
 }
 
 pub data Output { text: Text, next: Cursor }

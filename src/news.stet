@@ -6,6 +6,7 @@ import ./members { Members }
 import ./mentions
 import ./messages { MessageId, Words }
 import ./names { Name }
+import ./reach
 import ./rooms { Rooms }
 import ./state { State }
 import ./teams { Teams }
@@ -85,12 +86,11 @@ pub spec fn News.unreached(self, members: Members, teams: Teams, rooms: Rooms) -
     result.has(name)
       == (@names(name)
         and rooms.rows.row(@room) is some(row)
-        and mentions.is_unreached(name, members, teams, row))
+        and reach.is_unreached(name, members, teams, row))
   }
 
   room = rooms.rows.row(@room) else return []
-  mentions.added(@replaced, @words)
-    .filter(name => mentions.is_unreached(name, members, teams, room))
+  mentions.added(@replaced, @words).filter(name => reach.is_unreached(name, members, teams, room))
 }
 
 // ## What an announcement leaves behind
