@@ -58,19 +58,15 @@ fn place_after(place: Place, c: Char, rest: Str) -> Place {
   // A mark belongs to what it's on, which may be a letter, as in é, or a symbol, as in ⚠️.
   if is_mark(c) { return place }
 
-  if c == '#' and starts_with_keycap(rest[1..]) { return :between_words }
-
   is_alphanumeric = starts_with_alphanumeric(rest)
   if rest.starts_with("://") { return :in_link }
-  if place is :in_link and (is_alphanumeric or is_link_punctuation(c)) { return :in_link }
+  if place is :in_link and (is_alphanumeric or starts_with_link_punctuation(rest)) {
+    return :in_link
+  }
+
   if is_alphanumeric { return :in_word }
   if place is :in_word | :after_joiner and c is '-' | '_' | '+' { return :after_joiner }
   :between_words
-}
-
-// A link could have a comma or a bracket too, but those may come between it and a real mention.
-fn is_link_punctuation(c: Char) -> Bool {
-  c is '/' | ':' | '.' | '-' | '_' | '~' | '?' | '#' | '=' | '&' | '%' | '+' | '@'
 }
 
 // Returns the name that an `@` in this place mentions. `rest` is the text after the `@`.
@@ -94,11 +90,23 @@ fn leading_word(text: Str) -> Str {
   text
 }
 
-// An emoji doesn't count, though Unicode has ℹ️ as a letter, and 1️⃣ as a digit with marks on it.
 fn starts_with_alphanumeric(text: Str) -> Bool {
-  (c, size) = text.decode_char(0) else return false
-  if unicode.is_letter(c) { return c != '\u{2139}' }
-  unicode.is_digit(c) and not starts_with_keycap(text[size..])
+  first_unless_emoji(text) is some(c) and (unicode.is_letter(c) or unicode.is_digit(c))
+}
+
+// A link could have a comma or a bracket too, but those may come between it and a real mention.
+fn starts_with_link_punctuation(text: Str) -> Bool {
+  first_unless_emoji(text)
+    is some('/' | ':' | '.' | '-' | '_' | '~' | '?' | '#' | '=' | '&' | '%' | '+' | '@')
+}
+
+// An emoji sets a mention apart, as a space does. Most are symbols, which do that anyway. This
+// hides the rest, which would carry on a word or a link: Unicode has ℹ️ as a letter, and 1️⃣ and #️⃣
+// as a digit and a `#` with marks on them.
+fn first_unless_emoji(text: Str) -> Char? {
+  (c, size) = try text.decode_char(0)
+  is_keycap = (c == '#' or unicode.is_digit(c)) and starts_with_keycap(text[size..])
+  if is_keycap or c == '\u{2139}' { none } else { c }
 }
 
 // Either variation selector may come between a character and the keycap that's drawn around it.
