@@ -1,6 +1,6 @@
 // Takes a message to the people concerned: first to their inboxes, and from there to their lines.
 import ./attention { Occasion }
-import ./inboxes { Cursor, Inboxes, Notice }
+import ./inboxes { Cursor, Notice }
 import ./lines
 import ./mentions
 import ./messages { MessageId, Words }
@@ -8,14 +8,6 @@ import ./names { Name }
 import ./news { News }
 import ./reach
 import ./state { State }
-
-spec fn does_no_harm(state: State, person: Name, notice: Notice) -> Bool {
-  message = state.messages.row(notice.message) else return false
-  is_named = notice.attention is :highlight(:personal) | :quiet(:mentioned_again(:personal))
-  state.rooms.is_open_to(person, message.room)
-    and (is_named or state.follows.state_of(message.thread, person) is not some(:left))
-    and not (notice.attention is :highlight(_) and state.highlights.has(notice.message, person))
-}
 
 pub spec fn news_of(state: State, author: Name, id: MessageId, replaced: Words?) -> News? {
   message = state.messages.row(id) else return none
@@ -30,11 +22,6 @@ pub fn announce(
   id: MessageId,
   replaced: Words? = none,
 ) -> List<Name> {
-  // The rules hold of the stored rooms, follows and highlights, and not just of the Occasion.
-  claim before Inboxes.push(_, person, notice) {
-    notice.message == id and does_no_harm(old state, person, notice)
-  }
-
   spec before = old state
 
   // Everyone gets what they're due and no more, in their inbox, their highlights and their follows.

@@ -116,10 +116,9 @@ pub fn Messages.reply(
   words: Words,
   now: Moment,
 ) -> MessageId {
-  // A reply is as private as what it answers.
-  claim if succeeds { @rows.row(result)?.room == (old @rows).row(to)?.room }
-
   claim succeeds == ((old @rows).row(to) is some(row) and rooms.is_open_to(author, row.room))
+
+  // A reply is in the room of what it answers, and so is just as private.
   claim if succeeds {
     (old @rows).row(to) is some(row) and @has_added(old self, result, Message {
       room: row.room,
