@@ -25,7 +25,7 @@ pub fn Members.check_confirmed(self, names: [Name], returning: [Text]) {
 pub fn Members.set_current(edit self, names: [Name], returning: [Text] = []) {
   spec before = old self
 
-  // A name that was dropped stays a former member's until it's confirmed.
+  // **Rule 9.** A name that was dropped stays a former member's until it's confirmed.
   claim every name: Name {
     if before.is_former(name) and not returning.has(name) { @is_former(name) }
   }

@@ -36,6 +36,7 @@ fn json_pairs_in(list: [u8]) -> List<Pair?> {
   members.map(member => Pair { name: (try member.value.as_text()).bytes, token: member.name.bytes })
 }
 
+// **Rule 15.** A colon in a token could hide another pair, and a repeated name has two tokens.
 spec fn is_good(pairs: [Pair?], index: Int) -> Bool {
   some(some(pair)) = pairs.get(index) else return true
   not pair.token.has(':')
@@ -65,7 +66,7 @@ fn first_slip(pairs: [Pair?]) -> Slip? {
   none
 }
 
-// Wherever a pair stands, and whatever is beside it, it isn't good both ways round.
+// **Rule 14.** Wherever a pair stands, and whatever is beside it, it isn't good both ways round.
 pub proof fn swaps_are_refused(pairs: [Pair?], swapped: [Pair?], pair: Pair) {
   require pairs.has(pair), swapped.has(Pair { name: pair.token, token: pair.name })
 

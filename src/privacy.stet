@@ -9,6 +9,8 @@ import ./protocol { Command, Receipt }
 import ./refusal { Refusal }
 import ./state { State }
 
+// ## Rule 1: private rooms
+
 // Whether the two states have the same members, teams, rooms and messages, apart from the words in
 // rooms that are closed to this person. The rest, such as what's unread, may differ in any way.
 spec fn look_alike(first: State, second: State, person: Name) -> Bool {
@@ -69,7 +71,9 @@ pub fn hidden_words_change_no_reply(
   proof_only(not is_alike or one == other)
 }
 
-// **Rule 12.** Whatever else is muted, I'm due the same from a message, so long as my own mute of
+// ## Rule 12: other mutes
+
+// Whatever else is muted, I'm due the same from a message, so long as my own mute of
 // its room is the same. `commands.run` claims that I get just what I'm due.
 pub proof fn other_mutes_change_nothing(first: State, second: State, sent: News, person: Name) {
   require identical(second, State { ..first, rooms: second.rooms })

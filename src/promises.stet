@@ -1,5 +1,12 @@
-// The rules in NOTES.md, each as a statement about the stored data before and after one request.
-// `commands.run` is proved to keep them, whatever request it accepts. None of this runs.
+// What `commands.run` is proved to keep, as statements about the stored data before and after one
+// request. None of this runs.
+//
+// First come the rules in NOTES.md, by number. They don't go through the table in news.stet, so a
+// mistake in that table would break one. Then comes exactly what each request does.
+//
+// The rules that aren't about one request are marked with their numbers elsewhere: 7 in
+// scenes/failures.tests, 9 in members.stet, 12 in privacy.stet, 14 and 15 in pairs.stet, and 16 in
+// unreads.stet.
 import ./inboxes { Notice }
 import ./messages { MessageId }
 import ./names { Name }
@@ -9,11 +16,362 @@ import ./refusal { Refusal }
 import ./state { State }
 import ./unreads { Unread }
 
-// ## Who may ask for what
+// ## Terms
 
 pub spec fn may_read(state: State, person: Name, id: MessageId) -> Bool {
   state.messages.row(id) is some(message) and state.rooms.is_open_to(person, message.room)
 }
+
+// Whether `id` is a message in this thread.
+spec fn is_in_thread(state: State, id: MessageId, thread: MessageId) -> Bool {
+  state.messages.row(id)?.thread == some(thread)
+}
+
+// The message that a request writes or edits, going by the request itself.
+pub spec fn news_in(before: State, sender: Name, command: Command) -> News? {
+  if command is :post(room, words) {
+    id = before.messages.next_number()
+    return News { id, room, thread: id, author: sender, words, replaced: none }
+  }
+
+  if command is :reply(to, words) {
+    parent = before.messages.row(to) else return none
+    id = before.messages.next_number()
+    return News {
+      id,
+      room: parent.room,
+      thread: parent.thread,
+      author: sender,
+      words,
+      replaced: none,
+    }
+  }
+
+  :edit_message(id, words) = command else return none
+  was = before.messages.row(id) else return none
+  News { id, room: was.room, thread: was.thread, author: sender, words, replaced: was.words }
+}
+
+// Whether I'm a current member who may read the message, and didn't write it.
+spec fn may_hear(before: State, sent: News, person: Name) -> Bool {
+  before.members.has(person)
+    and person != sent.author
+    and before.rooms.is_open_to(person, sent.room)
+}
+
+spec fn queued_for(before: State, after: State, person: Name) -> Notice? {
+  after.inboxes.added_since(before.inboxes, person)
+}
+
+// Whether the request asks to clear this one of its sender's unread messages.
+spec fn asks_to_clear(before: State, command: Command, thread: MessageId, unread: Unread) -> Bool {
+  match command {
+    :unfollow(id) => is_in_thread(before, id, thread)
+    :seen_thread(id, through) => is_in_thread(before, id, thread) and unread.number <= through
+    :seen_room(room, through) => room == unread.room and unread.number <= through
+    :seen_all(through) => unread.number <= through
+    else => false
+  }
+}
+
+// ## Rule 1: private rooms
+//
+// privacy.stet and `Unreads.each_summary` have the claims about what an outsider is told.
+
+// A message in a room that's closed to me leaves no trace in anything of mine.
+pub spec fn outsiders_get_nothing(before: State, after: State, news: News?, person: Name) -> Bool {
+  sent = news else return true
+  if before.rooms.is_open_to(person, sent.room) { return true }
+
+  after.inboxes.count_for(person) == before.inboxes.count_for(person)
+    and (every id: MessageId {
+      after.highlights.has(id, person) == before.highlights.has(id, person)
+    })
+    and (every thread: MessageId {
+      after.follows.state_of(thread, person) == before.follows.state_of(thread, person)
+    })
+    and after.unreads.last_number(person) == before.unreads.last_number(person)
+    and (every thread: MessageId, id: MessageId {
+      after.unreads.row(person, thread, id) == before.unreads.row(person, thread, id)
+    })
+}
+
+// ## Rule 2: one highlight
+
+// A request queues me one notice at most. If that's a highlight, it wasn't on record
+// and now it is, and the record is never forgotten. So no later request can queue me another.
+pub spec fn highlights_only_once(before: State, after: State, person: Name) -> Bool {
+  after.inboxes.count_for(person) <= before.inboxes.count_for(person) + 1
+    and (if queued_for(before, after, person) is some(notice)
+        and notice.attention is :highlight(_) {
+          not before.highlights.has(notice.message, person)
+            and after.highlights.has(notice.message, person)
+        })
+    and (every id: MessageId {
+      if before.highlights.has(id, person) { after.highlights.has(id, person) }
+    })
+}
+
+// A message only becomes an unread highlight as it goes on my record of highlights.
+// That happens once, so it can't happen again after I've cleared it.
+pub spec fn cleared_highlights_stay_cleared(
+  before: State,
+  after: State,
+  person: Name,
+  thread: MessageId,
+  id: MessageId,
+) -> Bool {
+  was = before.unreads.row(person, thread, id)?.attention
+  now = after.unreads.row(person, thread, id)?.attention
+  if now is not some(:highlight(_)) or was is some(:highlight(_)) { return true }
+
+  not before.highlights.has(id, person) and after.highlights.has(id, person)
+}
+
+// ## Rule 3: leaving a thread
+
+// Once I've left a thread, I stay out and get nothing from it, unless I ask to follow
+// it or someone else adds my own name to a message in it.
+pub spec fn leaving_lasts(
+  before: State,
+  after: State,
+  sender: Name,
+  command: Command,
+  person: Name,
+  thread: MessageId,
+) -> Bool {
+  has_left = before.follows.state_of(thread, person) is some(:left)
+  rejoins = sender == person and command is :follow(id) and is_in_thread(before, id, thread)
+  is_named = sender != person
+    and news_in(before, sender, command) is some(sent)
+    and sent.thread == thread
+    and sent.names(person)
+
+  if not has_left or rejoins or is_named { return true }
+
+  after.follows.state_of(thread, person) is some(:left)
+    and not (queued_for(before, after, person) is some(notice)
+      and is_in_thread(after, notice.message, thread))
+    and (every id: MessageId {
+      if is_in_thread(after, id, thread) {
+        after.highlights.has(id, person) == before.highlights.has(id, person)
+      }
+    })
+}
+
+// ## Rule 4: mentions arrive
+
+// My own name reaches me, and so does any of my teams' unless I've left the thread.
+// It goes on my record of highlights, and if I've signed in, it's queued with a mention as its
+// reason, as a highlight unless the message has already highlighted me.
+pub spec fn mentions_arrive(
+  before: State,
+  after: State,
+  news: News?,
+  person: Name,
+  name: Name,
+) -> Bool {
+  sent = news else return true
+  has_left = before.follows.state_of(sent.thread, person) is some(:left)
+  means_me = name == person or (before.teams.has_in(person, name) and not has_left)
+  if not (sent.names(name) and means_me and may_hear(before, sent, person)) { return true }
+
+  after.highlights.has(sent.id, person)
+    and if before.inboxes.has(person) {
+      queued_for(before, after, person) is some(notice)
+        and notice.message == sent.id
+        and notice.attention.mention() is not none
+        and (notice.attention is :highlight(_) or before.highlights.has(sent.id, person))
+    }
+}
+
+// ## Rule 5: only mentions interrupt
+
+// I'm only highlighted, live or on record, for a message that has just added my name or
+// that of a team that I'm in.
+pub spec fn only_mentions_interrupt(
+  before: State,
+  after: State,
+  news: News?,
+  person: Name,
+  id: MessageId,
+) -> Bool {
+  is_live = queued_for(before, after, person) is some(notice)
+    and notice.message == id
+    and notice.attention is :highlight(_)
+  is_recorded = after.highlights.has(id, person) and not before.highlights.has(id, person)
+  if is_live or is_recorded {
+    news is some(sent)
+      and sent.id == id
+      and (sent.names(person)
+        or any team: Name { sent.names(team) and before.teams.has_in(person, team) })
+  } else {
+    true
+  }
+}
+
+// ## Rule 6: following
+
+// Writing in a thread follows it, unless I've made a choice, and a choice takes effect.
+// Nothing else changes how I follow a thread, except that being named brings me in.
+pub spec fn follows_follow_requests(
+  before: State,
+  after: State,
+  sender: Name,
+  command: Command,
+  person: Name,
+  thread: MessageId,
+) -> Bool {
+  was = before.follows.state_of(thread, person)
+  now = after.follows.state_of(thread, person)
+  if person == sender and command is :follow(id) and is_in_thread(before, id, thread) {
+    return now is some(:chosen)
+  }
+
+  if person == sender and command is :unfollow(id) and is_in_thread(before, id, thread) {
+    return now is some(:left)
+  }
+
+  sent = news_in(before, sender, command) else return now == was
+  joins_by_writing = person == sender and sent.replaced is none and was is none
+  joins_by_name = sent.names(person) and may_hear(before, sent, person) and was is not some(:chosen)
+  if sent.thread == thread and (joins_by_writing or joins_by_name) {
+    now is some(:automatic)
+  } else {
+    now == was
+  }
+}
+
+// If I follow a thread and have signed in, I'm queued each reply that I may read. I'm
+// queued each edit too, unless I've muted the room.
+pub spec fn followers_get_replies(before: State, after: State, news: News?, person: Name) -> Bool {
+  sent = news else return true
+  is_following = before.follows.state_of(sent.thread, person) is some(:automatic | :chosen)
+  if not (is_following and may_hear(before, sent, person) and before.inboxes.has(person)) {
+    return true
+  }
+
+  queued_for(before, after, person)?.message == some(sent.id)
+    or (sent.replaced is not none and before.rooms.is_muted_by(person, sent.room))
+}
+
+// ## Rule 8: who is in a room
+
+// Someone who isn't in a room can't change who is, except by joining a public one.
+pub spec fn outsiders_move_nobody(
+  before: State,
+  after: State,
+  sender: Name,
+  person: Name,
+  room: Name,
+) -> Bool {
+  existing = before.rooms.rows.row(room) else return true
+  before.rooms.has_in(sender, room)
+    or (person == sender and existing.visibility is :public)
+    or after.rooms.has_in(person, room) == before.rooms.has_in(person, room)
+}
+
+// A request moves the one person that it's about into or out of the one room, and nobody else.
+pub spec fn places_follow_requests(
+  before: State,
+  after: State,
+  sender: Name,
+  command: Command,
+  person: Name,
+  room: Name,
+) -> Bool {
+  after.rooms.has_in(person, room) == match command {
+    :create_room(name, _) | :join_room(name) if name == room and person == sender => true
+    :invite(name, guest) if name == room and person == guest => true
+    :leave_room(name) if name == room and person == sender => false
+    :remove_from_room(name, removed) if name == room and person == removed => false
+    else => before.rooms.has_in(person, room)
+  }
+}
+
+// ## Rule 10: mentions that go nowhere
+
+// If I mention a member who can't read my message, in person or through a team, the
+// reply tells me so. And if it doesn't list a name, some member by that name or in that team can.
+pub spec fn lost_mentions_are_reported(
+  before: State,
+  news: News?,
+  receipt: Receipt,
+  name: Name,
+) -> Bool {
+  sent = news else return true
+  if not sent.names(name) or receipt.unreached.has(name) { return true }
+
+  (every person: Name {
+    if before.members.has(person) and (name == person or before.teams.has_in(person, name)) {
+      before.rooms.is_open_to(person, sent.room)
+    }
+  })
+    and any person: Name {
+      before.members.has(person) and (name == person or before.teams.has_in(person, name))
+    }
+}
+
+// ## Rule 11: unread messages
+
+// If I've signed in, a request that queues me a new message or a mention leaves it
+// unread, and makes nothing else unread.
+pub spec fn unread_matches_lines(
+  before: State,
+  after: State,
+  person: Name,
+  thread: MessageId,
+  id: MessageId,
+) -> Bool {
+  if not before.inboxes.has(person) { return true }
+
+  is_sent = queued_for(before, after, person) is some(notice)
+    and notice.message == id
+    and is_in_thread(after, id, thread)
+    and (not notice.is_edit or notice.attention.mention() is not none)
+  now = after.unreads.row(person, thread, id)
+  if is_sent {
+    now is not none
+  } else {
+    now is none or now == before.unreads.row(person, thread, id)
+  }
+}
+
+// A message stays unread until I myself mark it seen or leave its thread.
+pub spec fn unread_lasts(
+  before: State,
+  after: State,
+  sender: Name,
+  command: Command,
+  person: Name,
+  thread: MessageId,
+  id: MessageId,
+) -> Bool {
+  was = before.unreads.row(person, thread, id) else return true
+  after.unreads.row(person, thread, id) is not none
+    or (person == sender and asks_to_clear(before, command, thread, was))
+}
+
+// ## Rule 13: mutes
+
+// Only I mute a room for me, and it stays muted until I unmute it or am out of it.
+pub spec fn mutes_follow_requests(
+  before: State,
+  after: State,
+  sender: Name,
+  command: Command,
+  person: Name,
+  room: Name,
+) -> Bool {
+  goes_out = before.rooms.has_in(person, room) and not after.rooms.has_in(person, room)
+  after.rooms.is_muted_by(person, room) == match command {
+    :mute(name) if name == room and person == sender => true
+    :unmute(name) if name == room and person == sender => false
+    else => before.rooms.is_muted_by(person, room) and not goes_out
+  }
+}
+
+// ## How a request is answered
 
 // Whether the request should be accepted, leaving aside the quotas on rooms and teams.
 pub spec fn is_permitted(state: State, sender: Name, command: Command) -> Bool {
@@ -75,7 +433,7 @@ pub spec fn hides_closed_rooms(
   }
 }
 
-// ## Teams
+// ## What a request changes
 
 // A request makes the one change to a team that it asks for. Deleting a team also takes it out of
 // the teams that it was in.
@@ -121,8 +479,6 @@ pub spec fn teams_keep_creators(
   }
 }
 
-// ## Rooms
-
 // A room is created as public or private as was asked, and stays so.
 pub spec fn rooms_keep_visibility(
   before: State,
@@ -134,103 +490,6 @@ pub spec fn rooms_keep_visibility(
     :create_room(name, visibility) if name == room => some(visibility)
     else => before.rooms.rows.row(room)?.visibility
   }
-}
-
-// A request moves the one person that it's about into or out of the one room, and nobody else.
-pub spec fn places_follow_requests(
-  before: State,
-  after: State,
-  sender: Name,
-  command: Command,
-  person: Name,
-  room: Name,
-) -> Bool {
-  after.rooms.has_in(person, room) == match command {
-    :create_room(name, _) | :join_room(name) if name == room and person == sender => true
-    :invite(name, guest) if name == room and person == guest => true
-    :leave_room(name) if name == room and person == sender => false
-    :remove_from_room(name, removed) if name == room and person == removed => false
-    else => before.rooms.has_in(person, room)
-  }
-}
-
-// Someone who isn't in a room can't change who is, except by joining a public one.
-pub spec fn outsiders_move_nobody(
-  before: State,
-  after: State,
-  sender: Name,
-  person: Name,
-  room: Name,
-) -> Bool {
-  existing = before.rooms.rows.row(room) else return true
-  before.rooms.has_in(sender, room)
-    or (person == sender and existing.visibility is :public)
-    or after.rooms.has_in(person, room) == before.rooms.has_in(person, room)
-}
-
-// ## Mutes
-
-// **Rule 13.** Only I mute a room for me, and it stays muted until I unmute it or am out of it.
-pub spec fn mutes_follow_requests(
-  before: State,
-  after: State,
-  sender: Name,
-  command: Command,
-  person: Name,
-  room: Name,
-) -> Bool {
-  goes_out = before.rooms.has_in(person, room) and not after.rooms.has_in(person, room)
-  after.rooms.is_muted_by(person, room) == match command {
-    :mute(name) if name == room and person == sender => true
-    :unmute(name) if name == room and person == sender => false
-    else => before.rooms.is_muted_by(person, room) and not goes_out
-  }
-}
-
-// A message in a room that I've muted queues me nothing, doesn't become unread and takes none of my
-// numbers, unless rule 4 or 6 promises it to me. `commands.run` claims what this requires.
-pub proof fn muted_rooms_are_silent(before: State, after: State, sent: News, person: Name) {
-  require queues_what_is_due(before, after, sent, person)
-  require marks_what_is_due(before, after, sent, person)
-
-  claim if before.rooms.is_muted_by(person, sent.room) and not is_promised(before, sent, person) {
-    after.inboxes.count_for(person) == before.inboxes.count_for(person)
-      and after.unreads.last_number(person) == before.unreads.last_number(person)
-      and after.unreads.row(person, sent.thread, sent.id)
-        == before.unreads.row(person, sent.thread, sent.id)
-  }
-}
-
-spec fn is_promised(before: State, sent: News, person: Name) -> Bool {
-  is_following = before.follows.state_of(sent.thread, person) is some(:automatic | :chosen)
-  sent.mentions(before.teams, person) or (is_following and sent.replaced is none)
-}
-
-// ## Messages
-
-// The message that a request writes or edits, going by the request itself.
-pub spec fn news_in(before: State, sender: Name, command: Command) -> News? {
-  if command is :post(room, words) {
-    id = before.messages.next_number()
-    return News { id, room, thread: id, author: sender, words, replaced: none }
-  }
-
-  if command is :reply(to, words) {
-    parent = before.messages.row(to) else return none
-    id = before.messages.next_number()
-    return News {
-      id,
-      room: parent.room,
-      thread: parent.thread,
-      author: sender,
-      words,
-      replaced: none,
-    }
-  }
-
-  :edit_message(id, words) = command else return none
-  was = before.messages.row(id) else return none
-  News { id, room: was.room, thread: was.thread, author: sender, words, replaced: was.words }
 }
 
 // The message is saved as it was sent, and no other message changes.
@@ -252,19 +511,6 @@ pub spec fn queues_what_is_due(before: State, after: State, news: News?, person:
   match news {
     some(sent) => sent.is_queued(before, after, person)
     none => after.inboxes.count_for(person) == before.inboxes.count_for(person)
-  }
-}
-
-// ## Unread messages
-
-// Whether the request asks to clear this one of its sender's unread messages.
-spec fn asks_to_clear(before: State, command: Command, thread: MessageId, unread: Unread) -> Bool {
-  match command {
-    :unfollow(id) => is_in_thread(before, id, thread)
-    :seen_thread(id, through) => is_in_thread(before, id, thread) and unread.number <= through
-    :seen_room(room, through) => room == unread.room and unread.number <= through
-    :seen_all(through) => unread.number <= through
-    else => false
   }
 }
 
@@ -299,248 +545,21 @@ pub spec fn clears_what_is_asked(
   after.unreads.row(person, thread, id) == if is_cleared { none } else { was }
 }
 
-// ## The numbered rules
-//
-// These don't go through the table in news.stet, so a mistake in that table would break one.
+// A message in a room that I've muted queues me nothing, doesn't become unread and takes none of my
+// numbers, unless rule 4 or 6 promises it to me. `commands.run` claims what this requires.
+pub proof fn muted_rooms_are_silent(before: State, after: State, sent: News, person: Name) {
+  require queues_what_is_due(before, after, sent, person)
+  require marks_what_is_due(before, after, sent, person)
 
-spec fn queued_for(before: State, after: State, person: Name) -> Notice? {
-  after.inboxes.added_since(before.inboxes, person)
-}
-
-// **Rule 1.** A message in a room that's closed to me leaves no trace in anything of mine.
-pub spec fn outsiders_get_nothing(before: State, after: State, news: News?, person: Name) -> Bool {
-  sent = news else return true
-  if before.rooms.is_open_to(person, sent.room) { return true }
-
-  after.inboxes.count_for(person) == before.inboxes.count_for(person)
-    and (every id: MessageId {
-      after.highlights.has(id, person) == before.highlights.has(id, person)
-    })
-    and (every thread: MessageId {
-      after.follows.state_of(thread, person) == before.follows.state_of(thread, person)
-    })
-    and after.unreads.last_number(person) == before.unreads.last_number(person)
-    and (every thread: MessageId, id: MessageId {
-      after.unreads.row(person, thread, id) == before.unreads.row(person, thread, id)
-    })
-}
-
-// **Rule 2.** A request queues me one notice at most. If that's a highlight, it wasn't on record
-// and now it is, and the record is never forgotten. So no later request can queue me another.
-pub spec fn highlights_only_once(before: State, after: State, person: Name) -> Bool {
-  after.inboxes.count_for(person) <= before.inboxes.count_for(person) + 1
-    and (if queued_for(before, after, person) is some(notice)
-        and notice.attention is :highlight(_) {
-          not before.highlights.has(notice.message, person)
-            and after.highlights.has(notice.message, person)
-        })
-    and (every id: MessageId {
-      if before.highlights.has(id, person) { after.highlights.has(id, person) }
-    })
-}
-
-// Whether `id` is a message in this thread.
-spec fn is_in_thread(state: State, id: MessageId, thread: MessageId) -> Bool {
-  state.messages.row(id)?.thread == some(thread)
-}
-
-// **Rule 3.** Once I've left a thread, I stay out and get nothing from it, unless I ask to follow
-// it or someone else adds my own name to a message in it.
-pub spec fn leaving_lasts(
-  before: State,
-  after: State,
-  sender: Name,
-  command: Command,
-  person: Name,
-  thread: MessageId,
-) -> Bool {
-  has_left = before.follows.state_of(thread, person) is some(:left)
-  rejoins = sender == person and command is :follow(id) and is_in_thread(before, id, thread)
-  is_named = sender != person
-    and news_in(before, sender, command) is some(sent)
-    and sent.thread == thread
-    and sent.names(person)
-
-  if not has_left or rejoins or is_named { return true }
-
-  after.follows.state_of(thread, person) is some(:left)
-    and not (queued_for(before, after, person) is some(notice)
-      and is_in_thread(after, notice.message, thread))
-    and (every id: MessageId {
-      if is_in_thread(after, id, thread) {
-        after.highlights.has(id, person) == before.highlights.has(id, person)
-      }
-    })
-}
-
-// Whether I'm a current member who may read the message, and didn't write it.
-spec fn may_hear(before: State, sent: News, person: Name) -> Bool {
-  before.members.has(person)
-    and person != sent.author
-    and before.rooms.is_open_to(person, sent.room)
-}
-
-// **Rule 4.** My own name reaches me, and so does any of my teams' unless I've left the thread.
-// It goes on my record of highlights, and if I've signed in, it's queued with a mention as its
-// reason, as a highlight unless the message has already highlighted me.
-pub spec fn mentions_arrive(
-  before: State,
-  after: State,
-  news: News?,
-  person: Name,
-  name: Name,
-) -> Bool {
-  sent = news else return true
-  has_left = before.follows.state_of(sent.thread, person) is some(:left)
-  means_me = name == person or (before.teams.has_in(person, name) and not has_left)
-  if not (sent.names(name) and means_me and may_hear(before, sent, person)) { return true }
-
-  after.highlights.has(sent.id, person)
-    and if before.inboxes.has(person) {
-      queued_for(before, after, person) is some(notice)
-        and notice.message == sent.id
-        and notice.attention.mention() is not none
-        and (notice.attention is :highlight(_) or before.highlights.has(sent.id, person))
-    }
-}
-
-// **Rule 5.** I'm only highlighted, live or on record, for a message that has just added my name or
-// that of a team that I'm in.
-pub spec fn only_mentions_interrupt(
-  before: State,
-  after: State,
-  news: News?,
-  person: Name,
-  id: MessageId,
-) -> Bool {
-  is_live = queued_for(before, after, person) is some(notice)
-    and notice.message == id
-    and notice.attention is :highlight(_)
-  is_recorded = after.highlights.has(id, person) and not before.highlights.has(id, person)
-  if is_live or is_recorded {
-    news is some(sent)
-      and sent.id == id
-      and (sent.names(person)
-        or any team: Name { sent.names(team) and before.teams.has_in(person, team) })
-  } else {
-    true
+  claim if before.rooms.is_muted_by(person, sent.room) and not is_promised(before, sent, person) {
+    after.inboxes.count_for(person) == before.inboxes.count_for(person)
+      and after.unreads.last_number(person) == before.unreads.last_number(person)
+      and after.unreads.row(person, sent.thread, sent.id)
+        == before.unreads.row(person, sent.thread, sent.id)
   }
 }
 
-// **Rule 6.** Writing in a thread follows it, unless I've made a choice, and a choice takes effect.
-// Nothing else changes how I follow a thread, except that being named brings me in.
-pub spec fn follows_follow_requests(
-  before: State,
-  after: State,
-  sender: Name,
-  command: Command,
-  person: Name,
-  thread: MessageId,
-) -> Bool {
-  was = before.follows.state_of(thread, person)
-  now = after.follows.state_of(thread, person)
-  if person == sender and command is :follow(id) and is_in_thread(before, id, thread) {
-    return now is some(:chosen)
-  }
-
-  if person == sender and command is :unfollow(id) and is_in_thread(before, id, thread) {
-    return now is some(:left)
-  }
-
-  sent = news_in(before, sender, command) else return now == was
-  joins_by_writing = person == sender and sent.replaced is none and was is none
-  joins_by_name = sent.names(person) and may_hear(before, sent, person) and was is not some(:chosen)
-  if sent.thread == thread and (joins_by_writing or joins_by_name) {
-    now is some(:automatic)
-  } else {
-    now == was
-  }
-}
-
-// **Rule 6.** If I follow a thread and have signed in, I'm queued each reply that I may read. I'm
-// queued each edit too, unless I've muted the room.
-pub spec fn followers_get_replies(before: State, after: State, news: News?, person: Name) -> Bool {
-  sent = news else return true
+spec fn is_promised(before: State, sent: News, person: Name) -> Bool {
   is_following = before.follows.state_of(sent.thread, person) is some(:automatic | :chosen)
-  if not (is_following and may_hear(before, sent, person) and before.inboxes.has(person)) {
-    return true
-  }
-
-  queued_for(before, after, person)?.message == some(sent.id)
-    or (sent.replaced is not none and before.rooms.is_muted_by(person, sent.room))
-}
-
-// **Rule 10.** If I mention a member who can't read my message, in person or through a team, the
-// reply tells me so. And if it doesn't list a name, some member by that name or in that team can.
-pub spec fn lost_mentions_are_reported(
-  before: State,
-  news: News?,
-  receipt: Receipt,
-  name: Name,
-) -> Bool {
-  sent = news else return true
-  if not sent.names(name) or receipt.unreached.has(name) { return true }
-
-  (every person: Name {
-    if before.members.has(person) and (name == person or before.teams.has_in(person, name)) {
-      before.rooms.is_open_to(person, sent.room)
-    }
-  })
-    and any person: Name {
-      before.members.has(person) and (name == person or before.teams.has_in(person, name))
-    }
-}
-
-// **Rule 11.** If I've signed in, a request that queues me a new message or a mention leaves it
-// unread, and makes nothing else unread.
-pub spec fn unread_matches_lines(
-  before: State,
-  after: State,
-  person: Name,
-  thread: MessageId,
-  id: MessageId,
-) -> Bool {
-  if not before.inboxes.has(person) { return true }
-
-  is_sent = queued_for(before, after, person) is some(notice)
-    and notice.message == id
-    and is_in_thread(after, id, thread)
-    and (not notice.is_edit or notice.attention.mention() is not none)
-  now = after.unreads.row(person, thread, id)
-  if is_sent {
-    now is not none
-  } else {
-    now is none or now == before.unreads.row(person, thread, id)
-  }
-}
-
-// **Rule 11.** A message stays unread until I myself mark it seen or leave its thread.
-pub spec fn unread_lasts(
-  before: State,
-  after: State,
-  sender: Name,
-  command: Command,
-  person: Name,
-  thread: MessageId,
-  id: MessageId,
-) -> Bool {
-  was = before.unreads.row(person, thread, id) else return true
-  after.unreads.row(person, thread, id) is not none
-    or (person == sender and asks_to_clear(before, command, thread, was))
-}
-
-// **Rule 2.** A message only becomes an unread highlight as it goes on my record of highlights.
-// That happens once, so it can't happen again after I've cleared it.
-pub spec fn cleared_highlights_stay_cleared(
-  before: State,
-  after: State,
-  person: Name,
-  thread: MessageId,
-  id: MessageId,
-) -> Bool {
-  was = before.unreads.row(person, thread, id)?.attention
-  now = after.unreads.row(person, thread, id)?.attention
-  if now is not some(:highlight(_)) or was is some(:highlight(_)) { return true }
-
-  not before.highlights.has(id, person) and after.highlights.has(id, person)
+  sent.mentions(before.teams, person) or (is_following and sent.replaced is none)
 }

@@ -285,7 +285,7 @@ pub fn Unreads.threads(
 
 // A thread's rows are next to each other, so its summary is complete when the next thread starts.
 fn Unreads.each_summary(self, rooms: Rooms, person: Name, visit: fn(Summary)) {
-  // **Privacy.** Nothing is counted from a room that's closed to the person.
+  // **Rule 1.** Nothing is counted from a room that's closed to the person.
   claim before Summary.add(_, counted) { rooms.is_open_to(person, counted.room) }
 
   var open_rooms = OpenRoomCache(rooms, person)
