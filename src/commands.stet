@@ -13,6 +13,47 @@ pub fn run(edit state: State, sender: Name, command: Command, now: Moment) -> Re
   spec before = old state
   spec news = promises.news_in(before, sender, command)
 
+  // Rule 1 in NOTES.md
+  claim if succeeds { promises.outsiders_get_nothing(before, state, news) }
+
+  // Rule 2
+  claim if succeeds { promises.highlights_only_once(before, state) }
+  claim if succeeds { promises.cleared_highlights_stay_cleared(before, state) }
+
+  // Rule 3
+  claim if succeeds { promises.leaving_lasts(before, state, sender, command) }
+
+  // Rule 4
+  claim if succeeds { promises.mentions_arrive(before, state, news) }
+
+  // Rule 5
+  claim if succeeds { promises.only_mentions_interrupt(before, state, news) }
+
+  // Rule 6
+  claim if succeeds {
+    promises.follows_follow_requests(before, state, sender, command)
+  }
+
+  claim if succeeds { promises.followers_get_replies(before, state, news) }
+
+  // Rule 8
+  claim if succeeds { promises.outsiders_move_nobody(before, state, sender) }
+  claim if succeeds {
+    promises.places_follow_requests(before, state, sender, command)
+  }
+
+  // Rule 10
+  claim if succeeds { promises.lost_mentions_are_reported(before, news, result) }
+
+  // Rule 11
+  claim if succeeds { promises.unread_matches_lines(before, state) }
+  claim if succeeds { promises.unread_lasts(before, state, sender, command) }
+
+  // Rule 13
+  claim if succeeds {
+    promises.mutes_follow_requests(before, state, sender, command)
+  }
+
   // A request is accepted exactly when it's permitted, unless it goes over a quota.
   claim if succeeds { promises.is_permitted(before, sender, command) }
   claim if promises.is_permitted(before, sender, command) {
@@ -24,110 +65,14 @@ pub fn run(edit state: State, sender: Name, command: Command, now: Moment) -> Re
 
   // It changes what it's about, and nothing else.
   claim identical(state.members, before.members)
+  claim if succeeds { promises.teams_follow_requests(before, state, command) }
+  claim if succeeds { promises.teams_keep_creators(before, state, sender, command) }
+  claim if succeeds { promises.rooms_keep_visibility(before, state, command) }
+  claim if succeeds { promises.saves_only_the_news(before, state, news) }
+  claim if succeeds { promises.queues_what_is_due(before, state, news) }
+  claim if succeeds { promises.marks_what_is_due(before, state, news) }
   claim if succeeds {
-    every team: Name, entry: Name {
-      promises.teams_follow_requests(before, state, command, team, entry)
-    }
-  }
-
-  claim if succeeds {
-    every team: Name {
-      promises.teams_keep_creators(before, state, sender, command, team)
-    }
-  }
-
-  claim if succeeds {
-    every room: Name { promises.rooms_keep_visibility(before, state, command, room) }
-  }
-
-  claim if succeeds {
-    every person: Name, room: Name {
-      promises.places_follow_requests(before, state, sender, command, person, room)
-        and promises.outsiders_move_nobody(before, state, sender, person, room)
-    }
-  }
-
-  claim if succeeds {
-    every id: MessageId { promises.saves_only_the_news(before, state, news, id) }
-  }
-
-  claim if succeeds {
-    every person: Name { promises.queues_what_is_due(before, state, news, person) }
-  }
-
-  claim if succeeds {
-    every person: Name { promises.marks_what_is_due(before, state, news, person) }
-  }
-
-  claim if succeeds {
-    every person: Name, thread: MessageId, id: MessageId {
-      promises.clears_what_is_asked(before, state, sender, command, person, thread, id)
-    }
-  }
-
-  // The rules in NOTES.md, from 1 to 6, 10, 11 and 13.
-  claim if succeeds {
-    every person: Name { promises.outsiders_get_nothing(before, state, news, person) }
-  }
-
-  claim if succeeds {
-    every person: Name { promises.highlights_only_once(before, state, person) }
-  }
-
-  claim if succeeds {
-    every person: Name, thread: MessageId {
-      promises.leaving_lasts(before, state, sender, command, person, thread)
-    }
-  }
-
-  claim if succeeds {
-    every person: Name, name: Name { promises.mentions_arrive(before, state, news, person, name) }
-  }
-
-  claim if succeeds {
-    every person: Name, id: MessageId {
-      promises.only_mentions_interrupt(before, state, news, person, id)
-    }
-  }
-
-  claim if succeeds {
-    every person: Name, thread: MessageId {
-      promises.follows_follow_requests(before, state, sender, command, person, thread)
-    }
-  }
-
-  claim if succeeds {
-    every person: Name { promises.followers_get_replies(before, state, news, person) }
-  }
-
-  claim if succeeds {
-    every name: Name {
-      promises.lost_mentions_are_reported(before, news, result, name)
-    }
-  }
-
-  claim if succeeds {
-    every person: Name, thread: MessageId, id: MessageId {
-      promises.unread_matches_lines(before, state, person, thread, id)
-    }
-  }
-
-  claim if succeeds {
-    every person: Name, thread: MessageId, id: MessageId {
-      promises.unread_lasts(before, state, sender, command, person, thread, id)
-    }
-  }
-
-  claim if succeeds {
-    every person: Name, thread: MessageId, id: MessageId {
-      promises.cleared_highlights_stay_cleared(before, state, person, thread, id)
-    }
-  }
-
-  claim if succeeds {
-    every person: Name, room: Name {
-      promises.mutes_follow_requests(before, state, sender, command, person, room)
-    }
+    promises.clears_what_is_asked(before, state, sender, command)
   }
 
   match command {

@@ -79,196 +79,174 @@ spec fn asks_to_clear(before: State, command: Command, thread: MessageId, unread
 // privacy.stet and `Unreads.each_summary` have the claims about what an outsider is told.
 
 // A message in a room that's closed to me leaves no trace in anything of mine.
-pub spec fn outsiders_get_nothing(before: State, after: State, news: News?, person: Name) -> Bool {
+pub spec fn outsiders_get_nothing(before: State, after: State, news: News?) -> Bool {
   sent = news else return true
-  if before.rooms.is_open_to(person, sent.room) { return true }
-
-  after.inboxes.count_for(person) == before.inboxes.count_for(person)
-    and (every id: MessageId {
-      after.highlights.has(id, person) == before.highlights.has(id, person)
-    })
-    and (every thread: MessageId {
-      after.follows.state_of(thread, person) == before.follows.state_of(thread, person)
-    })
-    and after.unreads.last_number(person) == before.unreads.last_number(person)
-    and (every thread: MessageId, id: MessageId {
-      after.unreads.row(person, thread, id) == before.unreads.row(person, thread, id)
-    })
+  every person: Name {
+    if not before.rooms.is_open_to(person, sent.room) {
+      after.inboxes.count_for(person) == before.inboxes.count_for(person)
+        and (every id: MessageId {
+          after.highlights.has(id, person) == before.highlights.has(id, person)
+        })
+        and (every thread: MessageId {
+          after.follows.state_of(thread, person) == before.follows.state_of(thread, person)
+        })
+        and after.unreads.last_number(person) == before.unreads.last_number(person)
+        and (every thread: MessageId, id: MessageId {
+          after.unreads.row(person, thread, id) == before.unreads.row(person, thread, id)
+        })
+    }
+  }
 }
 
 // ## Rule 2: one highlight
 
-// A request queues me one notice at most. If that's a highlight, it wasn't on record
-// and now it is, and the record is never forgotten. So no later request can queue me another.
-pub spec fn highlights_only_once(before: State, after: State, person: Name) -> Bool {
-  after.inboxes.count_for(person) <= before.inboxes.count_for(person) + 1
-    and (if queued_for(before, after, person) is some(notice)
-        and notice.attention is :highlight(_) {
-          not before.highlights.has(notice.message, person)
-            and after.highlights.has(notice.message, person)
-        })
-    and (every id: MessageId {
-      if before.highlights.has(id, person) { after.highlights.has(id, person) }
-    })
+// A request queues me one notice at most. If that's a highlight, it wasn't on record and now it is,
+// and the record is never forgotten. So no later request can queue me another.
+pub spec fn highlights_only_once(before: State, after: State) -> Bool {
+  every person: Name {
+    after.inboxes.count_for(person) <= before.inboxes.count_for(person) + 1
+      and (if queued_for(before, after, person) is some(notice)
+          and notice.attention is :highlight(_) {
+            not before.highlights.has(notice.message, person)
+              and after.highlights.has(notice.message, person)
+          })
+      and (every id: MessageId {
+        if before.highlights.has(id, person) { after.highlights.has(id, person) }
+      })
+  }
 }
 
-// A message only becomes an unread highlight as it goes on my record of highlights.
-// That happens once, so it can't happen again after I've cleared it.
-pub spec fn cleared_highlights_stay_cleared(
-  before: State,
-  after: State,
-  person: Name,
-  thread: MessageId,
-  id: MessageId,
-) -> Bool {
-  was = before.unreads.row(person, thread, id)?.attention
-  now = after.unreads.row(person, thread, id)?.attention
-  if now is not some(:highlight(_)) or was is some(:highlight(_)) { return true }
-
-  not before.highlights.has(id, person) and after.highlights.has(id, person)
+// A message only becomes an unread highlight as it goes on my record of highlights. That happens
+// once, so it can't happen again after I've cleared it.
+pub spec fn cleared_highlights_stay_cleared(before: State, after: State) -> Bool {
+  every person: Name, thread: MessageId, id: MessageId {
+    was = before.unreads.row(person, thread, id)?.attention
+    now = after.unreads.row(person, thread, id)?.attention
+    if now is some(:highlight(_)) and was is not some(:highlight(_)) {
+      not before.highlights.has(id, person) and after.highlights.has(id, person)
+    }
+  }
 }
 
 // ## Rule 3: leaving a thread
 
-// Once I've left a thread, I stay out and get nothing from it, unless I ask to follow
-// it or someone else adds my own name to a message in it.
-pub spec fn leaving_lasts(
-  before: State,
-  after: State,
-  sender: Name,
-  command: Command,
-  person: Name,
-  thread: MessageId,
-) -> Bool {
-  has_left = before.follows.state_of(thread, person) is some(:left)
-  rejoins = sender == person and command is :follow(id) and is_in_thread(before, id, thread)
-  is_named = sender != person
-    and news_in(before, sender, command) is some(sent)
-    and sent.thread == thread
-    and sent.names(person)
+// Once I've left a thread, I stay out and get nothing from it, unless I ask to follow it or someone
+// else adds my own name to a message in it.
+pub spec fn leaving_lasts(before: State, after: State, sender: Name, command: Command) -> Bool {
+  every person: Name, thread: MessageId {
+    has_left = before.follows.state_of(thread, person) is some(:left)
+    rejoins = sender == person and command is :follow(id) and is_in_thread(before, id, thread)
+    is_named = sender != person
+      and news_in(before, sender, command) is some(sent)
+      and sent.thread == thread
+      and sent.names(person)
 
-  if not has_left or rejoins or is_named { return true }
-
-  after.follows.state_of(thread, person) is some(:left)
-    and not (queued_for(before, after, person) is some(notice)
-      and is_in_thread(after, notice.message, thread))
-    and (every id: MessageId {
-      if is_in_thread(after, id, thread) {
-        after.highlights.has(id, person) == before.highlights.has(id, person)
-      }
-    })
+    if has_left and not rejoins and not is_named {
+      after.follows.state_of(thread, person) is some(:left)
+        and not (queued_for(before, after, person) is some(notice)
+          and is_in_thread(after, notice.message, thread))
+        and (every id: MessageId {
+          if is_in_thread(after, id, thread) {
+            after.highlights.has(id, person) == before.highlights.has(id, person)
+          }
+        })
+    }
+  }
 }
 
 // ## Rule 4: mentions arrive
 
-// My own name reaches me, and so does any of my teams' unless I've left the thread.
-// It goes on my record of highlights, and if I've signed in, it's queued with a mention as its
-// reason, as a highlight unless the message has already highlighted me.
-pub spec fn mentions_arrive(
-  before: State,
-  after: State,
-  news: News?,
-  person: Name,
-  name: Name,
-) -> Bool {
+// My own name reaches me, and so does any of my teams' unless I've left the thread. It goes on my
+// record of highlights, and if I've signed in, it's queued with a mention as its reason, as a
+// highlight unless the message has already highlighted me.
+pub spec fn mentions_arrive(before: State, after: State, news: News?) -> Bool {
   sent = news else return true
-  has_left = before.follows.state_of(sent.thread, person) is some(:left)
-  means_me = name == person or (before.teams.has_in(person, name) and not has_left)
-  if not (sent.names(name) and means_me and may_hear(before, sent, person)) { return true }
-
-  after.highlights.has(sent.id, person)
-    and if before.inboxes.has(person) {
-      queued_for(before, after, person) is some(notice)
-        and notice.message == sent.id
-        and notice.attention.mention() is not none
-        and (notice.attention is :highlight(_) or before.highlights.has(sent.id, person))
+  every person: Name, name: Name {
+    has_left = before.follows.state_of(sent.thread, person) is some(:left)
+    means_me = name == person or (before.teams.has_in(person, name) and not has_left)
+    if sent.names(name) and means_me and may_hear(before, sent, person) {
+      after.highlights.has(sent.id, person)
+        and if before.inboxes.has(person) {
+          queued_for(before, after, person) is some(notice)
+            and notice.message == sent.id
+            and notice.attention.mention() is not none
+            and (notice.attention is :highlight(_) or before.highlights.has(sent.id, person))
+        }
     }
+  }
 }
 
 // ## Rule 5: only mentions interrupt
 
-// I'm only highlighted, live or on record, for a message that has just added my name or
-// that of a team that I'm in.
-pub spec fn only_mentions_interrupt(
-  before: State,
-  after: State,
-  news: News?,
-  person: Name,
-  id: MessageId,
-) -> Bool {
-  is_live = queued_for(before, after, person) is some(notice)
-    and notice.message == id
-    and notice.attention is :highlight(_)
-  is_recorded = after.highlights.has(id, person) and not before.highlights.has(id, person)
-  if is_live or is_recorded {
-    news is some(sent)
-      and sent.id == id
-      and (sent.names(person)
-        or any team: Name { sent.names(team) and before.teams.has_in(person, team) })
-  } else {
-    true
+// I'm only highlighted, live or on record, for a message that has just added my name or that of a
+// team that I'm in.
+pub spec fn only_mentions_interrupt(before: State, after: State, news: News?) -> Bool {
+  every person: Name, id: MessageId {
+    is_live = queued_for(before, after, person) is some(notice)
+      and notice.message == id
+      and notice.attention is :highlight(_)
+    is_recorded = after.highlights.has(id, person) and not before.highlights.has(id, person)
+    if is_live or is_recorded {
+      news is some(sent)
+        and sent.id == id
+        and (sent.names(person)
+          or any team: Name { sent.names(team) and before.teams.has_in(person, team) })
+    }
   }
 }
 
 // ## Rule 6: following
 
-// Writing in a thread follows it, unless I've made a choice, and a choice takes effect.
-// Nothing else changes how I follow a thread, except that being named brings me in.
+// Writing in a thread follows it, unless I've made a choice, and a choice takes effect. Nothing
+// else changes how I follow a thread, except that being named brings me in.
 pub spec fn follows_follow_requests(
   before: State,
   after: State,
   sender: Name,
   command: Command,
-  person: Name,
-  thread: MessageId,
 ) -> Bool {
-  was = before.follows.state_of(thread, person)
-  now = after.follows.state_of(thread, person)
-  if person == sender and command is :follow(id) and is_in_thread(before, id, thread) {
-    return now is some(:chosen)
-  }
-
-  if person == sender and command is :unfollow(id) and is_in_thread(before, id, thread) {
-    return now is some(:left)
-  }
-
-  sent = news_in(before, sender, command) else return now == was
-  joins_by_writing = person == sender and sent.replaced is none and was is none
-  joins_by_name = sent.names(person) and may_hear(before, sent, person) and was is not some(:chosen)
-  if sent.thread == thread and (joins_by_writing or joins_by_name) {
-    now is some(:automatic)
-  } else {
-    now == was
+  every person: Name, thread: MessageId {
+    was = before.follows.state_of(thread, person)
+    now = after.follows.state_of(thread, person)
+    if person == sender and command is :follow(id) and is_in_thread(before, id, thread) {
+      now is some(:chosen)
+    } else if person == sender and command is :unfollow(id) and is_in_thread(before, id, thread) {
+      now is some(:left)
+    } else if news_in(before, sender, command) is some(sent) and sent.thread == thread {
+      joins_by_writing = person == sender and sent.replaced is none and was is none
+      joins_by_name =
+        sent.names(person) and may_hear(before, sent, person) and was is not some(:chosen)
+      if joins_by_writing or joins_by_name { now is some(:automatic) } else { now == was }
+    } else {
+      now == was
+    }
   }
 }
 
-// If I follow a thread and have signed in, I'm queued each reply that I may read. I'm
-// queued each edit too, unless I've muted the room.
-pub spec fn followers_get_replies(before: State, after: State, news: News?, person: Name) -> Bool {
+// If I follow a thread and have signed in, I'm queued each reply that I may read. I'm queued each
+// edit too, unless I've muted the room.
+pub spec fn followers_get_replies(before: State, after: State, news: News?) -> Bool {
   sent = news else return true
-  is_following = before.follows.state_of(sent.thread, person) is some(:automatic | :chosen)
-  if not (is_following and may_hear(before, sent, person) and before.inboxes.has(person)) {
-    return true
+  every person: Name {
+    is_following = before.follows.state_of(sent.thread, person) is some(:automatic | :chosen)
+    if is_following and may_hear(before, sent, person) and before.inboxes.has(person) {
+      queued_for(before, after, person)?.message == some(sent.id)
+        or (sent.replaced is not none and before.rooms.is_muted_by(person, sent.room))
+    }
   }
-
-  queued_for(before, after, person)?.message == some(sent.id)
-    or (sent.replaced is not none and before.rooms.is_muted_by(person, sent.room))
 }
 
 // ## Rule 8: who is in a room
 
 // Someone who isn't in a room can't change who is, except by joining a public one.
-pub spec fn outsiders_move_nobody(
-  before: State,
-  after: State,
-  sender: Name,
-  person: Name,
-  room: Name,
-) -> Bool {
-  existing = before.rooms.rows.row(room) else return true
-  before.rooms.has_in(sender, room)
-    or (person == sender and existing.visibility is :public)
-    or after.rooms.has_in(person, room) == before.rooms.has_in(person, room)
+pub spec fn outsiders_move_nobody(before: State, after: State, sender: Name) -> Bool {
+  every person: Name, room: Name {
+    if before.rooms.rows.row(room) is some(existing) {
+      before.rooms.has_in(sender, room)
+        or (person == sender and existing.visibility is :public)
+        or after.rooms.has_in(person, room) == before.rooms.has_in(person, room)
+    }
+  }
 }
 
 // A request moves the one person that it's about into or out of the one room, and nobody else.
@@ -277,79 +255,67 @@ pub spec fn places_follow_requests(
   after: State,
   sender: Name,
   command: Command,
-  person: Name,
-  room: Name,
 ) -> Bool {
-  after.rooms.has_in(person, room) == match command {
-    :create_room(name, _) | :join_room(name) if name == room and person == sender => true
-    :invite(name, guest) if name == room and person == guest => true
-    :leave_room(name) if name == room and person == sender => false
-    :remove_from_room(name, removed) if name == room and person == removed => false
-    else => before.rooms.has_in(person, room)
+  every person: Name, room: Name {
+    after.rooms.has_in(person, room) == match command {
+      :create_room(name, _) | :join_room(name) if name == room and person == sender => true
+      :invite(name, guest) if name == room and person == guest => true
+      :leave_room(name) if name == room and person == sender => false
+      :remove_from_room(name, removed) if name == room and person == removed => false
+      else => before.rooms.has_in(person, room)
+    }
   }
 }
 
 // ## Rule 10: mentions that go nowhere
 
-// If I mention a member who can't read my message, in person or through a team, the
-// reply tells me so. And if it doesn't list a name, some member by that name or in that team can.
-pub spec fn lost_mentions_are_reported(
-  before: State,
-  news: News?,
-  receipt: Receipt,
-  name: Name,
-) -> Bool {
+// If I mention a member who can't read my message, in person or through a team, the reply tells me
+// so. And if it doesn't list a name, some member by that name or in that team can.
+pub spec fn lost_mentions_are_reported(before: State, news: News?, receipt: Receipt) -> Bool {
   sent = news else return true
-  if not sent.names(name) or receipt.unreached.has(name) { return true }
-
-  (every person: Name {
-    if before.members.has(person) and (name == person or before.teams.has_in(person, name)) {
-      before.rooms.is_open_to(person, sent.room)
+  every name: Name {
+    if sent.names(name) and not receipt.unreached.has(name) {
+      (every person: Name {
+        if before.members.has(person) and (name == person or before.teams.has_in(person, name)) {
+          before.rooms.is_open_to(person, sent.room)
+        }
+      })
+        and any person: Name {
+          before.members.has(person) and (name == person or before.teams.has_in(person, name))
+        }
     }
-  })
-    and any person: Name {
-      before.members.has(person) and (name == person or before.teams.has_in(person, name))
-    }
+  }
 }
 
 // ## Rule 11: unread messages
 
-// If I've signed in, a request that queues me a new message or a mention leaves it
-// unread, and makes nothing else unread.
-pub spec fn unread_matches_lines(
-  before: State,
-  after: State,
-  person: Name,
-  thread: MessageId,
-  id: MessageId,
-) -> Bool {
-  if not before.inboxes.has(person) { return true }
-
-  is_sent = queued_for(before, after, person) is some(notice)
-    and notice.message == id
-    and is_in_thread(after, id, thread)
-    and (not notice.is_edit or notice.attention.mention() is not none)
-  now = after.unreads.row(person, thread, id)
-  if is_sent {
-    now is not none
-  } else {
-    now is none or now == before.unreads.row(person, thread, id)
+// If I've signed in, a request that queues me a new message or a mention leaves it unread, and
+// makes nothing else unread.
+pub spec fn unread_matches_lines(before: State, after: State) -> Bool {
+  every person: Name, thread: MessageId, id: MessageId {
+    is_sent = queued_for(before, after, person) is some(notice)
+      and notice.message == id
+      and is_in_thread(after, id, thread)
+      and (not notice.is_edit or notice.attention.mention() is not none)
+    now = after.unreads.row(person, thread, id)
+    if before.inboxes.has(person) {
+      if is_sent {
+        now is not none
+      } else {
+        now is none or now == before.unreads.row(person, thread, id)
+      }
+    }
   }
 }
 
 // A message stays unread until I myself mark it seen or leave its thread.
-pub spec fn unread_lasts(
-  before: State,
-  after: State,
-  sender: Name,
-  command: Command,
-  person: Name,
-  thread: MessageId,
-  id: MessageId,
-) -> Bool {
-  was = before.unreads.row(person, thread, id) else return true
-  after.unreads.row(person, thread, id) is not none
-    or (person == sender and asks_to_clear(before, command, thread, was))
+pub spec fn unread_lasts(before: State, after: State, sender: Name, command: Command) -> Bool {
+  every person: Name, thread: MessageId, id: MessageId {
+    if before.unreads.row(person, thread, id) is some(was) {
+      after.unreads.row(person, thread, id) is not none
+        or (person == sender and asks_to_clear(before, command, thread, was))
+    }
+  }
 }
 
 // ## Rule 13: mutes
@@ -360,14 +326,14 @@ pub spec fn mutes_follow_requests(
   after: State,
   sender: Name,
   command: Command,
-  person: Name,
-  room: Name,
 ) -> Bool {
-  goes_out = before.rooms.has_in(person, room) and not after.rooms.has_in(person, room)
-  after.rooms.is_muted_by(person, room) == match command {
-    :mute(name) if name == room and person == sender => true
-    :unmute(name) if name == room and person == sender => false
-    else => before.rooms.is_muted_by(person, room) and not goes_out
+  every person: Name, room: Name {
+    goes_out = before.rooms.has_in(person, room) and not after.rooms.has_in(person, room)
+    after.rooms.is_muted_by(person, room) == match command {
+      :mute(name) if name == room and person == sender => true
+      :unmute(name) if name == room and person == sender => false
+      else => before.rooms.is_muted_by(person, room) and not goes_out
+    }
   }
 }
 
@@ -437,30 +403,26 @@ pub spec fn hides_closed_rooms(
 
 // A request makes the one change to a team that it asks for. Deleting a team also takes it out of
 // the teams that it was in.
-pub spec fn teams_follow_requests(
-  before: State,
-  after: State,
-  command: Command,
-  team: Name,
-  entry: Name,
-) -> Bool {
-  was = (before.teams.lists(team, entry), before.teams.nests(team, entry))
-  now = (after.teams.lists(team, entry), after.teams.nests(team, entry))
-  now == match command {
-    :add_to_team(name, added) if name == team and added == entry => if before.teams.rows.row(entry)
-        is none {
-      (true, was.1)
-    } else {
-      (was.0, true)
+pub spec fn teams_follow_requests(before: State, after: State, command: Command) -> Bool {
+  every team: Name, entry: Name {
+    is_person = before.teams.rows.row(entry) is none
+    was = (before.teams.lists(team, entry), before.teams.nests(team, entry))
+    now = (after.teams.lists(team, entry), after.teams.nests(team, entry))
+    now == match command {
+      :add_to_team(name, added) if name == team and added == entry => if is_person {
+        (true, was.1)
+      } else {
+        (was.0, true)
+      }
+      :remove_from_team(name, removed) if name == team and removed == entry => if was.0 {
+        (false, was.1)
+      } else {
+        (false, false)
+      }
+      :delete_team(name) if name == team => (false, false)
+      :delete_team(name) if name == entry => (was.0, false)
+      else => was
     }
-    :remove_from_team(name, removed) if name == team and removed == entry => if was.0 {
-      (false, was.1)
-    } else {
-      (false, false)
-    }
-    :delete_team(name) if name == team => (false, false)
-    :delete_team(name) if name == entry => (was.0, false)
-    else => was
   }
 }
 
@@ -470,55 +432,59 @@ pub spec fn teams_keep_creators(
   after: State,
   sender: Name,
   command: Command,
-  team: Name,
 ) -> Bool {
-  after.teams.rows.row(team)?.creator == match command {
-    :create_team(name) if name == team => some(sender)
-    :delete_team(name) if name == team => none
-    else => before.teams.rows.row(team)?.creator
+  every team: Name {
+    after.teams.rows.row(team)?.creator == match command {
+      :create_team(name) if name == team => some(sender)
+      :delete_team(name) if name == team => none
+      else => before.teams.rows.row(team)?.creator
+    }
   }
 }
 
 // A room is created as public or private as was asked, and stays so.
-pub spec fn rooms_keep_visibility(
-  before: State,
-  after: State,
-  command: Command,
-  room: Name,
-) -> Bool {
-  after.rooms.rows.row(room)?.visibility == match command {
-    :create_room(name, visibility) if name == room => some(visibility)
-    else => before.rooms.rows.row(room)?.visibility
+pub spec fn rooms_keep_visibility(before: State, after: State, command: Command) -> Bool {
+  every room: Name {
+    after.rooms.rows.row(room)?.visibility == match command {
+      :create_room(name, visibility) if name == room => some(visibility)
+      else => before.rooms.rows.row(room)?.visibility
+    }
   }
 }
 
 // The message is saved as it was sent, and no other message changes.
-pub spec fn saves_only_the_news(before: State, after: State, news: News?, id: MessageId) -> Bool {
-  if news is some(sent) and sent.id == id {
-    after.messages.row(id) is some(saved)
-      and saved.room == sent.room
-      and saved.thread == sent.thread
-      and saved.author == sent.author
-      and saved.words == sent.words
-      and before.messages.row(id)?.words == sent.replaced
-  } else {
-    after.messages.row(id) == before.messages.row(id)
+pub spec fn saves_only_the_news(before: State, after: State, news: News?) -> Bool {
+  every id: MessageId {
+    if news is some(sent) and sent.id == id {
+      after.messages.row(id) is some(saved)
+        and saved.room == sent.room
+        and saved.thread == sent.thread
+        and saved.author == sent.author
+        and saved.words == sent.words
+        and before.messages.row(id)?.words == sent.replaced
+    } else {
+      after.messages.row(id) == before.messages.row(id)
+    }
   }
 }
 
 // Each person is queued what README.md's table says, and nothing if no message was written.
-pub spec fn queues_what_is_due(before: State, after: State, news: News?, person: Name) -> Bool {
-  match news {
-    some(sent) => sent.is_queued(before, after, person)
-    none => after.inboxes.count_for(person) == before.inboxes.count_for(person)
+pub spec fn queues_what_is_due(before: State, after: State, news: News?) -> Bool {
+  every person: Name {
+    match news {
+      some(sent) => sent.is_queued(before, after, person)
+      none => after.inboxes.count_for(person) == before.inboxes.count_for(person)
+    }
   }
 }
 
 // A message is marked as news.stet says, and nothing else uses up a number or gives one back.
-pub spec fn marks_what_is_due(before: State, after: State, news: News?, person: Name) -> Bool {
-  match news {
-    some(sent) => sent.is_marked(before, after, person)
-    none => after.unreads.last_number(person) == before.unreads.last_number(person)
+pub spec fn marks_what_is_due(before: State, after: State, news: News?) -> Bool {
+  every person: Name {
+    match news {
+      some(sent) => sent.is_marked(before, after, person)
+      none => after.unreads.last_number(person) == before.unreads.last_number(person)
+    }
   }
 }
 
@@ -529,27 +495,25 @@ pub spec fn clears_what_is_asked(
   after: State,
   sender: Name,
   command: Command,
-  person: Name,
-  thread: MessageId,
-  id: MessageId,
 ) -> Bool {
-  if news_in(before, sender, command) is some(sent) and sent.thread == thread and sent.id == id {
-    return true
+  every person: Name, thread: MessageId, id: MessageId {
+    is_written =
+      news_in(before, sender, command) is some(sent) and sent.thread == thread and sent.id == id
+    was = before.unreads.row(person, thread, id)
+    is_cleared = person == sender
+      and was is some(unread)
+      and asks_to_clear(before, command, thread, unread)
+      and before.rooms.is_open_to(person, unread.room)
+    is_written or after.unreads.row(person, thread, id) == if is_cleared { none } else { was }
   }
-
-  was = before.unreads.row(person, thread, id)
-  is_cleared = person == sender
-    and was is some(unread)
-    and asks_to_clear(before, command, thread, unread)
-    and before.rooms.is_open_to(person, unread.room)
-  after.unreads.row(person, thread, id) == if is_cleared { none } else { was }
 }
 
 // A message in a room that I've muted queues me nothing, doesn't become unread and takes none of my
-// numbers, unless rule 4 or 6 promises it to me. `commands.run` claims what this requires.
+// numbers, unless rule 4 or 6 promises it to me. `queues_what_is_due` and `marks_what_is_due` give
+// what this requires.
 pub proof fn muted_rooms_are_silent(before: State, after: State, sent: News, person: Name) {
-  require queues_what_is_due(before, after, sent, person)
-  require marks_what_is_due(before, after, sent, person)
+  require sent.is_queued(before, after, person)
+  require sent.is_marked(before, after, person)
 
   claim if before.rooms.is_muted_by(person, sent.room) and not is_promised(before, sent, person) {
     after.inboxes.count_for(person) == before.inboxes.count_for(person)
