@@ -13,7 +13,33 @@ pub fn run(edit state: State, sender: Name, command: Command, now: Moment) -> Re
   spec before = old state
   spec news = promises.news_in(before, sender, command)
 
-  // Rule 1 in NOTES.md
+  // A request is accepted exactly when it's permitted, unless it goes over a quota.
+  claim if succeeds { promises.is_permitted(before, sender, command) }
+  claim if promises.is_permitted(before, sender, command) {
+    succeeds or (fails :too_many and command is :create_team(_) | :create_room(_, _))
+  }
+
+  claim if succeeds { promises.is_reply_to(before, command, news, result) }
+  claim if fails Refusal(reason) {
+    promises.hides_closed_rooms(before, sender, command, reason)
+  } by {
+    cases command
+  }
+
+  // It changes what it's about, and nothing else.
+  claim identical(state.members, before.members)
+  claim if succeeds { promises.teams_follow_requests(before, state, command) }
+  claim if succeeds { promises.teams_keep_creators(before, state, sender, command) }
+  claim if succeeds { promises.rooms_keep_visibility(before, state, command) }
+  claim if succeeds { promises.saves_only_the_news(before, state, news) }
+  claim if succeeds { promises.queues_what_is_due(before, state, news) } by { cases command }
+  claim if succeeds { promises.marks_what_is_due(before, state, news) }
+  claim if succeeds {
+    promises.clears_what_is_asked(before, state, sender, command)
+  }
+
+  // The rules in NOTES.md come last, since their proofs build on the claims above.
+  // Rule 1
   claim if succeeds { promises.outsiders_get_nothing(before, state, news) }
 
   // Rule 2
@@ -52,27 +78,6 @@ pub fn run(edit state: State, sender: Name, command: Command, now: Moment) -> Re
   // Rule 13
   claim if succeeds {
     promises.mutes_follow_requests(before, state, sender, command)
-  }
-
-  // A request is accepted exactly when it's permitted, unless it goes over a quota.
-  claim if succeeds { promises.is_permitted(before, sender, command) }
-  claim if promises.is_permitted(before, sender, command) {
-    succeeds or (fails :too_many and command is :create_team(_) | :create_room(_, _))
-  }
-
-  claim if succeeds { promises.is_reply_to(before, command, news, result) }
-  claim if fails Refusal(reason) { promises.hides_closed_rooms(before, sender, command, reason) }
-
-  // It changes what it's about, and nothing else.
-  claim identical(state.members, before.members)
-  claim if succeeds { promises.teams_follow_requests(before, state, command) }
-  claim if succeeds { promises.teams_keep_creators(before, state, sender, command) }
-  claim if succeeds { promises.rooms_keep_visibility(before, state, command) }
-  claim if succeeds { promises.saves_only_the_news(before, state, news) }
-  claim if succeeds { promises.queues_what_is_due(before, state, news) }
-  claim if succeeds { promises.marks_what_is_due(before, state, news) }
-  claim if succeeds {
-    promises.clears_what_is_asked(before, state, sender, command)
   }
 
   match command {
