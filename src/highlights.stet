@@ -1,4 +1,5 @@
-// Who has been highlighted for each message. It's saved, so that someone who was away can catch up.
+// Who has ever been highlighted for each message. It's kept for good, so that no edit highlights
+// someone a second time, and `mentions` lists it. What they have yet to read is in unreads.stet.
 import server/store
 import ./attention { Mention }
 import ./messages { MessageId }

@@ -35,16 +35,16 @@ type Step = sign_in(Reader) | push(Reader) | flood(Reader) | read(Reader, limit:
 type Limit = Int where 1 <= it <= 20
 type Steps = List<Step> where it.size <= 20
 
-test "an inbox agrees with a plain list of what's unread" (steps: Steps) {
+test "an inbox agrees with a plain list of what's waiting" (steps: Steps) {
   var inboxes = Inboxes()
   var cursors = Map<Reader, Cursor>()
-  var unread = Map<Reader, List<Int>>()
+  var waiting = Map<Reader, List<Int>>()
   var last = 0
   for step in [Step.sign_in(:ann)] + steps {
     match step {
       :sign_in(reader) => {
         earlier = cursors.put(reader, inboxes.open(Name(reader.name)))
-        unread[reader] = []
+        waiting[reader] = []
         if earlier is some(cursor) {
           expect inboxes.has_news(cursor) and inboxes.read(cursor, 1) is none
         }
@@ -57,21 +57,21 @@ test "an inbox agrees with a plain list of what's unread" (steps: Steps) {
           is_edit: false,
         })
 
-        if edit unread.get(reader) is some(waiting) { waiting.push(last) }
+        if edit waiting.get(reader) is some(notices) { notices.push(last) }
       }
       :read(reader, limit) => if cursors.get(reader) is some(cursor) {
         batch = inboxes.read(cursor, limit) else panic("it's the latest cursor")
-        kept = copy unread[reader].last_items(1_000)
-        expect batch.missed == unread[reader].size - kept.size
+        kept = copy waiting[reader].last_items(1_000)
+        expect batch.missed == waiting[reader].size - kept.size
         expect ids(batch) == kept.first_items(limit)
-        unread[reader] = copy kept[batch.notices.size..]
+        waiting[reader] = copy kept[batch.notices.size..]
         cursors[reader] = batch.next
       }
     }
 
     for reader, cursor in cursors {
-      expect inboxes.backlog(cursor) == min(unread[reader].size, 1_000)
-      expect inboxes.has_news(cursor) == not unread[reader].is_empty()
+      expect inboxes.backlog(cursor) == min(waiting[reader].size, 1_000)
+      expect inboxes.has_news(cursor) == not waiting[reader].is_empty()
     }
   }
 }

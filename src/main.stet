@@ -14,6 +14,8 @@ import server/saved_state_disk
 import ./members { max_members }
 import ./names { Name }
 import ./pairs
+
+// Nothing calls privacy. It's imported so that proving this program proves its claims too.
 import ./privacy
 import ./state { database }
 import ./talk

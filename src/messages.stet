@@ -7,7 +7,7 @@ import ./rooms { Rooms }
 
 pub const max_words_size = 4_000
 
-// Messages are numbered from 1, and a thread has the id of its first message.
+// Ids count from 1, across all rooms, and a thread has the id of its first message.
 pub type MessageId = distinct Int
 
 pub type Words = Text where is_words(it)
@@ -46,7 +46,7 @@ pub fn Messages.new() -> Messages { Messages { rows: store.Table() } }
 
 pub spec fn Messages.row(self, id: MessageId) -> Message? { @rows.row(id) }
 
-pub spec fn Messages.next_number(self) -> MessageId {
+pub spec fn Messages.next_id(self) -> MessageId {
   MessageId(min(@rows.count_in(:all) + 1, Int.max_value()))
 }
 
@@ -82,7 +82,7 @@ pub fn Messages.threads_in(self, room: Name, before: MessageId?, limit: Int) -> 
 // ## Writing
 
 spec fn Messages.has_added(self, before: Messages, id: MessageId, message: Message) -> Bool {
-  id == before.next_number()
+  id == before.next_id()
     and before.row(id) is none
     and @row(id) == some(message)
     and @rows.differs_only_at(before.rows, id)
@@ -102,7 +102,7 @@ pub fn Messages.post(
   }
 
   _ = rooms.get_for_member(author, room)
-  id = @next_id()
+  id = @new_id()
   @rows.insert(id, Message { room, thread: id, author, sent_at: now, words })
   id
 }
@@ -130,7 +130,7 @@ pub fn Messages.reply(
   }
 
   parent = @get_for(rooms, author, to) else fail Refusal.no_such_message
-  id = @next_id()
+  id = @new_id()
   @rows.insert(id, Message {
     room: parent.room,
     thread: parent.thread,
@@ -170,4 +170,4 @@ pub fn Messages.rewrite(
   message.words
 }
 
-fn Messages.next_id(self) -> MessageId { MessageId(@rows.size() + 1) }
+fn Messages.new_id(self) -> MessageId { MessageId(@rows.size() + 1) }

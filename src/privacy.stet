@@ -17,7 +17,7 @@ spec fn look_alike(first: State, second: State, person: Name) -> Bool {
   identical(first.members, second.members)
     and identical(first.teams, second.teams)
     and identical(first.rooms, second.rooms)
-    and first.messages.next_number() == second.messages.next_number()
+    and first.messages.next_id() == second.messages.next_id()
     and every id: MessageId {
       match (first.messages.row(id), second.messages.row(id)) {
         (some(one), some(other)) => one == other

@@ -30,13 +30,13 @@ spec fn is_in_thread(state: State, id: MessageId, thread: MessageId) -> Bool {
 // The message that a request writes or edits, going by the request itself.
 pub spec fn news_in(before: State, sender: Name, command: Command) -> News? {
   if command is :post(room, words) {
-    id = before.messages.next_number()
+    id = before.messages.next_id()
     return News { id, room, thread: id, author: sender, words, replaced: none }
   }
 
   if command is :reply(to, words) {
     parent = before.messages.row(to) else return none
-    id = before.messages.next_number()
+    id = before.messages.next_id()
     return News {
       id,
       room: parent.room,
@@ -369,7 +369,7 @@ pub spec fn is_permitted(state: State, sender: Name, command: Command) -> Bool {
 // and nothing else.
 pub spec fn is_reply_to(state: State, command: Command, news: News?, receipt: Receipt) -> Bool {
   is_new = command is :post(_, _) | :reply(_, _)
-  receipt.id == (if is_new { some(state.messages.next_number()) } else { none }) and match news {
+  receipt.id == (if is_new { some(state.messages.next_id()) } else { none }) and match news {
     some(sent) => receipt.unreached == sent.unreached(state.members, state.teams, state.rooms)
     none => receipt.unreached.is_empty()
   }

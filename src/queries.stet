@@ -5,7 +5,7 @@ import ./names { Name }
 import ./protocol { Query }
 import ./refusal { Refusal }
 import ./state { State }
-import ./unreads { Summary, Unread }
+import ./unreads { ThreadSummary, Unread }
 
 const page_size = 50
 
@@ -74,7 +74,7 @@ fn message_lines(state: State, reader: Name, ids: [MessageId]) -> List<Text> {
   })
 }
 
-fn summary_lines(state: State, reader: Name, page: [Summary]) -> List<Text> {
+fn summary_lines(state: State, reader: Name, page: [ThreadSummary]) -> List<Text> {
   page.map(summary => {
     first = describe(summary.thread, listed_message(state, reader, summary.thread))
     "thread {summary.number} {summary.count} {summary.highlights} {first}"

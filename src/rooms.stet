@@ -64,16 +64,16 @@ pub fn Rooms.who_muted(self, name: Name) -> Set<Name> {
   Set.of(@mutes.all().under(name).keys().map(((_, person)) => person))
 }
 
-pub data Summary { name: Name, visibility: Visibility, has_joined: Bool, is_muted: Bool }
+pub data ListedRoom { name: Name, visibility: Visibility, has_joined: Bool, is_muted: Bool }
 
-pub fn Rooms.all_for(self, reader: Name) -> List<Summary> {
-  var found = List<Summary>()
+pub fn Rooms.all_for(self, reader: Name) -> List<ListedRoom> {
+  var found = List<ListedRoom>()
   for row in @rows.all() {
     room = row.value()
     if not room.may_read(reader) { continue }
     has_joined = room.members.has(reader)
     is_muted = @mutes.has((row.key(), reader))
-    found.push(Summary { name: row.key(), visibility: room.visibility, has_joined, is_muted })
+    found.push(ListedRoom { name: row.key(), visibility: room.visibility, has_joined, is_muted })
   }
 
   found

@@ -259,9 +259,9 @@ pub fn Unreads.in_thread(
 }
 
 // A thread's unread messages. `number` is the highest of theirs.
-pub data Summary { thread: MessageId, number: Int = 0, count: Int = 0, highlights: Int = 0 }
+pub data ThreadSummary { thread: MessageId, number: Int = 0, count: Int = 0, highlights: Int = 0 }
 
-fn Summary.add(edit self, unread: Unread) {
+fn ThreadSummary.add(edit self, unread: Unread) {
   @number = max(@number, unread.number)
   @count += 1
   if unread.attention is :highlight(_) { @highlights += 1 }
@@ -273,9 +273,9 @@ pub fn Unreads.threads(
   rooms: Rooms,
   person: Name,
   limit: Size,
-  is_listed: fn(Summary) -> Bool,
-) -> List<Summary> {
-  var page = List<Summary>()
+  is_listed: fn(ThreadSummary) -> Bool,
+) -> List<ThreadSummary> {
+  var page = List<ThreadSummary>()
   @each_summary(rooms, person, summary => {
     if is_listed(summary) { add_to_page(edit page, summary, limit, item => -item.number) }
   })
@@ -284,19 +284,19 @@ pub fn Unreads.threads(
 }
 
 // A thread's rows are next to each other, so its summary is complete when the next thread starts.
-fn Unreads.each_summary(self, rooms: Rooms, person: Name, visit: fn(Summary)) {
+fn Unreads.each_summary(self, rooms: Rooms, person: Name, visit: fn(ThreadSummary)) {
   // **Rule 1.** Nothing is counted from a room that's closed to the person.
-  claim before Summary.add(_, counted) { rooms.is_open_to(person, counted.room) }
+  claim before ThreadSummary.add(_, counted) { rooms.is_open_to(person, counted.room) }
 
   var open_rooms = OpenRoomCache(rooms, person)
-  var current: Summary? = none
+  var current: ThreadSummary? = none
   for row in @rows.all().under(person) {
     thread = row.key().1
     unread = row.value()
     if not open_rooms.has(unread.room) { continue }
 
-    var summary = current else Summary { thread }
-    if summary.thread != thread { visit(replace(edit summary, Summary { thread })) }
+    var summary = current else ThreadSummary { thread }
+    if summary.thread != thread { visit(replace(edit summary, ThreadSummary { thread })) }
     summary.add(unread)
     current = summary
   }
