@@ -9,32 +9,19 @@ import os
 import socket
 import sys
 import tempfile
-from unittest import mock
 
 sys.dont_write_bytecode = True
 sys.path.append(os.path.join(os.path.dirname(__file__), "..", "test"))
-from office import Client, running, timed, write_at_once
+from harness import Client, running, timed, write_at_once
 
 AUTHORS = [f"w{i}" for i in range(40)]
 MEMBERS = AUTHORS + ["bob"]
 
 
-@contextlib.contextmanager
-def running_in_256_mb(data):
-    with mock.patch.dict(os.environ, STET_MEMORY="256M"), running(MEMBERS, data):
-        yield
-
-
-def rows(client, line):
-    client.send(line)
-    status, count = client.receive().split()
-    assert status == "ok", line
-    return [client.receive().split() for _ in range(int(count))]
-
-
 def unread(client, before=""):
     """Returns each row's NUMBER, COUNT and ROOM."""
-    return [(int(row[1]), int(row[2]), row[4]) for row in rows(client, f"unread {before}")]
+    rows = [row.split() for row in client.rows(f"unread {before}")]
+    return [(int(row[1]), int(row[2]), row[4]) for row in rows]
 
 
 def all_unread(client, before):
@@ -57,7 +44,7 @@ def expect_too_large(line):
 
 
 def write_many_threads(data):
-    with running(MEMBERS, data):
+    with running(MEMBERS, "--data", data):
         authors = [Client(member) for member in AUTHORS]
         for author, member in zip(authors, AUTHORS):
             author.expect(f"create {member} public", "ok")
@@ -66,7 +53,7 @@ def write_many_threads(data):
 
 
 def clear_many_threads(data):
-    with running_in_256_mb(data):
+    with running(MEMBERS, "--data", data, memory="256M"):
         expect_too_large("seen all")
         bob = Client("bob")
         bob.expect("seen all 1", "ok")
@@ -82,11 +69,11 @@ def clear_many_threads(data):
 
         for number in range(10_000, 1_000_001, 10_000):
             bob.expect(f"seen all {number}", "ok")
-        bob.expect("unread", "ok 0")
+        bob.expect_rows("unread")
 
 
 def write_one_thread(data):
-    with running(MEMBERS, data):
+    with running(MEMBERS, "--data", data):
         bob = Client("bob")
         bob.expect("create lobby public", "ok")
         bob.expect("post lobby Log", "ok 1")
@@ -98,7 +85,7 @@ def write_one_thread(data):
 
 
 def clear_one_thread(data):
-    with running_in_256_mb(data):
+    with running(MEMBERS, "--data", data, memory="256M"):
         expect_too_large("unfollow 1")
         bob = Client("bob")
         bob.expect("seen 1 10000", "ok")
@@ -109,7 +96,7 @@ def clear_one_thread(data):
             bob.expect(f"seen 1 {number}", "ok")
             assert unread(bob) == [(1_000_000, 1_000_000 - number, "lobby")]
         bob.expect("seen 1", "ok")
-        bob.expect("unread", "ok 0")
+        bob.expect_rows("unread")
 
 
 for write, clear in [(write_many_threads, clear_many_threads), (write_one_thread, clear_one_thread)]:

@@ -1,74 +1,18 @@
 #!/usr/bin/env python3
 """Runs the built server with the most members, the deepest teams and the longest messages, and on
 earlier builds' data."""
-import contextlib
 import os
 import re
 import resource
 import socket
-import subprocess
+import sys
 import tarfile
-import time
+
+sys.dont_write_bytecode = True
+from harness import PORT, Client, fail_to_start, running, timed, token
 
 MEMBERS = [f"m{i}" for i in range(1000)]
-PORT = int(os.environ["PORT"])
-
-
-def token(member):
-    return f"the-secret-token-of-{member}"
-
-
-def launch(members, options, **settings):
-    tokens = ",".join(f"{member}:{token(member)}" for member in members)
-    return subprocess.Popen(
-        [os.environ["PROGRAM"], "--listen", f"127.0.0.1:{PORT}", *options],
-        env={**os.environ, "TOKENS": tokens},
-        stdout=subprocess.PIPE,
-        **settings,
-    )
-
-
-def start_server(before_start=None, members=MEMBERS, options=()):
-    server = launch(members, options, preexec_fn=before_start)
-    assert server.stdout.readline().startswith(b"listening on")
-    return server
-
-
-class Client:
-    def __init__(self, member=None):
-        self.socket = socket.create_connection(("127.0.0.1", PORT), timeout=60)
-        self.lines = self.socket.makefile(encoding="utf-8")
-        if member:
-            self.expect(f"login {token(member)}", f"ok {member}")
-
-    def send(self, line):
-        self.socket.sendall(f"{line}\n".encode())
-
-    def receive(self):
-        return self.lines.readline().rstrip("\n")
-
-    def expect(self, line, reply):
-        self.send(line)
-        received = self.receive()
-        assert received == reply, (line[:80], received[:80])
-
-    def expect_rows(self, line, *rows):
-        """In a row, T stands for the time."""
-        self.expect(line, f"ok {len(rows)}")
-        received = tuple(re.sub(r"[\d-]+T[\d:.]+Z", "T", self.receive()) for _ in rows)
-        assert received == rows, (line, received)
-
-    def expect_notice(self, start, words):
-        received = self.receive()
-        assert received.startswith(start) and received.endswith(words), received[:80]
-
-
-def write_at_once(authors, lines, count):
-    """The authors write at once, so that their messages share syncs of the disk."""
-    for _ in range(count // 100 // len(authors)):
-        for author, line in zip(authors, lines):
-            author.send("\n".join([line] * 100))
-        assert all(author.receive().startswith("ok ") for author in authors for _ in range(100))
+LONGEST_WORDS = " ".join(f"@t{i}" for i in range(680)).ljust(4000, "!")
 
 
 def nest_teams(clients):
@@ -89,15 +33,14 @@ def mention_everyone(clients):
     for member in MEMBERS[1:500]:
         author.expect(f"invite board {member}", "ok")
 
-    words = " ".join(f"@t{i}" for i in range(680)).ljust(4000, "!")
     unreached = "unreached " + " ".join(f"t{i}" for i in range(680))
-    author.expect(f"post board {words}", f"ok 1 {unreached}")
+    author.expect(f"post board {LONGEST_WORDS}", f"ok 1 {unreached}")
     author.expect("edit 1 nobody", "ok")
-    author.expect(f"edit 1 {words}", f"ok {unreached}")
+    author.expect(f"edit 1 {LONGEST_WORDS}", f"ok {unreached}")
     for client in insiders:
-        client.expect_notice("highlight team:t0 new board 1 1 ", "")
-        client.expect_notice("quiet earlier edit board 1 1 ", "")
-        client.expect_notice("quiet team:t0 edit board 1 1 ", words)
+        client.expect_live_line("highlight team:t0 new board 1 1 ", "")
+        client.expect_live_line("quiet earlier edit board 1 1 ", "")
+        client.expect_live_line("quiet team:t0 edit board 1 1 ", LONGEST_WORDS)
     for client in outsiders:
         client.expect("read 1", "error no_such_message")
 
@@ -124,58 +67,72 @@ def mute_all_but_one(clients):
     for client in muters:
         client.expect("mute lobby", "ok")
     author.expect("post lobby chatter", "ok 102")
-    listener.expect_notice("quiet room new lobby 102 102 ", "chatter")
+    listener.expect_live_line("quiet room new lobby 102 102 ", "chatter")
     for client in muters:
         client.expect_rows("catchup 102")
     author.expect("edit 102 @t0", "ok")
     for client in clients[1:]:
-        client.expect_notice("highlight team:t0 edit lobby 102 102 ", "@t0")
+        client.expect_live_line("highlight team:t0 edit lobby 102 102 ", "@t0")
+
+
+def run_a_full_office():
+    with running(MEMBERS):
+        clients = [Client(member) for member in MEMBERS]
+        timed(nest_teams, clients)
+        timed(mention_everyone, clients)
+        timed(post_at_once, clients, 100)
+        timed(mute_all_but_one, clients)
+
+
+def recover_and_shut_down():
+    with running(MEMBERS) as server:
+        reader = Client("m499")
+        board = f"board 1 1 T m0 {LONGEST_WORDS}"
+        reader.expect_rows("rooms", "room board private in", "room lobby public muted")
+        reader.expect_rows(
+            "mentions", "past 2 team:t0 lobby 102 102 T m0 @t0", f"past 1 team:t0 {board}"
+        )
+        greeting, mention = reader.rows("unread 4")
+        assert re.fullmatch(r"thread 3 1 0 lobby 2 2 T m\d+ hello", greeting), greeting
+        assert mention == f"thread 2 1 1 {board}", mention[:80]
+
+        server.terminate()
+        assert reader.receive() == "bye shutdown"
+        assert server.wait(timeout=20) == 0
 
 
 def fill_up():
     """On a server that may open 100 files, a newcomer is sent away and those inside carry on."""
-    inside = []
-    for member in MEMBERS[:100]:
-        client = Client()
-        client.send(f"login {token(member)}")
-        reply = client.receive()
-        if reply != f"ok {member}":
-            break
-        inside.append(client)
-    assert reply == "bye full", reply
+    with running(MEMBERS, max_files=100):
+        inside = []
+        for member in MEMBERS[:100]:
+            client = Client()
+            client.send(f"login {token(member)}")
+            reply = client.receive()
+            if reply != f"ok {member}":
+                break
+            inside.append(client)
+        assert reply == "bye full", reply
 
-    inside[0].expect("post lobby @m1", "ok 103")
-    inside[1].expect_notice("highlight mention new lobby 103 103 ", "@m1")
-
-
-def start_and_kill(members, *options):
-    server = start_server(members=members, options=options)
-    server.kill()
-    server.wait()
-
-
-def fail_to_start(code, members, *options):
-    """Returns the words of the log."""
-    server = launch(members, options, stderr=subprocess.PIPE, text=True)
-    try:
-        output, log = server.communicate(timeout=60)
-    finally:
-        server.kill()
-    assert (server.returncode, output) == (code, ""), log[:200]
-    return set(re.findall(r"[\w-]+", log))
+        inside[0].expect("post lobby @m1", "ok 103")
+        inside[1].expect_live_line("highlight mention new lobby 103 103 ", "@m1")
 
 
 def bring_everyone_back():
     """A whole office with the longest names is dropped, and the refusal has every one of them."""
     former = [member.ljust(32, "x") for member in MEMBERS]
     confirmation = ["--returning", ",".join(former)]
-    start_and_kill(former)
-    start_and_kill(["ann"])
+    with running(former):
+        pass
+    with running(["ann"]):
+        pass
     with socket.create_server(("127.0.0.1", PORT)):
         fail_to_start(1, former, *confirmation)
     assert fail_to_start(2, former) >= {"--returning", *former}
-    start_and_kill(former, *confirmation)
-    start_and_kill(former)
+    with running(former, *confirmation):
+        pass
+    with running(former):
+        pass
 
 
 def repeat_a_name():
@@ -185,14 +142,11 @@ def repeat_a_name():
     assert words >= {"pair", "1000", "repeats"} and not any(members[0] in word for word in words)
 
 
-@contextlib.contextmanager
-def running(members, data):
-    server = start_server(members=members, options=["--data", data])
-    try:
-        yield
-    finally:
-        server.kill()
-        server.wait()
+def start_twice_on_one_folder():
+    with running(["ann", "bob", "cy"], "--data", "shared"):
+        ann = Client("ann")
+        fail_to_start(3, ["ann"], "--data", "shared", port=PORT + 1)
+        ann.expect_rows("people", "person ann", "person bob", "person cy")
 
 
 def unpack(name):
@@ -205,22 +159,20 @@ def unpack(name):
 def open_data_from_before_unread():
     """The last build without `unread` saved this, after Ann invited Bob to lobby and sent `post
     lobby Lunch?`, `post lobby Review this, @bob`, `reply 2 It is urgent` and `reply 1 Pizza`."""
-    with running(["ann", "bob", "cy"], unpack("before-unread")):
+    with running(["ann", "bob", "cy"], "--data", unpack("before-unread")):
         bob = Client("bob")
-        bob.expect("unread", "ok 0")
-        bob.expect("mentions", "ok 1")
-        bob.expect_notice("past 1 mention lobby 2 2 ", "Review this, @bob")
+        bob.expect_rows("unread")
+        bob.expect_rows("mentions", "past 1 mention lobby 2 2 T ann Review this, @bob")
         Client("ann").expect("reply 2 Hello", "ok 5")
-        bob.expect_notice("quiet participant new lobby 2 5 ", "Hello")
-        bob.expect("unread", "ok 1")
-        bob.expect_notice("thread 1 1 0 lobby 2 2 ", "Review this, @bob")
+        bob.expect_live_line("quiet participant new lobby 2 5 ", "Hello")
+        bob.expect_rows("unread", "thread 1 1 0 lobby 2 2 T ann Review this, @bob")
 
 
 def open_data_from_before_mute():
     """The last build without `mute` saved this, after Ann invited Bob and Cy to lobby and sent
     `post lobby Lunch?`."""
     members = ["ann", "bob", "cy"]
-    with running(members, unpack("before-mute")):
+    with running(members, "--data", unpack("before-mute")):
         ann, bob, cy = map(Client, members)
         unread = "thread 1 1 0 lobby 1 1 T ann Lunch?"
         bob.expect_rows("rooms", "room lobby public in")
@@ -231,59 +183,25 @@ def open_data_from_before_mute():
         cy.expect_rows("rooms", "room lobby public in")
         cy.expect_rows("who lobby", "person ann", "person bob", "person cy")
         ann.expect("post lobby Cake", "ok 2")
-        cy.expect_notice("quiet room new lobby 2 2 ", "Cake")
+        cy.expect_live_line("quiet room new lobby 2 2 ", "Cake")
         ann.expect("edit 2 Pie", "ok")
-        cy.expect_notice("quiet room edit lobby 2 2 ", "Pie")
+        cy.expect_live_line("quiet room edit lobby 2 2 ", "Pie")
         bob.expect_rows("unread", unread)
         bob.expect_rows(
             "threads lobby", "edited lobby 2 2 T ann Pie", "message lobby 1 1 T ann Lunch?"
         )
 
 
-def timed(step, *arguments):
-    began = time.monotonic()
-    step(*arguments)
-    print(f"{step.__name__}: {time.monotonic() - began:.1f} s", flush=True)
+_, most_files = resource.getrlimit(resource.RLIMIT_NOFILE)
+resource.setrlimit(resource.RLIMIT_NOFILE, (min(most_files, 8192), most_files))
 
+# These go on from one another, in the default data folder.
+run_a_full_office()
+timed(recover_and_shut_down)
+timed(fill_up)
+timed(bring_everyone_back)
+timed(repeat_a_name)
 
-def main():
-    _, most_files = resource.getrlimit(resource.RLIMIT_NOFILE)
-    resource.setrlimit(resource.RLIMIT_NOFILE, (min(most_files, 8192), most_files))
-    server = start_server()
-    try:
-        clients = [Client(member) for member in MEMBERS]
-        timed(nest_teams, clients)
-        timed(mention_everyone, clients)
-        timed(post_at_once, clients, 100)
-        timed(mute_all_but_one, clients)
-
-        server.kill()
-        server.wait()
-        server = start_server()
-        reader = Client("m499")
-        reader.expect_rows("rooms", "room board private in", "room lobby public muted")
-        reader.expect("mentions", "ok 2")
-        reader.expect_notice("past 2 team:t0 lobby 102 102 ", "@t0")
-        reader.expect_notice("past 1 team:t0 board 1 1 ", "!")
-        reader.expect("unread 4", "ok 2")
-        reader.expect_notice("thread 3 1 0 lobby 2 2 ", "hello")
-        reader.expect_notice("thread 2 1 1 board 1 1 ", "!")
-
-        server.terminate()
-        assert reader.receive() == "bye shutdown"
-        assert server.wait(timeout=20) == 0
-
-        server = start_server(lambda: resource.setrlimit(resource.RLIMIT_NOFILE, (100, 100)))
-        timed(fill_up)
-    finally:
-        server.kill()
-
-    server.wait()
-    timed(bring_everyone_back)
-    timed(repeat_a_name)
-    timed(open_data_from_before_unread)
-    timed(open_data_from_before_mute)
-
-
-if __name__ == "__main__":
-    main()
+timed(start_twice_on_one_folder)
+timed(open_data_from_before_unread)
+timed(open_data_from_before_mute)
