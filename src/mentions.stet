@@ -58,13 +58,11 @@ fn place_after(place: Place, c: Char, rest: Str) -> Place {
   // A mark belongs to what it's on, which may be a letter, as in é, or a symbol, as in ⚠️.
   if is_mark(c) { return place }
 
-  is_alphanumeric = starts_with_alphanumeric(rest)
+  kind = kind_of_first(rest)
   if rest.starts_with("://") { return :in_link }
-  if place is :in_link and (is_alphanumeric or starts_with_link_punctuation(rest)) {
-    return :in_link
-  }
+  if place is :in_link and kind is :alphanumeric | :link_punctuation { return :in_link }
 
-  if is_alphanumeric { return :in_word }
+  if kind is :alphanumeric { return :in_word }
   if place is :in_word | :after_joiner and c is '-' | '_' | '+' { return :after_joiner }
   :between_words
 }
@@ -90,23 +88,28 @@ fn leading_word(text: Str) -> Str {
   text
 }
 
-fn starts_with_alphanumeric(text: Str) -> Bool {
-  first_unless_emoji(text) is some(c) and (unicode.is_letter(c) or unicode.is_digit(c))
+type Kind = alphanumeric | link_punctuation | other
+
+// An emoji is `other`, as a space is, so that it sets a mention apart. Most are symbols anyway, but
+// Unicode has ℹ️ as a letter, and 1️⃣ and #️⃣ as a digit and a `#` with marks on them, which would
+// carry on a word or a link.
+fn kind_of_first(text: Str) -> Kind {
+  (c, size) = text.decode_char(0) else return :other
+  if unicode.is_letter(c) {
+    return if c == '\u{2139}' { :other } else { :alphanumeric }
+  }
+
+  is_digit = unicode.is_digit(c)
+  if (is_digit or c == '#') and starts_with_keycap(text[size..]) { return :other }
+  if is_digit { return :alphanumeric }
+  if is_link_punctuation(c) { :link_punctuation } else { :other }
 }
+
+fn starts_with_alphanumeric(text: Str) -> Bool { kind_of_first(text) is :alphanumeric }
 
 // A link could have a comma or a bracket too, but those may come between it and a real mention.
-fn starts_with_link_punctuation(text: Str) -> Bool {
-  first_unless_emoji(text)
-    is some('/' | ':' | '.' | '-' | '_' | '~' | '?' | '#' | '=' | '&' | '%' | '+' | '@')
-}
-
-// An emoji sets a mention apart, as a space does. Most are symbols, which do that anyway. This
-// hides the rest, which would carry on a word or a link: Unicode has ℹ️ as a letter, and 1️⃣ and #️⃣
-// as a digit and a `#` with marks on them.
-fn first_unless_emoji(text: Str) -> Char? {
-  (c, size) = try text.decode_char(0)
-  is_keycap = (c == '#' or unicode.is_digit(c)) and starts_with_keycap(text[size..])
-  if is_keycap or c == '\u{2139}' { none } else { c }
+fn is_link_punctuation(c: Char) -> Bool {
+  c is '/' | ':' | '.' | '-' | '_' | '~' | '?' | '#' | '=' | '&' | '%' | '+' | '@'
 }
 
 // Either variation selector may come between a character and the keycap that's drawn around it.
