@@ -23,22 +23,20 @@ None.
 
 ## Other rules
 - There are no administrators. The operator lists the members, and the people in a room or a team manage it.
-- Nobody clears up. A private room that everyone has left keeps its name and its place in the quotas. So does an empty team whose creator is no longer a member.
+- A room is never deleted, so one that everyone has left keeps its name and its place in the quotas. So does an empty team whose creator is no longer a member.
 - `join` and `invite` succeed, and change nothing, for someone who is already in the room. But `invite` of a former member gets `error no_such_person`, even if they're still in the room.
-- A room is never deleted, and never changes between public and private. Once everyone has left a private room, nobody can read it again.
-- Leaving a room doesn't change which of its threads you follow.
-- A mute stops all but what rules 4 and 6 promise. So it stops an edit that adds no mention, even in a thread that I follow, while writing or being named in a muted room lets that thread's replies through.
+- You go on following a room's threads after you leave it.
+- A mute stops all but what rules 4 and 6 promise. So it stops an edit that adds no mention, even in a thread that you follow, while writing or being named in a muted room lets that thread's replies through.
 - Anything that was due before a request took effect is sent before its reply.
 - Mentioning yourself does nothing. What couldn't be a name, such as `@2nd` or `@josé`, isn't listed as unreached.
 - An `@name` that touches a letter of any script isn't a mention, so `请@bob看` and `@bobさん` reach nobody, and the reply doesn't list them.
-- An `@name` in code, or in a link without `://`, is a mention, as in `npm i @ops/cli` and `blog.example/@ann`.
-- A link runs from `://` over letters, digits and `/:.-_~?#=&%+@`. Anything else ends it, even the emoji #️⃣, so a mention can follow it after just a comma or a bracket.
+- A link runs from `://` over letters, digits and `/:.-_~?#=&%+@`, and anything else ends it.
 - After a word and `-`, `_` or `+`, an `@` starts a mention unless a domain follows. So `thanks-@ann` is one, and `jo_@ops.example` isn't.
-- When several mentions reach one person, the reason is their own name if it's there, and otherwise the first team in the message that has them.
+- When a message names several of your teams, the reason is the one that it names first.
 - Deleting a team takes it out of the teams that it was in.
-- A name is an identity. A former member stays in their rooms and teams, and a team can't take their name.
+- A former member stays in their rooms and teams, and a team can't take their name.
 - A start is successful once the server has opened its port and saved the members. One that can't listen drops nobody, adds nobody and confirms nobody.
+- The place of a slip in TOKENS counts from 1. For a repeated name, it's the later pair's.
 - `--returning` may be repeated. It confirms a name only if that start's TOKENS has it, spelled the same way.
 - A line has the message's words as they are when it's sent, so a slow reader may see an edit early. Earlier versions aren't kept.
-- An edit that takes a mention out leaves the message unread, with the level and the reason that it had.
 - An ID or a NUMBER above 9,223,372,036,854,775,807 gets `bad_number`.

@@ -1,4 +1,5 @@
 // Why a request was refused. The client gets "error" and the case's name, and nothing has changed.
+// README.md explains these words to users.
 pub type Refusal =
   | bad_request      // There's no such command, or it has the wrong arguments.
   | bad_name         // A name isn't spelled as names are.

@@ -14,6 +14,24 @@ fn stall_bob_with_long_replies(count: Int) {
   send_all("ann", List.filled(count, line[..]))
 }
 
+test "the example in README.md runs as shown" {
+  with_server(() => {
+    sign_in(["bob", "ann"])
+    expect send("ann", "create lobby public") == "ok"
+    expect send("ann", "post lobby Who can review this?") == "ok 1"
+    expect send("ann", "edit 1 Can you review this, @bob?") == "ok"
+    expect send("ann", "reply 1 It's due today") == "ok 2"
+
+    question = "lobby 1 1 ann Can you review this, @bob?"
+    reminder = "lobby 1 2 ann It's due today"
+    expect receive("bob") == "highlight mention edit {question}\nquiet participant new {reminder}"
+    expect send("bob", "unread") == "ok 1\nthread 2 2 1 {question}"
+    expect send("bob", "catchup 1")
+      == "ok 2\nunread 1 highlight mention {question}\nunread 2 quiet participant {reminder}"
+    expect send("bob", "seen 1 2") == "ok"
+  })
+}
+
 test "a member's new connection takes over from their old one" {
   with_server(() => {
     meet_in_lobby(["ann", "bob"])
