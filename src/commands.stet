@@ -20,11 +20,7 @@ pub fn run(edit state: State, sender: Name, command: Command, now: Moment) -> Re
   }
 
   claim if succeeds { promises.is_reply_to(before, command, news, result) }
-  claim if fails Refusal(reason) {
-    promises.hides_closed_rooms(before, sender, command, reason)
-  } by {
-    cases command
-  }
+  claim if fails Refusal(reason) { promises.hides_closed_rooms(before, sender, command, reason) }
 
   // It changes what it's about, and nothing else.
   claim identical(state.members, before.members)
@@ -32,7 +28,7 @@ pub fn run(edit state: State, sender: Name, command: Command, now: Moment) -> Re
   claim if succeeds { promises.teams_keep_creators(before, state, sender, command) }
   claim if succeeds { promises.rooms_keep_visibility(before, state, command) }
   claim if succeeds { promises.saves_only_the_news(before, state, news) }
-  claim if succeeds { promises.queues_what_is_due(before, state, news) } by { cases command }
+  claim if succeeds { promises.queues_what_is_due(before, state, news) }
   claim if succeeds { promises.marks_what_is_due(before, state, news) }
   claim if succeeds {
     promises.clears_what_is_asked(before, state, sender, command)
@@ -165,7 +161,7 @@ fn publish(edit state: State, author: Name, id: MessageId) -> Receipt {
 }
 
 fn record_event(edit state: State, person: Name, id: MessageId, event: Event) {
-  claim succeeds == promises.may_read(old state, person, id)
+  claim if promises.may_read(old state, person, id) { succeeds } else { fails :no_such_message }
 
   state.follows.record(state.messages.thread_of(state.rooms, person, id), person, event)
 }

@@ -64,7 +64,7 @@ pub fn Messages.get_for(self, rooms: Rooms, reader: Name, id: MessageId) -> Mess
 // Returns the thread that any of its messages is in.
 pub fn Messages.thread_of(self, rooms: Rooms, reader: Name, id: MessageId) -> MessageId {
   claim succeeds == (@rows.row(id) is some(row) and rooms.is_open_to(reader, row.room))
-  claim if succeeds { @rows.row(id)?.thread == some(result) }
+  claim if succeeds { @rows.row(id)?.thread == some(result) } else { fails :no_such_message }
 
   (@get_for(rooms, reader, id) else fail Refusal.no_such_message).thread
 }
@@ -97,6 +97,7 @@ pub fn Messages.post(
   now: Moment,
 ) -> MessageId {
   claim succeeds == rooms.has_in(author, room)
+  claim if fails Refusal(reason) { reason == rooms.refusal_for(author, room) }
   claim if succeeds {
     @has_added(old self, result, Message { room, thread: result, author, sent_at: now, words })
   }
@@ -117,6 +118,7 @@ pub fn Messages.reply(
   now: Moment,
 ) -> MessageId {
   claim succeeds == ((old @rows).row(to) is some(row) and rooms.is_open_to(author, row.room))
+  claim succeeds or fails :no_such_message
 
   // A reply is in the room of what it answers, and so is just as private.
   claim if succeeds {
@@ -155,6 +157,11 @@ pub fn Messages.rewrite(
     == ((old @rows).row(id) is some(row)
       and row.author == editor
       and rooms.is_open_to(editor, row.room))
+
+  claim if fails Refusal(reason) {
+    is_readable = (old @rows).row(id) is some(row) and rooms.is_open_to(editor, row.room)
+    reason == if is_readable { Refusal.not_yours } else { Refusal.no_such_message }
+  }
 
   // An edit changes only the words, so it can't move a message to another room.
   claim @rows.differs_only_at(old @rows, id)

@@ -470,20 +470,20 @@ pub spec fn saves_only_the_news(before: State, after: State, news: News?) -> Boo
 
 // Each person is queued what README.md's table says, and nothing if no message was written.
 pub spec fn queues_what_is_due(before: State, after: State, news: News?) -> Bool {
-  every person: Name {
-    match news {
-      some(sent) => sent.is_queued(before, after, person)
-      none => after.inboxes.count_for(person) == before.inboxes.count_for(person)
+  match news {
+    some(sent) => every person: Name { sent.is_queued(before, after, person) }
+    none => every person: Name {
+      after.inboxes.count_for(person) == before.inboxes.count_for(person)
     }
   }
 }
 
 // A message is marked as news.stet says, and nothing else uses up a number or gives one back.
 pub spec fn marks_what_is_due(before: State, after: State, news: News?) -> Bool {
-  every person: Name {
-    match news {
-      some(sent) => sent.is_marked(before, after, person)
-      none => after.unreads.last_number(person) == before.unreads.last_number(person)
+  match news {
+    some(sent) => every person: Name { sent.is_marked(before, after, person) }
+    none => every person: Name {
+      after.unreads.last_number(person) == before.unreads.last_number(person)
     }
   }
 }

@@ -79,9 +79,15 @@ pub fn Rooms.all_for(self, reader: Name) -> List<ListedRoom> {
   found
 }
 
+// What a person is told of a request that's refused because someone isn't in the room.
+pub spec fn Rooms.refusal_for(self, person: Name, name: Name) -> Refusal {
+  if @is_open_to(person, name) { :not_in_room } else { :no_such_room }
+}
+
 // Fails unless the person is in the room.
 pub fn Rooms.get_for_member(self, person: Name, name: Name) -> Room fails Refusal {
   claim succeeds == @has_in(person, name)
+  claim if fails Refusal(reason) { reason == @refusal_for(person, name) }
 
   room = @get_for(person, name) else fail Refusal.no_such_room
   if not room.members.has(person) { fail Refusal.not_in_room }
@@ -122,6 +128,7 @@ pub fn Rooms.create(edit self, creator: Name, name: Name, visibility: Visibility
 pub fn Rooms.join(edit self, person: Name, name: Name) {
   // Nobody lets themselves into a private room.
   claim succeeds == (old self).is_open_to(person, name)
+  claim succeeds or fails :no_such_room
 
   claim @only_moved(old self, person, name)
   claim if succeeds { @has_in(person, name) }
@@ -133,6 +140,7 @@ pub fn Rooms.join(edit self, person: Name, name: Name) {
 
 pub fn Rooms.invite(edit self, host: Name, name: Name, guest: Name) {
   claim succeeds == ((old @rows).row(name) is some(room) and room.members.has(host))
+  claim if fails Refusal(reason) { reason == (old self).refusal_for(host, name) }
   claim @only_moved(old self, guest, name)
   claim if succeeds { @has_in(guest, name) and @is_open_to(guest, name) }
 
@@ -145,6 +153,7 @@ pub fn Rooms.invite(edit self, host: Name, name: Name, guest: Name) {
 pub fn Rooms.remove(edit self, remover: Name, name: Name, person: Name) {
   // Only someone in a room removes a person from it.
   claim succeeds == ((old self).has_in(remover, name) and (old self).has_in(person, name))
+  claim if fails Refusal(reason) { reason == (old self).refusal_for(remover, name) }
 
   claim @only_moved(old self, person, name)
   claim if succeeds {
@@ -163,6 +172,7 @@ pub fn Rooms.remove(edit self, remover: Name, name: Name, person: Name) {
 
 pub fn Rooms.set_muted(edit self, person: Name, name: Name, is_muted: Bool) {
   claim succeeds == (old self).has_in(person, name)
+  claim if fails Refusal(reason) { reason == (old self).refusal_for(person, name) }
   claim identical(@rows, old @rows) and @mutes.differs_only_at(old @mutes, (name, person))
   claim if succeeds { @is_muted_by(person, name) == is_muted }
 
