@@ -184,7 +184,6 @@ fn Unreads.staying_rows(self, rooms: Rooms, clearing: Clearing) -> List<(RowKey,
 
   var open_rooms = OpenRoomCache(rooms, clearing.person), staying = List<(RowKey, Unread)>()
   for row in @rows.all().under(clearing.key_prefix()) {
-    invariant every (key, unread) in staying { @row_after(rooms, clearing, key) == some(unread) }
     invariant every key: RowKey {
       if @row_after(rooms, clearing, key) is some(unread)
           and clearing.has_in_range(key)
@@ -208,13 +207,7 @@ fn Unreads.remove_one_by_one(edit self, keys: [RowKey]) {
     @rows.row(key) == if keys.has(key) { none } else { before.row(key) }
   }
 
-  for done, key in keys {
-    invariant every other: RowKey {
-      @rows.row(other) == if keys[..done].has(other) { none } else { before.row(other) }
-    }
-
-    @rows.remove(key)
-  }
+  for key in keys { @rows.remove(key) }
 }
 
 fn Unreads.remove_range_except(edit self, clearing: Clearing, staying: [(RowKey, Unread)]) {
